@@ -1,0 +1,64 @@
+// Parses records that are separated by semicolons.
+fn mistake_in(records: Str) -> Text {
+  _ = parse_program(records.replace(";", "\n")) catch e { return "{e.line else 0}: {e.message}" }
+  "none"
+}
+
+test "names become numbers, even if they're defined further down" {
+  program = parse_program("""
+    # A comment and a blank line aren't records.
+
+    func main
+      jump done  # skip the call
+      n = call twice -7
+      label done
+    end
+    func twice n
+      sum = add n n
+      return sum
+    end
+    """)
+
+  expect program.variable_names == ["n", "n", "sum"] and program.main == 0
+  expect program.functions[1]
+    == Function { entry: 5, parameter_count: 1, first_variable: 1, variable_count: 2 }
+  expect program.instructions[1] == Instruction { line: 4, target: none, operation: :jump(3) }
+  expect program.instructions[2]
+    == Instruction { line: 5, target: 0, operation: :call(1, [:number(-7)]) }
+  expect program.instructions[6].operation == :compute(:add, :variable(1), :variable(1))
+  expect program.instructions[8].operation == :leave(:number(0))
+}
+
+test "no word is reserved" {
+  expect mistake_in("func main;end = new;func = copy end;set end end func;end") == "none"
+}
+
+test "a mistake is reported with its line" {
+  expect mistake_in("") == "0: there's no function called main"
+  expect mistake_in("use h") == "1: expected `func NAME`"
+  expect mistake_in("func main") == "1: the function main has no `end`"
+  expect mistake_in("func main x;end") == "1: main can't have parameters"
+  expect mistake_in("func main;func f;end") == "2: expected `end` before the next function"
+  expect mistake_in("func main;end;func main;end") == "3: the function main is defined twice"
+  expect mistake_in("func main;end;func f a a;end") == "3: the parameter a is listed twice"
+  expect mistake_in("func main;label a;label a;end") == "3: the label a is defined twice"
+  expect mistake_in("func f;label a;end;func main;jump a;end")
+    == "5: this function has no label called a"
+  expect mistake_in("func f h;end;func main;use h;end")
+    == "4: nothing in this function assigns to h"
+  expect mistake_in("func main;use 3;end") == "2: `3` isn't a name"
+  expect mistake_in("func main;call f;end") == "2: there's no function called f"
+  expect mistake_in("func main;call main 1;end") == "2: main takes 0 arguments"
+  expect mistake_in("func main;free x;end") == "2: `free x` isn't an instruction"
+  expect mistake_in("func main;x = add 1;end")
+    == "2: `add 1` isn't an instruction that gives a value"
+  expect mistake_in("func main;x = copy 9223372036854775808;end")
+    == "2: `9223372036854775808` isn't a 64-bit whole number"
+}
+
+test "damaged text is parsed or refused, and never panics" (position: u16, byte: u8?) {
+  var source = copy "func f a\nreturn a\nend\nfunc main\nlabel l\nx = call f 1\nif x l\nend".bytes
+  at = Int(position) % source.size
+  if byte is some(value) { source[at] = value } else { source.truncate(at) }
+  _ = mistake_in(source.utf8_lossy())
+}
