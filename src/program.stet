@@ -53,3 +53,38 @@ pub data Program {
   variable_names: List<Text>,
   field_count: Size,
 }
+
+pub fn Operand.if_variable(self, visit: fn(Variable)) {
+  if self is :variable(variable) { visit(variable) }
+}
+
+pub fn Operation.each_read(self, visit: fn(Variable)) {
+  match self {
+    :enter | :label | :jump(_) | :input | :create | :open(_) => {}
+    :branch(value, _) | :leave(value) | :move(value) => value.if_variable(visit)
+    :call(_, arguments) => for argument in arguments { argument.if_variable(visit) }
+    :compute(_, left, right) => {
+      left.if_variable(visit)
+      right.if_variable(visit)
+    }
+    :set(object, _, value) => {
+      visit(object)
+      value.if_variable(visit)
+    }
+    :get(variable, _) | :handle(variable) | :use(variable) | :close(variable) => visit(variable)
+    :keep(variable) | :pin(variable) => visit(variable)
+  }
+}
+
+// Visits the instructions of the same function that may run straight after this one.
+pub fn Program.each_successor(self, at: Address, visit: fn(Address)) {
+  match @instructions[at].operation {
+    :leave(_) => {}
+    :jump(to) => visit(to)
+    :branch(_, to) => {
+      visit(at + 1)
+      visit(to)
+    }
+    else => visit(at + 1)
+  }
+}
