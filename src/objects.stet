@@ -25,6 +25,8 @@ pub type Objects {
   marks: Marks = Marks {},
 }
 
+pub fn Objects.new() -> Objects { Objects {} }
+
 pub fn Objects.create(edit self) -> ObjectId {
   @all.push(Object { fields: Map(), resource: none })
   @all.size - 1

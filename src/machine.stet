@@ -1,0 +1,191 @@
+// Runs a program one step at a time, so that a collection can be placed between any two steps.
+//
+// A collection changes nothing but which resources are closed, and a run carries on after it has
+// used a closed one. So every run on the same input takes the same steps.
+import ./liveness { Liveness }
+import ./objects { Handle, ObjectId, Objects, Step, Value }
+import ./program { Address, Instruction, Operand, Operator, Program, Variable }
+import ./stack { Stack }
+
+// A mistake of the program's own, which ends the run.
+pub data Fault { line: Size, message: Text }
+
+// The record of a run's use of a resource that a collection had closed. Only a machine can make
+// one.
+pub type ClosedUse {
+  pub readonly step: Step,
+  pub readonly used_at: Address,
+  pub readonly taken_at: Address,
+  pub readonly opened_at: Address,
+  pub readonly collected: Step,
+}
+
+pub type Machine {
+  program: read Program,
+  liveness: read Liveness,
+  input: [Int],
+  numbers_read: Size = 0,
+  pub readonly objects: Objects = Objects.new(),
+  stack: Stack = Stack.new(),
+  pinned: Set<ObjectId> = Set(),
+  pub readonly at: Address,  // Between steps, this is the next step's instruction.
+  pub readonly steps_taken: Size = 0,
+}
+
+pub fn Machine.new(program: Program, liveness: Liveness, input: [Int]) -> Machine {
+  main = program.functions[program.main]
+  var machine = Machine { program, liveness, input, at: main.entry }
+  machine.stack.enter(main, none)
+  machine.go_to(main.entry)
+  machine
+}
+
+pub fn Machine.is_running(self) -> Bool { not @stack.is_empty() }
+
+pub fn Machine.next_step(self) -> Step { @steps_taken + 1 }
+
+pub fn Machine.collect(edit self) {
+  var roots = @stack.root_objects()
+  for id in @pinned { roots.push(id) }
+  @objects.collect(roots, @next_step())
+}
+
+// Takes one step, and says if it used a resource that had been cleaned up.
+pub fn Machine.step(edit self) -> ClosedUse? {
+  @steps_taken += 1
+  @drop(@liveness.dropped_by(@at))
+
+  program = @program
+  instruction = program.instructions[@at]
+  var next = @at + 1, closed_use: ClosedUse? = none
+  match instruction.operation {
+    :enter | :label | :keep(_) | :pin(_) => panic("go_to passes over what isn't a step")
+    :jump(to) => next = to
+    :branch(condition, to) => if @value(condition) != :number(0) { next = to }
+    :call(function, arguments) => next = @call(function, arguments)
+    :leave(operand) => {
+      value = @value(operand)
+      call = @stack.leave() else return none
+      @assign(program.instructions[call], value)
+      next = call + 1
+    }
+    :move(operand) => @assign(instruction, @value(operand))
+    :input => @assign(instruction, :number(@read_input()))
+    :compute(operator, left, right) =>
+      @assign(instruction, :number(@compute(operator, left, right)))
+    :create => @assign(instruction, :object(@objects.create()))
+    :get(object, field) => @assign(instruction, @objects.get(@object(object), field))
+    :set(object, field, operand) => @objects.set(@object(object), field, @value(operand))
+    :open(_) => @assign(instruction, :object(@objects.open(@at)))
+    :handle(wrapper) =>
+      @assign(instruction, :handle(Handle { wrapper: @wrapper(wrapper), taken_at: @at }))
+    :use(handle) => closed_use = @use(@handle(handle))
+    :close(wrapper) => @objects.close(@wrapper(wrapper))
+  }
+
+  @go_to(next)
+  closed_use
+}
+
+// Moves on to the next instruction that's a step. `keep` and `pin` aren't steps, so that adding
+// them to a program leaves the timing of its replays as it was.
+fn Machine.go_to(edit self, to: Address) {
+  @at = to
+  loop {
+    @drop(@liveness.dropped_before(@at))
+    match @program.instructions[@at].operation {
+      :enter | :label | :keep(_) => {}
+      :pin(variable) => if @stack.read(variable) is :object(id) { @pinned.add(id) }
+      else => return
+    }
+
+    @drop(@liveness.dropped_by(@at))
+    @at += 1
+  }
+}
+
+fn Machine.drop(edit self, variables: [Variable]) {
+  for variable in variables { @stack.drop(variable) }
+}
+
+fn Machine.assign(edit self, instruction: Instruction, value: Value) {
+  if instruction.target is some(variable) { @stack.assign(variable, value) }
+}
+
+// Returns where the function begins.
+fn Machine.call(edit self, id: Size, arguments: [Operand]) -> Address {
+  function = @program.functions[id]
+  values = arguments.map(argument => @value(argument))
+  @stack.enter(function, @at)
+  for index, value in values { @stack.assign(function.first_variable + index, value) }
+  function.entry
+}
+
+fn Machine.use(self, handle: Handle) -> ClosedUse? {
+  // A use is recorded as a failure exactly when a collection has closed its resource.
+  claim if succeeds {
+    (result is not none) == (@objects.all[handle.wrapper].resource?.state is some(:cleaned_up(_)))
+  }
+
+  resource = @objects.resource(handle.wrapper)
+  match resource.state {
+    :open => none
+    :closed_by_program => fail @fault("the program has already closed this resource")
+    :cleaned_up(collected) => ClosedUse {
+      step: @steps_taken,
+      used_at: @at,
+      taken_at: handle.taken_at,
+      opened_at: resource.opened_at,
+      collected,
+    }
+  }
+}
+
+fn Machine.read_input(edit self) -> Int {
+  number = @input.get(@numbers_read) else fail @fault("the input has no numbers left")
+  @numbers_read += 1
+  number
+}
+
+fn Machine.compute(self, operator: Operator, left: Operand, right: Operand) -> Int {
+  (:number(a), :number(b)) =
+    (@value(left), @value(right)) else fail @fault("{operator.name} needs two numbers")
+  answer = match operator {
+    :add => a.checked_add(b)
+    :sub => a.checked_sub(b)
+    :less => Int(a < b)
+    :equal => Int(a == b)
+  }
+
+  answer else fail @fault("the answer doesn't fit in 64 bits")
+}
+
+fn Machine.value(self, operand: Operand) -> Value {
+  match operand {
+    :number(number) => :number(number)
+    :variable(variable) => @stack.read(variable)
+  }
+}
+
+fn Machine.object(self, variable: Variable) -> ObjectId {
+  :object(id) = @stack.read(variable) else fail @wrong_kind(variable, "an object")
+  id
+}
+
+fn Machine.wrapper(self, variable: Variable) -> ObjectId {
+  if @stack.read(variable) is :object(id) and @objects.all[id].resource is not none { return id }
+  fail @wrong_kind(variable, "a wrapper")
+}
+
+fn Machine.handle(self, variable: Variable) -> Handle {
+  :handle(handle) = @stack.read(variable) else fail @wrong_kind(variable, "a handle")
+  handle
+}
+
+fn Machine.wrong_kind(self, variable: Variable, expected: Str) -> Fault {
+  @fault("{@program.variable_names[variable]} isn't {expected}")
+}
+
+fn Machine.fault(self, take message: Text) -> Fault {
+  Fault { line: @program.instructions[@at].line, message }
+}

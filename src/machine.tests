@@ -1,0 +1,64 @@
+import ./parse { parse_program }
+
+// Runs the body of main, which begins on line 2 and has semicolons between its records. It collects
+// before every step, and returns the lines that used a closed resource.
+fn failing_lines(body: Str, input: [Int] = []) -> List<Size> {
+  program = parse_program("func main\n{body.replace(";", "\n")}\nend")
+  liveness = Liveness.new(program)
+  var machine = Machine.new(program, liveness, input), lines = List<Size>()
+  while machine.is_running() {
+    machine.collect()
+    if machine.step() is some(use) { lines.push(program.instructions[use.used_at].line) }
+  }
+
+  lines
+}
+
+fn fault_in(body: Str) -> Text {
+  _ = failing_lines(body) catch Fault(fault) { return "{fault.line}: {fault.message}" }
+  "none"
+}
+
+test "a keep protects the uses before it, and a pin protects them all" {
+  expect failing_lines("f = open a;h = handle f;use h;use h") == [4, 5]
+  expect failing_lines("f = open a;h = handle f;use h;keep f;use h") == [6]
+  expect failing_lines("f = open a;h = handle f;use h;use h;close f") == []
+  expect failing_lines("f = open a;pin f;h = handle f;use h") == []
+}
+
+test "a wrapper that a live object holds stays open until it's let go" {
+  body = "o = new;f = open a;set o file f;h = handle f;use h;set o file 0;use h;keep o"
+  expect failing_lines(body) == [8]
+}
+
+test "a caller keeps an argument alive only if it needs it afterward" {
+  read = "end;func read file;fd = handle file;use fd"
+  expect failing_lines("f = open a;call read f;{read}") == [7]
+  expect failing_lines("f = open a;call read f;keep f;{read}") == []
+  expect failing_lines("f = open a;f = call read f;keep f;{read}") == [8]
+}
+
+test "input, arithmetic and branches decide what runs" {
+  body =
+    "n = input;label again;f = open a;h = handle f;use h;n = sub n 1;more = less 0 n;if more again"
+  expect failing_lines(body, [3]) == [6, 6, 6]
+  skips =
+    "n = input;n = add n 2;same = equal n 5;if same out;f = open a;h = handle f;use h;label out"
+  expect failing_lines(skips, [3]) == [] and failing_lines(skips, [4]) == [8]
+}
+
+test "recursion is limited only by memory" {
+  down = "func down n;if n deeper;return;label deeper;n = sub n 1;call down n"
+  expect failing_lines("call down 100000;end;{down}") == []
+}
+
+test "a program's own mistakes end its run" {
+  expect fault_in("n = input") == "2: the input has no numbers left"
+  expect fault_in("n = add 9223372036854775807 1") == "2: the answer doesn't fit in 64 bits"
+  expect fault_in("o = new;n = less o 1") == "3: less needs two numbers"
+  expect fault_in("o = new;h = handle o") == "3: o isn't a wrapper"
+  expect fault_in("o = new;x = get o unset;x = get x next") == "4: x isn't an object"
+  expect fault_in("f = open a;use f") == "3: f isn't a handle"
+  expect fault_in("f = open a;h = handle f;close f;use h")
+    == "5: the program has already closed this resource"
+}
