@@ -4,11 +4,11 @@
 // used a closed one. So every run on the same input takes the same steps.
 import ./liveness { Liveness }
 import ./objects { Handle, ObjectId, Objects, Step, Value }
-import ./program { Address, Instruction, Operand, Operator, Program, Variable }
+import ./program { Address, Input, Instruction, Operand, Operator, Program, Variable }
 import ./stack { Stack }
 
 // A mistake of the program's own, which ends the run.
-pub data Fault { line: Size, message: Text }
+pub data Fault { line: Size, input_line: Size, message: Text }
 
 // The record of a run's use of a resource that a collection had closed. Only a machine can make
 // one.
@@ -23,7 +23,7 @@ pub type ClosedUse {
 pub type Machine {
   program: read Program,
   liveness: read Liveness,
-  input: [Int],
+  input: read Input,
   numbers_read: Size = 0,
   pub readonly objects: Objects = Objects.new(),
   stack: Stack = Stack.new(),
@@ -32,7 +32,7 @@ pub type Machine {
   pub readonly steps_taken: Size = 0,
 }
 
-pub fn Machine.new(program: Program, liveness: Liveness, input: [Int]) -> Machine {
+pub fn Machine.new(program: Program, liveness: Liveness, input: Input) -> Machine {
   main = program.functions[program.main]
   var machine = Machine { program, liveness, input, at: main.entry }
   machine.stack.enter(main, none)
@@ -142,7 +142,7 @@ fn Machine.use(self, handle: Handle) -> ClosedUse? {
 }
 
 fn Machine.read_input(edit self) -> Int {
-  number = @input.get(@numbers_read) else fail @fault("the input has no numbers left")
+  number = @input.numbers.get(@numbers_read) else fail @fault("the input has no numbers left")
   @numbers_read += 1
   number
 }
@@ -187,5 +187,5 @@ fn Machine.wrong_kind(self, variable: Variable, expected: Str) -> Fault {
 }
 
 fn Machine.fault(self, take message: Text) -> Fault {
-  Fault { line: @program.instructions[@at].line, message }
+  Fault { line: @program.line(@at), input_line: @input.line, message }
 }

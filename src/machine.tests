@@ -2,13 +2,14 @@ import ./parse { parse_program }
 
 // Runs the body of main, which begins on line 2 and has semicolons between its records. It collects
 // before every step, and returns the lines that used a closed resource.
-fn failing_lines(body: Str, input: [Int] = []) -> List<Size> {
+fn failing_lines(body: Str, numbers: [Int] = []) -> List<Size> {
   program = parse_program("func main\n{body.replace(";", "\n")}\nend")
   liveness = Liveness.new(program)
+  input = Input { line: 1, numbers }
   var machine = Machine.new(program, liveness, input), lines = List<Size>()
   while machine.is_running() {
     machine.collect()
-    if machine.step() is some(use) { lines.push(program.instructions[use.used_at].line) }
+    if machine.step() is some(use) { lines.push(program.line(use.used_at)) }
   }
 
   lines

@@ -3,43 +3,95 @@ import cli
 import io
 import system
 import ./liveness { Liveness }
-import ./parse { Mistake, parse_program }
+import ./machine { Fault }
+import ./parse { Mistake, parse_inputs, parse_program }
+import ./program { Input, Program }
+import ./replay
 import ./report
 
 // Finds places where a wrapper's cleanup could close a resource that's still in use.
 type Command =
-  | needs(program: cli.File)  // list where each variable is last needed
+  | replay(program: cli.File, inputs: cli.File?, Timing)  // run one input with chosen collections
+  | needs(program: cli.File)                              // list where each variable is last needed
+
+data Timing {
+  input: Positive?,            // the input on this line of INPUTS, and not the first
+  collect_at: List<Positive>,  // collect just before this step
+}
+
+type Positive = Size where it >= 1
 
 Command is cli.Cli
+Timing is cli.Cli { input as "--input LINE", collect_at as "--collect-at STEP" }
 
 // A reason why the command couldn't do its job.
 data Trouble { message: Text }
 
-data Outcome { output: Text, exit_code: u8 = 0 }
+// A program that has been read, and the name to give it in messages.
+data Subject { name: Text, program: Program }
 
+data Outcome { output: Text, has_failures: Bool = false }
+
+const exit_failures = 1
 const exit_trouble = 2
 
-fn trouble_in(file: cli.File, mistake: Mistake) -> Trouble {
+fn mistake_in(file: cli.File, mistake: Mistake) -> Trouble {
   place = if mistake.line is some(line) { "{file}:{line}" } else { "{file}" }
   Trouble { message: "{place}: {mistake.message}" }
+}
+
+fn fault_in(subject: Subject, fault: Fault) -> Trouble {
+  Trouble { message: "{subject.name}:{fault.line}: on input {fault.input_line}, {fault.message}" }
 }
 
 fn read_text(file: cli.File) -> Text {
   io.read_text(file.path()) catch e { fail Trouble { message: "{e.unquoted()}" } }
 }
 
-fn needs(file: cli.File) -> Outcome {
-  program = parse_program(read_text(file)) catch Mistake(e) { fail trouble_in(file, e) }
-  Outcome { output: report.last_needs(program, Liveness.new(program)) }
+fn read_subject(file: cli.File) -> Subject {
+  program = parse_program(read_text(file)) catch Mistake(e) { fail mistake_in(file, e) }
+  Subject { name: "{file}", program }
+}
+
+// With no file, there's one input, which has no numbers.
+fn read_inputs(named: cli.File?) -> List<Input> {
+  file = named else return [Input { line: 1, numbers: [] }]
+  parse_inputs(read_text(file)) catch Mistake(e) { fail mistake_in(file, e) }
+}
+
+fn run_replay(subject: Subject, inputs: [Input], timing: Timing) -> Outcome {
+  line = timing.input else inputs[0].line
+  input = inputs.first_where(each => each.line == line)
+    else fail Trouble { message: "there's no input on line {line}" }
+  program = subject.program
+  collections = timing.collect_at.map(step => Size(step))
+  replayed = replay.replay(program, Liveness.new(program), input, collections) catch fault {
+    fail fault_in(subject, fault)
+  }
+
+  // A collection that never happened mustn't look like one that did no harm.
+  if collections.max() is some(last) and last > replayed.steps {
+    fail Trouble { message: "there's no step {last}, as the run ends at step {replayed.steps}" }
+  }
+
+  Outcome {
+    output: report.replayed(program, replayed),
+    has_failures: not replayed.closed_uses.is_empty(),
+  }
+}
+
+fn run_needs(subject: Subject) -> Outcome {
+  Outcome { output: report.last_needs(subject.program, Liveness.new(subject.program)) }
 }
 
 fn run(command: Command) -> u8 {
   outcome = match command {
-    :needs(program) => needs(program)
+    :replay(file, inputs, timing) => run_replay(read_subject(file), read_inputs(inputs), timing)
+    :needs(file) => run_needs(read_subject(file))
   }
 
   io.write_stdout(outcome.output) catch e { fail Trouble { message: "output was lost: {e}" } }
-  outcome.exit_code
+  if outcome.has_failures { exit_failures } else { 0 }
 }
 
 fn main() -> u8 {

@@ -1,6 +1,6 @@
-// Reads a program's text, which has one instruction record on each line.
+// Reads a program, which has one instruction record on each line, and the inputs to run it on.
 import ./program {
-  Address, Field, Function, FunctionId, Instruction, Operand, Operation, Operator, Program,
+  Address, Field, Function, FunctionId, Input, Instruction, Operand, Operation, Operator, Program,
   Variable,
 }
 
@@ -188,7 +188,7 @@ fn Parser.call(self, name: Str, arguments: [Str]) -> Operation {
 
 fn Parser.operand(self, word: Str) -> Operand {
   if not word[0].is_digit() and word[0] != '-' { return :variable(@variable(word)) }
-  :number(word.to_int() else fail @mistake("`{word}` isn't a 64-bit whole number"))
+  :number(parse_number(word, @line))
 }
 
 fn Parser.variable(self, name: Str) -> Variable {
@@ -207,3 +207,18 @@ fn Parser.field(edit self, name: Str) -> Field {
 }
 
 fn Parser.mistake(self, take message: Text) -> Mistake { Mistake { line: @line, message } }
+
+// Reads one input from each line that isn't blank.
+pub fn parse_inputs(source: Str) -> List<Input> {
+  inputs = records_of(source).map(record => Input {
+    line: record.line,
+    numbers: record.text.words().map(word => parse_number(word, record.line)),
+  })
+
+  if inputs.is_empty() { fail Mistake { line: none, message: "there are no inputs" } }
+  inputs
+}
+
+fn parse_number(word: Str, line: Size) -> Int {
+  word.to_int() else fail Mistake { line, message: "`{word}` isn't a 64-bit whole number" }
+}

@@ -62,3 +62,10 @@ test "damaged text is parsed or refused, and never panics" (position: u16, byte:
   if byte is some(value) { source[at] = value } else { source.truncate(at) }
   _ = mistake_in(source.utf8_lossy())
 }
+
+test "an input is known by its line" {
+  expect parse_inputs("# sizes\n1 -2\n\n3  # last\r\n")
+    == [Input { line: 2, numbers: [1, -2] }, Input { line: 4, numbers: [3] }]
+  expect parse_inputs("1\n2 x") fails Mistake { line: 2, .. }
+  expect parse_inputs("# nothing\n") fails Mistake { line: none, .. }
+}

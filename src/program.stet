@@ -54,6 +54,11 @@ pub data Program {
   field_count: Size,
 }
 
+// The numbers that one run reads. An input is known by its line in the file of inputs.
+pub data Input { line: Size, numbers: List<Int> }
+
+pub fn Program.line(self, at: Address) -> Size { @instructions[at].line }
+
 pub fn Operand.if_variable(self, visit: fn(Variable)) {
   if self is :variable(variable) { visit(variable) }
 }

@@ -1,6 +1,9 @@
 // Puts results into words.
+import printf
 import ./liveness { Liveness }
+import ./machine { ClosedUse }
 import ./program { Program, Variable }
+import ./replay { Replay }
 
 // Lists each line where variables stop being needed.
 pub fn last_needs(program: Program, liveness: Liveness) -> Text {
@@ -22,4 +25,22 @@ pub fn last_needs(program: Program, liveness: Liveness) -> Text {
 
 fn names(program: Program, variables: [Variable]) -> Text {
   variables.sorted().map(variable => program.variable_names[variable]).join(", ")
+}
+
+pub fn replayed(program: Program, replay: Replay) -> Text {
+  var out = ""
+  for use in replay.closed_uses {
+    out.add("step {use.step}: line {program.line(use.used_at)} uses {resource(program, use)}, ")
+    out.add("which the collection at step {use.collected} closed\n")
+  }
+
+  verdict = if replay.closed_uses.is_empty() { "passed" } else { "failed" }
+  out.add("{verdict} after {replay.steps.with_noun("step", "steps")}\n")
+  out
+}
+
+fn resource(program: Program, use: ClosedUse) -> Text {
+  :open(name) =
+    program.instructions[use.opened_at].operation else panic("only open makes a wrapper")
+  printf.replace_control_chars(name)
 }

@@ -1,0 +1,27 @@
+// Runs one input with collections at chosen steps.
+import ./liveness { Liveness }
+import ./machine { ClosedUse, Machine }
+import ./objects { Step }
+import ./program { Address, Input, Program }
+
+// It has the first closed use for each pair of a `use` and the `handle` that fed it.
+pub data Replay { steps: Size, closed_uses: List<ClosedUse> }
+
+pub fn replay(program: Program, liveness: Liveness, input: Input, collections: [Step]) -> Replay {
+  var machine = Machine.new(program, liveness, input)
+  var due = collections.sorted_by(step => -step)
+  var closed_uses = List<ClosedUse>(), seen = Set<(Address, Address)>()
+  due.dedup()
+  while machine.is_running() {
+    if due.last() == machine.next_step() {
+      machine.collect()
+      due.pop()
+    }
+
+    if machine.step() is some(use) and seen.add((use.used_at, use.taken_at)) {
+      closed_uses.push(use)
+    }
+  }
+
+  Replay { steps: machine.steps_taken, closed_uses }
+}
