@@ -1,0 +1,135 @@
+// A slow and obvious interpreter, for tests to compare with. It works on a program's text, and
+// shares no code with the real one.
+
+type Thing = number(Int) | object(Int) | handle(wrapper: Int, line: Int)
+
+// In a caller, `at` is the call that it's waiting for.
+data Activation { at: Int, variables: Map<Text, Thing> = Map() }
+
+type Model {
+  code: List<List<Text>>,
+  calls: List<Activation> = [],
+  objects: List<Map<Text, Thing>> = [],
+  pinned: List<Thing> = [],
+  dead: Set<Int> = Set(),
+  unread: Deque<Int> = Deque(),
+  failures: Set<(Int, Int)> = Set(),
+}
+
+// Returns the line of each use of a closed resource, with the line that took the handle.
+pub fn failures(source: Str, numbers: [Int], collects_at: fn(Int) -> Bool) -> Set<(Int, Int)> {
+  var model = Model { code: source.lines().map(line => line.words().map(word => "{word}")) }
+  for number in numbers { model.unread.push_back(number) }
+  model.calls.push(Activation { at: model.find("func", "main") })
+
+  var step = 0
+  while model.calls.last() is some(top) {
+    if model.code[top.at][0] is not "func" | "label" | "keep" | "pin" {
+      step += 1
+      if collects_at(step) { model.collect() }
+    }
+
+    model.execute()
+  }
+
+  model.failures
+}
+
+// The samples never use a label's name in two functions.
+fn Model.find(self, kind: Str, name: Str) -> Int {
+  @code.find_where(words => words[0] == kind and words[1] == name) else panic("no {kind} {name}")
+}
+
+fn target_of(words: [Text]) -> Text? {
+  if words.get(1) == "=" { words[0] } else { none }
+}
+
+fn operation_of(words: [Text]) -> [Text] {
+  if words.get(1) == "=" { words[2..] } else { words }
+}
+
+// Searches for a path to a read. The samples never give anything else a variable's name.
+fn Model.is_needed(self, name: Str, from: Int) -> Bool {
+  var pending: List<Int> = [from], seen = Set<Int>()
+  while pending.pop() is some(at) {
+    if not seen.add(at) { continue }
+    words = operation_of(@code[at])
+    if words[1..].any(word => word == name) { return true }
+    if target_of(@code[at]) is some(target) and target == name { continue }
+    if words[0] is "jump" | "if" { pending.push(@find("label", words[words.size - 1])) }
+    if words[0] is not "jump" | "return" | "end" { pending.push(at + 1) }
+  }
+
+  false
+}
+
+fn Model.collect(edit self) {
+  var pending = copy @pinned, reached = Set<Int>()
+  for depth, call in @calls {
+    is_waiting = depth < @calls.size - 1
+    for name, thing in call.variables {
+      if thing is not :object(_) or (is_waiting and target_of(@code[call.at]) == name) { continue }
+      if @is_needed(name, call.at + Int(is_waiting)) { pending.push(thing) }
+    }
+  }
+
+  while pending.pop() is some(thing) {
+    if thing is :object(id) and reached.add(id) { pending.append(@objects[id].values()) }
+  }
+
+  for id in 0..@objects.size {
+    if not reached.has(id) { @dead.add(id) }
+  }
+}
+
+fn Model.value(self, word: Str) -> Thing {
+  if word.to_int() is some(number) { return :number(number) }
+  @calls[@calls.size - 1].variables.get(word) else :number(0)
+}
+
+fn Model.object(self, word: Str) -> Int {
+  :object(id) = @value(word) else panic("{word} isn't an object")
+  id
+}
+
+fn Model.execute(edit self) {
+  at = @calls[@calls.size - 1].at
+  words = copy operation_of(@code[at])
+  var answer = Thing.number(0)
+  match words[0] {
+    "copy" => answer = @value(words[1])
+    "input" => answer = :number(@unread.pop_front() else panic("no input"))
+    "equal" => answer = :number(Int(@value(words[1]) == @value(words[2])))
+    "new" | "open" => {
+      answer = :object(@objects.size)
+      @objects.push(Map())
+    }
+    "get" => answer = @objects[@object(words[1])].get(words[2]) else :number(0)
+    "set" => @objects[@object(words[1])][words[2]] = @value(words[3])
+    "handle" => answer = :handle(@object(words[1]), at + 1)
+    "use" => if @value(words[1]) is :handle(wrapper, line) and @dead.has(wrapper) {
+      @failures.add((at + 1, line))
+    }
+    "pin" => @pinned.push(@value(words[1]))
+    "jump" | "if" => if words[0] == "jump" or @value(words[1]) != :number(0) {
+      @calls[@calls.size - 1].at = @find("label", words[words.size - 1])
+    }
+    "call" => {
+      var callee = Activation { at: @find("func", words[1]) }
+      for i in 2..words.size { callee.variables[@code[callee.at][i]] = @value(words[i]) }
+      @calls.push(callee)
+      return
+    }
+    "return" | "end" => {
+      if words.size > 1 { answer = @value(words[1]) }
+      @calls.pop()
+      if @calls.is_empty() { return }
+    }
+    "func" | "label" | "keep" => {}
+    else => panic("the model has no {words[0]}")
+  }
+
+  edit top = @calls[@calls.size - 1]
+  if target_of(@code[top.at]) is some(target) { top.variables[target] = answer }
+  top.at += 1
+}
