@@ -20,6 +20,12 @@ pub type ClosedUse {
   pub readonly collected: Step,
 }
 
+// A moment of a run: how many steps have begun, and the latest instruction that did anything.
+pub data Instant { step: Step, at: Address }
+
+// When a variable or a field last let go of an object, and when its handle was last used, or 0.
+pub data History { last_held: Instant, last_used: Step = 0 }
+
 pub type Machine {
   program: read Program,
   liveness: read Liveness,
@@ -27,14 +33,22 @@ pub type Machine {
   numbers_read: Size = 0,
   pub readonly objects: Objects = Objects.new(),
   stack: Stack = Stack.new(),
-  pinned: Set<ObjectId> = Set(),
+  pub readonly histories: List<History> = [],  // There's one for each object.
+  pub readonly pinned: Set<ObjectId> = Set(),
   pub readonly at: Address,  // Between steps, this is the next step's instruction.
-  pub readonly steps_taken: Size = 0,
+  pub readonly now: Instant,
 }
 
 pub fn Machine.new(program: Program, liveness: Liveness, input: Input) -> Machine {
   main = program.functions[program.main]
-  var machine = Machine { program, liveness, input, at: main.entry }
+  var machine = Machine {
+    program,
+    liveness,
+    input,
+    at: main.entry,
+    now: Instant { step: 0, at: main.entry },
+  }
+
   machine.stack.enter(main, none)
   machine.go_to(main.entry)
   machine
@@ -42,7 +56,12 @@ pub fn Machine.new(program: Program, liveness: Liveness, input: Input) -> Machin
 
 pub fn Machine.is_running(self) -> Bool { not @stack.is_empty() }
 
-pub fn Machine.next_step(self) -> Step { @steps_taken + 1 }
+pub fn Machine.next_step(self) -> Step { @now.step + 1 }
+
+pub fn Machine.handle_about_to_be_used(self) -> Handle? {
+  :use(variable) = @program.instructions[@at].operation else return none
+  if @stack.read(variable) is :handle(handle) { handle } else { none }
+}
 
 pub fn Machine.collect(edit self) {
   var roots = @stack.root_objects()
@@ -52,7 +71,7 @@ pub fn Machine.collect(edit self) {
 
 // Takes one step, and says if it used a resource that had been cleaned up.
 pub fn Machine.step(edit self) -> ClosedUse? {
-  @steps_taken += 1
+  @now = Instant { step: @next_step(), at: @at }
   @drop(@liveness.dropped_by(@at))
 
   program = @program
@@ -73,13 +92,20 @@ pub fn Machine.step(edit self) -> ClosedUse? {
     :input => @assign(instruction, :number(@read_input()))
     :compute(operator, left, right) =>
       @assign(instruction, :number(@compute(operator, left, right)))
-    :create => @assign(instruction, :object(@objects.create()))
+    :create => @assign_new(instruction, @objects.create())
     :get(object, field) => @assign(instruction, @objects.get(@object(object), field))
-    :set(object, field, operand) => @objects.set(@object(object), field, @value(operand))
-    :open(_) => @assign(instruction, :object(@objects.open(@at)))
+    :set(object, field, operand) => {
+      replaced = @objects.set(@object(object), field, @value(operand))
+      if replaced is :object(id) { @histories[id].last_held = @now }
+    }
+    :open(_) => @assign_new(instruction, @objects.open(@at))
     :handle(wrapper) =>
       @assign(instruction, :handle(Handle { wrapper: @wrapper(wrapper), taken_at: @at }))
-    :use(handle) => closed_use = @use(@handle(handle))
+    :use(variable) => {
+      handle = @handle(variable)
+      @histories[handle.wrapper].last_used = @now.step
+      closed_use = @use(handle)
+    }
     :close(wrapper) => @objects.close(@wrapper(wrapper))
   }
 
@@ -94,7 +120,8 @@ fn Machine.go_to(edit self, to: Address) {
   loop {
     @drop(@liveness.dropped_before(@at))
     match @program.instructions[@at].operation {
-      :enter | :label | :keep(_) => {}
+      :enter | :label => {}
+      :keep(_) => @now.at = @at
       :pin(variable) => if @stack.read(variable) is :object(id) { @pinned.add(id) }
       else => return
     }
@@ -105,11 +132,18 @@ fn Machine.go_to(edit self, to: Address) {
 }
 
 fn Machine.drop(edit self, variables: [Variable]) {
-  for variable in variables { @stack.drop(variable) }
+  for variable in variables {
+    if @stack.drop(variable) is some(id) { @histories[id].last_held = @now }
+  }
 }
 
 fn Machine.assign(edit self, instruction: Instruction, value: Value) {
   if instruction.target is some(variable) { @stack.assign(variable, value) }
+}
+
+fn Machine.assign_new(edit self, instruction: Instruction, id: ObjectId) {
+  @histories.push(History { last_held: @now })
+  @assign(instruction, :object(id))
 }
 
 // Returns where the function begins.
@@ -132,7 +166,7 @@ fn Machine.use(self, handle: Handle) -> ClosedUse? {
     :open => none
     :closed_by_program => fail @fault("the program has already closed this resource")
     :cleaned_up(collected) => ClosedUse {
-      step: @steps_taken,
+      step: @now.step,
       used_at: @at,
       taken_at: handle.taken_at,
       opened_at: resource.opened_at,

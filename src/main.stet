@@ -2,6 +2,7 @@
 import cli
 import io
 import system
+import ./investigate { investigate }
 import ./liveness { Liveness }
 import ./machine { Fault }
 import ./parse { Mistake, parse_inputs, parse_program }
@@ -11,6 +12,7 @@ import ./report
 
 // Finds places where a wrapper's cleanup could close a resource that's still in use.
 type Command =
+  | check(program: cli.File, inputs: cli.File?)           // find failures, and demonstrate each
   | replay(program: cli.File, inputs: cli.File?, Timing)  // run one input with chosen collections
   | needs(program: cli.File)                              // list where each variable is last needed
 
@@ -59,6 +61,14 @@ fn read_inputs(named: cli.File?) -> List<Input> {
   parse_inputs(read_text(file)) catch Mistake(e) { fail mistake_in(file, e) }
 }
 
+fn run_check(subject: Subject, inputs: [Input]) -> Outcome {
+  findings = investigate(subject.program, inputs) catch fault { fail fault_in(subject, fault) }
+  Outcome {
+    output: report.checked(subject.program, findings),
+    has_failures: not findings.failures.is_empty(),
+  }
+}
+
 fn run_replay(subject: Subject, inputs: [Input], timing: Timing) -> Outcome {
   line = timing.input else inputs[0].line
   input = inputs.first_where(each => each.line == line)
@@ -86,6 +96,7 @@ fn run_needs(subject: Subject) -> Outcome {
 
 fn run(command: Command) -> u8 {
   outcome = match command {
+    :check(file, inputs) => run_check(read_subject(file), read_inputs(inputs))
     :replay(file, inputs, timing) => run_replay(read_subject(file), read_inputs(inputs), timing)
     :needs(file) => run_needs(read_subject(file))
   }

@@ -90,3 +90,20 @@ test "a replay that can't be carried out is refused" with scenarios {
     expect run_command("replay library inputs --collect-at 0").exit_code == 2
   })
 }
+
+test "check confirms a failure on the input that reaches it" with scenarios {
+  stdout = """
+    confirmed: line 3 uses data.txt after its cleanup
+      the wrapper is opened on line 7, and its handle is taken on line 2
+      it's last reachable on line 2 (step 5), and the use is step 6
+      replay: --input 2 --collect-at 6
+
+    1 confirmed, in 3 runs
+
+    """
+  with_tool(() => {
+    expect run_command("check library inputs") == CommandResult { exit_code: 1, stdout }
+    expect run_command("check library")
+      == trouble("library:8: on input 1, the input has no numbers left")
+  })
+}

@@ -1,11 +1,12 @@
 // Runs one input with collections at chosen steps.
+import ./lifetimes { Lifetimes }
 import ./liveness { Liveness }
 import ./machine { ClosedUse, Machine }
 import ./objects { Step }
 import ./program { Address, Input, Program }
 
 // It has the first closed use for each pair of a `use` and the `handle` that fed it.
-pub data Replay { steps: Size, closed_uses: List<ClosedUse> }
+pub data Replay { steps: Size, closed_uses: List<ClosedUse>, lifetimes: Lifetimes }
 
 pub fn replay(program: Program, liveness: Liveness, input: Input, collections: [Step]) -> Replay {
   var machine = Machine.new(program, liveness, input)
@@ -23,5 +24,5 @@ pub fn replay(program: Program, liveness: Liveness, input: Input, collections: [
     }
   }
 
-  Replay { steps: machine.steps_taken, closed_uses }
+  Replay { steps: machine.now.step, closed_uses, lifetimes: Lifetimes.new(machine) }
 }

@@ -1,5 +1,6 @@
 // Puts results into words.
 import printf
+import ./investigate { Failure, Findings }
 import ./liveness { Liveness }
 import ./machine { ClosedUse }
 import ./program { Program, Variable }
@@ -43,4 +44,24 @@ fn resource(program: Program, use: ClosedUse) -> Text {
   :open(name) =
     program.instructions[use.opened_at].operation else panic("only open makes a wrapper")
   printf.replace_control_chars(name)
+}
+
+pub fn checked(program: Program, findings: Findings) -> Text {
+  var out = ""
+  for failure in findings.failures { add_failure(edit out, program, failure) }
+  out.add("{findings.failures.size} confirmed, in {findings.runs.with_noun("run", "runs")}\n")
+  out
+}
+
+fn add_failure(edit out: Text, program: Program, failure: Failure) {
+  use = failure.use
+  end = failure.wrapper_end
+  out.add("""
+    confirmed: line {program.line(use.used_at)} uses {resource(program, use)} after its cleanup
+      the wrapper is opened on line {program.line(use.opened_at)}, and its handle is taken on line {program.line(use.taken_at)}
+      it's last reachable on line {program.line(end.at)} (step {end.step}), and the use is step {use.step}
+      replay: --input {failure.input_line} --collect-at {use.collected}
+
+
+    """)
 }

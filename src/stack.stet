@@ -54,7 +54,7 @@ pub fn Stack.assign(edit self, variable: Variable, value: Value) {
 }
 
 // Hides a variable from the collector, and returns the object that it was keeping alive, if any.
-pub fn Stack.drop(edit self, variable: Variable) -> ignorable ObjectId? {
+pub fn Stack.drop(edit self, variable: Variable) -> ObjectId? {
   index = try @slots[@slot_of(variable)].root_index.take()
   root = @roots.swap_remove(index)
   if index < @roots.size { @slots[@roots[index].slot].root_index = index }
