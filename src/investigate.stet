@@ -1,56 +1,97 @@
-// Finds the uses that a collection can break, and demonstrates each one.
+// Finds the uses that a collection can break, demonstrates each one, and mends them.
 //
 // An input is run once to record how long each wrapper lives. If a handle is used after its
-// wrapper's end, the input is run once more, with a collection just before each such use that
-// hasn't been demonstrated yet. So the number of runs doesn't depend on the program.
+// wrapper's end, the input is run again, with a collection just before each such use that hasn't
+// been demonstrated yet, and a third time with the keep-alive instructions added. So the number of
+// runs doesn't depend on the program.
+import ./keep_alive { KeepAlive, add_to_source, pin_for }
 import ./lifetimes { Lifetimes }
 import ./liveness { Liveness }
 import ./machine { ClosedUse, Instant, Machine }
+import ./objects { Handle, Step }
+import ./parse { parse_program }
 import ./program { Address, Input, Program }
 import ./replay { replay }
 
 // To see it again, replay the input with one collection, at the step `use.collected`.
-pub data Failure { input_line: Size, use: ClosedUse, wrapper_end: Instant }
+pub data Failure { input_line: Size, use: ClosedUse, wrapper_end: Instant, fix: KeepAlive }
 
-pub data Findings { failures: List<Failure>, runs: Size }
+pub data Findings {
+  failures: List<Failure>,
+  fixes: List<KeepAlive>,
+  fixed_source: Text,
+  runs: Size,
+}
 
-pub fn investigate(program: Program, inputs: [Input]) -> Findings {
+// A failure is reported once, however often it happens. But a shared `use` can fail for several
+// callers, each of which needs a fix of its own.
+data Cause { used_at: Address, taken_at: Address, fix: KeepAlive }
+
+// An input that can fail, and the collections that demonstrated its failures.
+data Demonstration { input: Input, collections: List<Step> }
+
+// The program has to be the one that the source parses to.
+pub fn investigate(source: Str, program: Program, inputs: [Input]) -> Findings {
   liveness = Liveness.new(program)
-  var failures = Map<(Address, Address), Failure>(), runs = 0
+  var found = Map<Cause, Failure>(), demonstrations = List<Demonstration>()
   for input in inputs {
-    recorded = replay(program, liveness, input, [])
-    runs += 1
-    if recorded.lifetimes.has_late_use {
-      demonstrate(program, liveness, input, recorded.lifetimes, edit failures)
-      runs += 1
+    lifetimes = replay(program, liveness, input, []).lifetimes
+    if lifetimes.has_late_use {
+      demonstrations.push(demonstrate(program, liveness, input, lifetimes, edit found))
     }
   }
 
-  Findings { failures: failures.values(), runs }
+  failures = found.values()
+  fixes = Set.of(failures.map(failure => failure.fix)).keys()
+  fixed_source = add_to_source(source, program, fixes)
+  if not is_mended(fixed_source, demonstrations) { panic("the proposed instructions didn't work") }
+  Findings { failures, fixes, fixed_source, runs: inputs.size + 2 * demonstrations.size }
 }
 
-// A failure is known by its `use` and the `handle` that fed it, however often it happens.
 fn demonstrate(
   program: Program,
   liveness: Liveness,
   input: Input,
   lifetimes: Lifetimes,
-  edit failures: Map<(Address, Address), Failure>,
-) {
-  var machine = Machine.new(program, liveness, input)
+  edit found: Map<Cause, Failure>,
+) -> Demonstration {
+  var machine = Machine.new(program, liveness, input), collections = List<Step>()
   while machine.is_running() {
     if machine.handle_about_to_be_used() is some(handle)
-        and lifetimes.is_dead_at(handle.wrapper, machine.next_step())
-        and not failures.has((machine.at, handle.taken_at)) {
-      if machine.objects.resource(handle.wrapper).state is :open { machine.collect() }
-      use = machine.step() else panic("a collection closes a dead wrapper's resource")
-      failures[(use.used_at, use.taken_at)] = Failure {
-        input_line: input.line,
-        use,
-        wrapper_end: lifetimes.end_of(handle.wrapper),
+        and lifetimes.is_dead_at(handle.wrapper, machine.next_step()) {
+      fix = propose(program, machine, handle)
+      cause = Cause { used_at: machine.at, taken_at: handle.taken_at, fix }
+      if not found.has(cause) {
+        if machine.objects.resource(handle.wrapper).state is :open {
+          collections.push(machine.next_step())
+          machine.collect()
+        }
+
+        use = machine.step() else panic("a collection closes a dead wrapper's resource")
+        wrapper_end = lifetimes.end_of(handle.wrapper)
+        found[cause] = Failure { input_line: input.line, use, wrapper_end, fix }
+        continue
       }
-    } else {
-      _ = machine.step()
     }
+
+    _ = machine.step()
   }
+
+  Demonstration { input, collections }
+}
+
+fn propose(program: Program, machine: Machine, handle: Handle) -> KeepAlive {
+  machine.keep_for(handle.wrapper) else pin_for(program, handle.taken_at)
+}
+
+// Repeats each demonstration on the text that the user will get. Beyond passing those, it mustn't
+// fail for a collection at any other moment.
+fn is_mended(fixed_source: Str, demonstrations: [Demonstration]) -> Bool {
+  if demonstrations.is_empty() { return true }
+  program = parse_program(fixed_source) catch _ { return false }
+  liveness = Liveness.new(program)
+  demonstrations.all(each => {
+    replayed = replay(program, liveness, each.input, each.collections) catch _ { return false }
+    replayed.closed_uses.is_empty() and not replayed.lifetimes.has_late_use
+  })
 }

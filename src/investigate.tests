@@ -1,5 +1,4 @@
 import ./model
-import ./parse { parse_program }
 import ./samples { sample }
 
 const seeds = 300
@@ -21,7 +20,7 @@ test "what's confirmed is exactly what fails if the model collects before every 
       expected.add_all(model.failures(each_sample.source, numbers, _ => true))
     }
 
-    findings = investigate(program, inputs_of(each_sample.inputs))
+    findings = investigate(each_sample.source, program, inputs_of(each_sample.inputs))
     expect Set.of(findings.failures.map(failure => lines_of(program, failure))) == expected
   }
 }
@@ -30,7 +29,11 @@ test "one collection shows each failure, whether it's the one given or the earli
   for seed in 0..seeds {
     each_sample = sample(seed)
     program = parse_program(each_sample.source)
-    for failure in investigate(program, inputs_of(each_sample.inputs)).failures {
+    for failure in investigate(
+      each_sample.source,
+      program,
+      inputs_of(each_sample.inputs),
+    ).failures {
       numbers = each_sample.inputs[failure.input_line - 1]
       first_chance = failure.wrapper_end.step + 1
       expect first_chance <= failure.use.collected <= failure.use.step
@@ -42,15 +45,64 @@ test "one collection shows each failure, whether it's the one given or the earli
   }
 }
 
+test "once it's fixed, the model can collect at every step and nothing fails" {
+  for seed in 0..seeds {
+    each_sample = sample(seed)
+    program = parse_program(each_sample.source)
+    fixed = investigate(each_sample.source, program, inputs_of(each_sample.inputs)).fixed_source
+    for numbers in each_sample.inputs {
+      expect model.failures(fixed, numbers, _ => true).is_empty()
+    }
+  }
+}
+
+// Takes the body of main, which begins on line 2 and has semicolons between its records.
+fn source_of(body: Str) -> Text { "func main\n{body.replace(";", "\n")}\nend" }
+
+fn findings_in(body: Str) -> Findings {
+  source = source_of(body)
+  investigate(source, parse_program(source), inputs_of([[]]))
+}
+
+// The records in brackets are left out, and are just what has to be proposed.
+fn is_proposed(body: Str) -> Bool {
+  broken = body.split(';').filter(record => not record.starts_with("[")).join(";")
+  findings_in(broken).fixed_source == source_of(body.replace("[", "").replace("]", ""))
+}
+
+test "a keep goes in the innermost function that has the wrapper" {
+  expect is_proposed("f = open a;call read f;end;func read g;h = handle g;use h;[keep g]")
+  expect is_proposed("f = open a;h = handle f;call raw h;[keep f];end;func raw h;use h")
+  expect is_proposed("f = open a;h = call fd f;use h;[keep f];end;func fd g;h = handle g;return h")
+  expect is_proposed("f = open a;g = copy f;h = handle g;g = copy 0;use h;[keep f]")
+}
+
+test "each caller of a shared use gets its own keep" {
+  helpers = "end;func fd g;h = handle g;return h;end;func raw h;use h"
+  first = "f = open a;h = call fd f;call raw h;[keep f]"
+  expect is_proposed("{first};g = open b;h = call fd g;call raw h;[keep g];{helpers}")
+}
+
+test "a wrapper that no variable holds any more is pinned" {
+  expect is_proposed("h = call fd;use h;end;func fd;f = open a;[pin f];h = handle f;return h")
+  expect is_proposed("f = open a;[pin f];f = handle f;use f")
+  expect is_proposed("f = open a;[pin f];h = handle f;f = call raw h;end;func raw h;use h")
+}
+
+test "a program isn't mended if a collection at another moment would still break it" {
+  demonstrations = [Demonstration { input: inputs_of([[]])[0], collections: [3] }]
+  expect not is_mended(source_of("f = open a;h = handle f;use h;use h"), demonstrations)
+  expect not is_mended(source_of("f = open a;h = handle f;use h;keep f;use h"), demonstrations)
+  expect is_mended(source_of("f = open a;h = handle f;use h;use h;keep f"), demonstrations)
+}
+
 test "the number of runs doesn't grow with the program or its failures" {
   count = each(1, 2000)
-  program = parse_program("func main\n{"f = open a\nh = handle f\nuse h\n".repeat(count)}end")
-  findings = investigate(program, inputs_of([[]]))
-  expect findings.failures.size == count and findings.runs == 2
+  findings = findings_in("f = open a;h = handle f;use h;".repeat(count))
+  expect findings.failures.size == count and findings.runs == 3
 }
 
 test "an input that's safe is run once" {
-  program = parse_program("func main\nf = open a\nh = handle f\nuse h\nkeep f\nend")
-  findings = investigate(program, inputs_of([[], []]))
-  expect findings.failures.is_empty() and findings.runs == 2
+  findings = findings_in("f = open a;h = handle f;use h;keep f")
+  expect findings.failures.is_empty() and findings.runs == 1
 }

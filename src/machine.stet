@@ -2,6 +2,7 @@
 //
 // A collection changes nothing but which resources are closed, and a run carries on after it has
 // used a closed one. So every run on the same input takes the same steps.
+import ./keep_alive { KeepAlive }
 import ./liveness { Liveness }
 import ./objects { Handle, ObjectId, Objects, Step, Value }
 import ./program { Address, Input, Instruction, Operand, Operator, Program, Variable }
@@ -61,6 +62,17 @@ pub fn Machine.next_step(self) -> Step { @now.step + 1 }
 pub fn Machine.handle_about_to_be_used(self) -> Handle? {
   :use(variable) = @program.instructions[@at].operation else return none
   if @stack.read(variable) is :handle(handle) { handle } else { none }
+}
+
+// Returns a keep that would have held this object through the next step, if a variable still has
+// it.
+pub fn Machine.keep_for(self, object: ObjectId) -> KeepAlive? {
+  // After `x = call …`, a `keep x` would keep the call's result instead.
+  holder = try @stack.find_holder(object, each => {
+    @program.instructions[each.waiting_at else @at].target != each.variable
+  })
+
+  :keep(holder.variable, holder.waiting_at else @at)
 }
 
 pub fn Machine.collect(edit self) {

@@ -2,7 +2,7 @@
 import cli
 import io
 import system
-import ./investigate { investigate }
+import ./investigate { Findings, investigate }
 import ./liveness { Liveness }
 import ./machine { Fault }
 import ./parse { Mistake, parse_inputs, parse_program }
@@ -12,9 +12,10 @@ import ./report
 
 // Finds places where a wrapper's cleanup could close a resource that's still in use.
 type Command =
-  | check(program: cli.File, inputs: cli.File?)           // find failures, and demonstrate each
+  | check(program: cli.File, inputs: cli.File?)  // find failures, and demonstrate each
+  | fix(program: cli.File, inputs: cli.File?)  // print the program with keep-alives added
   | replay(program: cli.File, inputs: cli.File?, Timing)  // run one input with chosen collections
-  | needs(program: cli.File)                              // list where each variable is last needed
+  | needs(program: cli.File)  // list where each variable is last needed
 
 data Timing {
   input: Positive?,            // the input on this line of INPUTS, and not the first
@@ -30,7 +31,7 @@ Timing is cli.Cli { input as "--input LINE", collect_at as "--collect-at STEP" }
 data Trouble { message: Text }
 
 // A program that has been read, and the name to give it in messages.
-data Subject { name: Text, program: Program }
+data Subject { name: Text, source: Text, program: Program }
 
 data Outcome { output: Text, has_failures: Bool = false }
 
@@ -51,8 +52,9 @@ fn read_text(file: cli.File) -> Text {
 }
 
 fn read_subject(file: cli.File) -> Subject {
-  program = parse_program(read_text(file)) catch Mistake(e) { fail mistake_in(file, e) }
-  Subject { name: "{file}", program }
+  source = read_text(file)
+  program = parse_program(source) catch Mistake(e) { fail mistake_in(file, e) }
+  Subject { name: "{file}", source, program }
 }
 
 // With no file, there's one input, which has no numbers.
@@ -61,12 +63,20 @@ fn read_inputs(named: cli.File?) -> List<Input> {
   parse_inputs(read_text(file)) catch Mistake(e) { fail mistake_in(file, e) }
 }
 
+fn findings_for(subject: Subject, inputs: [Input]) -> Findings {
+  investigate(subject.source, subject.program, inputs) catch fault { fail fault_in(subject, fault) }
+}
+
 fn run_check(subject: Subject, inputs: [Input]) -> Outcome {
-  findings = investigate(subject.program, inputs) catch fault { fail fault_in(subject, fault) }
+  findings = findings_for(subject, inputs)
   Outcome {
     output: report.checked(subject.program, findings),
     has_failures: not findings.failures.is_empty(),
   }
+}
+
+fn run_fix(subject: Subject, inputs: [Input]) -> Outcome {
+  Outcome { output: findings_for(subject, inputs).fixed_source }
 }
 
 fn run_replay(subject: Subject, inputs: [Input], timing: Timing) -> Outcome {
@@ -97,6 +107,7 @@ fn run_needs(subject: Subject) -> Outcome {
 fn run(command: Command) -> u8 {
   outcome = match command {
     :check(file, inputs) => run_check(read_subject(file), read_inputs(inputs))
+    :fix(file, inputs) => run_fix(read_subject(file), read_inputs(inputs))
     :replay(file, inputs, timing) => run_replay(read_subject(file), read_inputs(inputs), timing)
     :needs(file) => run_needs(read_subject(file))
   }

@@ -1,5 +1,5 @@
 // These tests run the real main on a simulated machine.
-import server/scenarios { CommandResult, run_command }
+import server/scenarios { CommandResult, run_command, write_file }
 
 const library = """
   func read file
@@ -97,13 +97,27 @@ test "check confirms a failure on the input that reaches it" with scenarios {
       the wrapper is opened on line 7, and its handle is taken on line 2
       it's last reachable on line 2 (step 5), and the use is step 6
       replay: --input 2 --collect-at 6
+      fix: add `keep file` after line 3
 
-    1 confirmed, in 3 runs
+    with 1 keep-alive instruction added, every replay passes
+    1 confirmed, in 4 runs
 
     """
   with_tool(() => {
     expect run_command("check library inputs") == CommandResult { exit_code: 1, stdout }
     expect run_command("check library")
       == trouble("library:8: on input 1, the input has no numbers left")
+  })
+}
+
+test "fix prints a program that passes the same replay" with scenarios {
+  with_tool(() => {
+    fixed = library.replace("  use fd\n", "  use fd\n  keep file\n")
+    expect run_command("fix library inputs") == CommandResult { stdout: fixed }
+    write_file("fixed", fixed)
+    expect run_command("replay fixed inputs --input 2 --collect-at 6")
+      == CommandResult { stdout: "passed after 8 steps\n" }
+    expect run_command("check fixed inputs") == CommandResult { stdout: "0 confirmed, in 2 runs\n" }
+    expect run_command("fix fixed inputs") == CommandResult { stdout: fixed }
   })
 }

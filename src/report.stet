@@ -1,6 +1,7 @@
 // Puts results into words.
 import printf
 import ./investigate { Failure, Findings }
+import ./keep_alive { KeepAlive }
 import ./liveness { Liveness }
 import ./machine { ClosedUse }
 import ./program { Program, Variable }
@@ -49,6 +50,11 @@ fn resource(program: Program, use: ClosedUse) -> Text {
 pub fn checked(program: Program, findings: Findings) -> Text {
   var out = ""
   for failure in findings.failures { add_failure(edit out, program, failure) }
+  if not findings.fixes.is_empty() {
+    added = findings.fixes.size.with_noun("keep-alive instruction", "keep-alive instructions")
+    out.add("with {added} added, every replay passes\n")
+  }
+
   out.add("{findings.failures.size} confirmed, in {findings.runs.with_noun("run", "runs")}\n")
   out
 }
@@ -61,7 +67,15 @@ fn add_failure(edit out: Text, program: Program, failure: Failure) {
       the wrapper is opened on line {program.line(use.opened_at)}, and its handle is taken on line {program.line(use.taken_at)}
       it's last reachable on line {program.line(end.at)} (step {end.step}), and the use is step {use.step}
       replay: --input {failure.input_line} --collect-at {use.collected}
+      fix: {advice(program, failure.fix)}
 
 
     """)
+}
+
+fn advice(program: Program, fix: KeepAlive) -> Text {
+  match fix {
+    :keep(_, at) => "add `{fix.record(program)}` after line {program.line(at)}"
+    :pin(_, at) => "add `{fix.record(program)}` before line {program.line(at)}, which leaves it open until the program ends"
+  }
 }

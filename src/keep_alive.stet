@@ -1,0 +1,52 @@
+// The instructions that we propose, and how they're added to a program's text.
+import ./program { Address, Program, Variable }
+
+// A keep goes after the `use`, or the call that leads to it. A pin goes before the `handle`, and
+// mends every handle that's taken there.
+pub type KeepAlive = keep(Variable, after: Address) | pin(Variable, before: Address)
+
+pub fn pin_for(program: Program, taken_at: Address) -> KeepAlive {
+  :handle(wrapper) =
+    program.instructions[taken_at].operation else panic("only `handle` makes a handle")
+  :pin(wrapper, taken_at)
+}
+
+pub fn KeepAlive.record(self, program: Program) -> Text {
+  match self {
+    :keep(variable, _) => "keep {program.variable_names[variable]}"
+    :pin(variable, _) => "pin {program.variable_names[variable]}"
+  }
+}
+
+// Returns the source with the instructions added, each on a line that's indented and ended like
+// the one it goes beside. Nothing else changes.
+pub fn add_to_source(source: Str, program: Program, additions: [KeepAlive]) -> Text {
+  var before = Map<Size, List<Text>>(), after = Map<Size, List<Text>>()
+  for addition in additions {
+    match addition {
+      :keep(_, at) => after.get_or_insert(program.line(at), []).push(addition.record(program))
+      :pin(_, at) => before.get_or_insert(program.line(at), []).push(addition.record(program))
+    }
+  }
+
+  var out = "", number = 0
+  for line in source.split('\n') {
+    number += 1
+    if number > 1 { out.push('\n') }
+    if before.get(number) is some(records) {
+      for record in records { out.add("{styled_like(line, record)}\n") }
+    }
+
+    out.add(line)
+    if after.get(number) is some(records) {
+      for record in records { out.add("\n{styled_like(line, record)}") }
+    }
+  }
+
+  out
+}
+
+fn styled_like(line: Str, record: Str) -> Text {
+  indent = line[..line.size - line.trim_start().size]
+  "{indent}{record}{if line.ends_with("\r") { "\r" } else { "" }}"
+}
