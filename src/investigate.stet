@@ -8,10 +8,11 @@ import ./keep_alive { KeepAlive, add_to_source, pin_for }
 import ./lifetimes { Lifetimes }
 import ./liveness { Liveness }
 import ./machine { ClosedUse, Instant, Machine }
-import ./objects { Handle, Step }
+import ./objects { Step }
+import ./owners { Owners }
 import ./parse { parse_program }
 import ./program { Address, Input, Program }
-import ./replay { replay }
+import ./replay { Replay, replay }
 
 // To see it again, replay the input with one collection, at the step `use.collected`.
 pub data Failure { input_line: Size, use: ClosedUse, wrapper_end: Instant, fix: KeepAlive }
@@ -35,9 +36,10 @@ pub fn investigate(source: Str, program: Program, inputs: [Input]) -> Findings {
   liveness = Liveness.new(program)
   var found = Map<Cause, Failure>(), demonstrations = List<Demonstration>()
   for input in inputs {
-    lifetimes = replay(program, liveness, input, []).lifetimes
+    Replay { lifetimes, objects, .. } = replay(program, liveness, input, [])
     if lifetimes.has_late_use {
-      demonstrations.push(demonstrate(program, liveness, input, lifetimes, edit found))
+      owners = Owners.new(objects.all)
+      demonstrations.push(demonstrate(program, liveness, input, lifetimes, owners, edit found))
     }
   }
 
@@ -53,13 +55,14 @@ fn demonstrate(
   liveness: Liveness,
   input: Input,
   lifetimes: Lifetimes,
+  take owners: Owners,
   edit found: Map<Cause, Failure>,
 ) -> Demonstration {
   var machine = Machine.new(program, liveness, input), collections = List<Step>()
   while machine.is_running() {
     if machine.handle_about_to_be_used() is some(handle)
         and lifetimes.is_dead_at(handle.wrapper, machine.next_step()) {
-      fix = propose(program, machine, handle)
+      fix = owners.keep_for(machine, handle.wrapper) else pin_for(program, handle.taken_at)
       cause = Cause { used_at: machine.at, taken_at: handle.taken_at, fix }
       if not found.has(cause) {
         if machine.objects.resource(handle.wrapper).state is :open {
@@ -78,10 +81,6 @@ fn demonstrate(
   }
 
   Demonstration { input, collections }
-}
-
-fn propose(program: Program, machine: Machine, handle: Handle) -> KeepAlive {
-  machine.keep_for(handle.wrapper) else pin_for(program, handle.taken_at)
 }
 
 // Repeats each demonstration on the text that the user will get. Beyond passing those, it mustn't

@@ -83,6 +83,17 @@ test "each caller of a shared use gets its own keep" {
   expect is_proposed("{first};g = open b;h = call fd g;call raw h;[keep g];{helpers}")
 }
 
+test "keeping an object that leads to the wrapper will do" {
+  build = "o = new;p = new;f = open a;set o next p;set p next o;set p file f;f = copy 0;p = copy 0"
+  fd = "end;func fd o;p = get o next;f = get p file;h = handle f;return h"
+  expect is_proposed("{build};h = call fd o;use h;[keep o];{fd}")
+
+  // Once the link is cut, or the variable is reused, it won't.
+  pinned_fd = fd.replace("h = handle", "[pin f];h = handle")
+  expect is_proposed("{build};h = call fd o;set o next 0;use h;{pinned_fd}")
+  expect is_proposed("{build};h = call fd o;o = new;use h;{pinned_fd}")
+}
+
 test "a wrapper that no variable holds any more is pinned" {
   expect is_proposed("h = call fd;use h;end;func fd;f = open a;[pin f];h = handle f;return h")
   expect is_proposed("f = open a;[pin f];f = handle f;use f")

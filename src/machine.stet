@@ -55,6 +55,8 @@ pub fn Machine.new(program: Program, liveness: Liveness, input: Input) -> Machin
   machine
 }
 
+pub fn Machine.into_objects(take self) -> Objects { take @objects }
+
 pub fn Machine.is_running(self) -> Bool { not @stack.is_empty() }
 
 pub fn Machine.next_step(self) -> Step { @now.step + 1 }

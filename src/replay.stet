@@ -2,11 +2,16 @@
 import ./lifetimes { Lifetimes }
 import ./liveness { Liveness }
 import ./machine { ClosedUse, Machine }
-import ./objects { Step }
+import ./objects { Objects, Step }
 import ./program { Address, Input, Program }
 
 // It has the first closed use for each pair of a `use` and the `handle` that fed it.
-pub data Replay { steps: Size, closed_uses: List<ClosedUse>, lifetimes: Lifetimes }
+pub data Replay {
+  steps: Size,
+  closed_uses: List<ClosedUse>,
+  lifetimes: Lifetimes,
+  objects: Objects,
+}
 
 pub fn replay(program: Program, liveness: Liveness, input: Input, collections: [Step]) -> Replay {
   var machine = Machine.new(program, liveness, input)
@@ -24,5 +29,6 @@ pub fn replay(program: Program, liveness: Liveness, input: Input, collections: [
     }
   }
 
-  Replay { steps: machine.now.step, closed_uses, lifetimes: Lifetimes.new(machine) }
+  lifetimes = Lifetimes.new(machine)
+  Replay { steps: machine.now.step, closed_uses, lifetimes, objects: machine.into_objects() }
 }
