@@ -4,7 +4,7 @@
 // wrapper's end, the input is run again, with a collection just before each such use that hasn't
 // been demonstrated yet, and a third time with the keep-alive instructions added. So the number of
 // runs doesn't depend on the program.
-import ./keep_alive { KeepAlive, add_to_source, pin_for }
+import ./keep_alive { KeepAlive, add_to_source, merge, pin_for }
 import ./lifetimes { Lifetimes }
 import ./liveness { Liveness }
 import ./machine { ClosedUse, Instant, Machine }
@@ -43,7 +43,7 @@ pub fn investigate(source: Str, program: Program, inputs: [Input]) -> Findings {
     }
   }
 
-  failures = found.values()
+  failures = share_fixes(program, found.values())
   fixes = Set.of(failures.map(failure => failure.fix)).keys()
   fixed_source = add_to_source(source, program, fixes)
   if not is_mended(fixed_source, demonstrations) { panic("the proposed instructions didn't work") }
@@ -81,6 +81,31 @@ fn demonstrate(
   }
 
   Demonstration { input, collections }
+}
+
+// Drops each fix that another makes needless, and then the failures that have become alike.
+fn share_fixes(program: Program, take failures: List<Failure>) -> List<Failure> {
+  proposed = Set.of(failures.map(failure => failure.fix))
+  for edit failure in failures {
+    pin = pin_for(program, failure.use.taken_at)
+    if proposed.has(pin) { failure.fix = pin }
+  }
+
+  merged = merge(program, failures.map(failure => failure.fix))
+  for edit failure in failures {
+    failure.fix = merged.get(failure.fix) else panic("all were merged")
+  }
+
+  var causes = Set<Cause>()
+  failures.retain(failure => {
+    causes.add(Cause {
+      used_at: failure.use.used_at,
+      taken_at: failure.use.taken_at,
+      fix: failure.fix,
+    })
+  })
+
+  failures
 }
 
 // Repeats each demonstration on the text that the user will get. Beyond passing those, it mustn't

@@ -100,6 +100,22 @@ test "a wrapper that no variable holds any more is pinned" {
   expect is_proposed("f = open a;[pin f];h = handle f;f = call raw h;end;func raw h;use h")
 }
 
+test "one keep after the last use serves the earlier ones" {
+  expect is_proposed("f = open a;h = handle f;use h;use h;if 0 out;use h;[keep f];label out")
+
+  // It doesn't if the variable is reused, or the code between them doesn't run straight on.
+  expect is_proposed(
+    "f = open a;h = handle f;use h;[keep f];f = open b;h = handle f;use h;[keep f]"
+  )
+  late = "label late;use h;[keep f];return"
+  early = "label early;use h;[keep f];jump late"
+  expect is_proposed("f = open a;h = handle f;jump early;{late};{early}")
+}
+
+test "a pin serves every use of the handles that are taken there" {
+  expect is_proposed("f = open a;[pin f];h = handle f;use h;f = copy 0;use h")
+}
+
 test "a program isn't mended if a collection at another moment would still break it" {
   demonstrations = [Demonstration { input: inputs_of([[]])[0], collections: [3] }]
   expect not is_mended(source_of("f = open a;h = handle f;use h;use h"), demonstrations)

@@ -1,5 +1,6 @@
 // The instructions that we propose, and how they're added to a program's text.
 import ./program { Address, Program, Variable }
+import ./rows { Rows }
 
 // A keep goes after the `use`, or the call that leads to it. A pin goes before the `handle`, and
 // mends every handle that's taken there.
@@ -9,6 +10,31 @@ pub fn pin_for(program: Program, taken_at: Address) -> KeepAlive {
   :handle(wrapper) =
     program.instructions[taken_at].operation else panic("only `handle` makes a handle")
   :pin(wrapper, taken_at)
+}
+
+// Maps each proposal to the one that does its job, which is itself unless it's a keep and the code
+// runs straight on to a later keep of the same value. The later one makes the variable live there.
+pub fn merge(program: Program, proposals: [KeepAlive]) -> Map<KeepAlive, KeepAlive> {
+  var merged = Map<KeepAlive, KeepAlive>(), keeps = List<(Address, Variable)>()
+  for proposal in proposals {
+    match proposal {
+      :keep(variable, at) => keeps.push((at, variable))
+      :pin(_, _) => merged[proposal] = proposal
+    }
+  }
+
+  kept_after = Rows.new(program.instructions.size, keeps)
+  var last_keeps = Map<Variable, Address>()
+  for at, instruction in reverse program.instructions {
+    for variable in kept_after.row(at) {
+      merged[:keep(variable, at)] = :keep(variable, last_keeps.get_or_insert(variable, at))
+    }
+
+    if instruction.target is some(variable) { last_keeps.swap_remove(variable) }
+    if instruction.operation is :jump(_) | :leave(_) { last_keeps = Map() }
+  }
+
+  merged
 }
 
 pub fn KeepAlive.record(self, program: Program) -> Text {
