@@ -59,6 +59,10 @@ pub data Input { line: Size, numbers: List<Int> }
 
 pub fn Program.line(self, at: Address) -> Size { @instructions[at].line }
 
+pub fn Program.function_of(self, at: Address) -> FunctionId {
+  @functions.partition_point(function => function.entry <= at) - 1
+}
+
 pub fn Operand.if_variable(self, visit: fn(Variable)) {
   if self is :variable(variable) { visit(variable) }
 }

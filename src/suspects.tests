@@ -1,0 +1,59 @@
+import ./model
+import ./parse { parse_program }
+import ./samples { sample }
+
+// Returns the lines where each suspect handle is taken and exposed.
+fn suspects_in(source: Str) -> List<(Int, Int)> {
+  program = parse_program(source)
+  find_suspects(program, Liveness.new(program))
+    .map(each => (Int(program.line(each.taken_at)), Int(program.line(each.exposed_at))))
+}
+
+// Takes what follows the taking of h from f, on line 3. It has semicolons between its records.
+fn exposed_line(rest: Str) -> Int? {
+  source = "func main;f = open a;h = handle f;{rest};end".replace(";", "\n")
+  suspects_in(source).first_where(pair => pair.0 == 3)?.1
+}
+
+test "a use is suspect unless the wrapper's variable is needed after it" {
+  expect exposed_line("use h") == 4
+  expect exposed_line("use h;keep f;use h") == 6
+  expect exposed_line("f = open b;use h;keep f") == 5
+  expect exposed_line("if 1 other;keep f;return;label other;use h") == 8
+  expect exposed_line("label again;use h;if 1 again;close f") is none
+  expect exposed_line("keep h") is none
+}
+
+test "a handle is followed through copies, and no further than its variable holds it" {
+  expect exposed_line("g = copy h;use g") == 5
+  expect exposed_line("g = copy h;use g;keep f") is none
+  expect exposed_line("g = open b;h = handle g;use h;keep g") is none
+}
+
+test "a call is safe if the caller keeps the wrapper, and the handle doesn't get out" {
+  expect exposed_line("call raw h;end;func raw x;use x") == 4
+  expect exposed_line("call raw h;keep f;end;func raw x;use x") is none
+  expect exposed_line("call ignore h;end;func ignore x") is none
+  expect exposed_line("g = call same h;keep f;use g;end;func same x;return x") == 4
+}
+
+test "a stored or returned handle is suspect only if something may use it" {
+  expect exposed_line("o = new;set o fd h;g = get o fd;use g") == 5
+  expect exposed_line("o = new;set o fd h;g = get o other;use g") is none
+  expect exposed_line("return h;end;func caller;g = call main;use g") == 4
+  expect exposed_line("return h") is none
+}
+
+test "a handle from a wrapper that was just pinned isn't suspect" {
+  expect suspects_in("func main\nf = open a\npin f\nh = handle f\nuse h\nend") == []
+}
+
+test "every handle that fails in the model is a suspect" {
+  for seed in 0..500 {
+    each_sample = sample(seed)
+    suspected = suspects_in(each_sample.source).map(pair => pair.0)
+    for (_, taken_on) in model.failures(each_sample.source, each_sample.inputs[0], _ => true) {
+      expect suspected.has(taken_on)
+    }
+  }
+}
