@@ -13,12 +13,14 @@ import ./owners { Owners }
 import ./parse { parse_program }
 import ./program { Address, Input, Program }
 import ./replay { Replay, replay }
+import ./suspects { Suspect, find_suspects }
 
 // To see it again, replay the input with one collection, at the step `use.collected`.
 pub data Failure { input_line: Size, use: ClosedUse, wrapper_end: Instant, fix: KeepAlive }
 
 pub data Findings {
   failures: List<Failure>,
+  unconfirmed: List<Suspect>,  // No input made these fail, so they get no fixes.
   fixes: List<KeepAlive>,
   fixed_source: Text,
   runs: Size,
@@ -47,7 +49,16 @@ pub fn investigate(source: Str, program: Program, inputs: [Input]) -> Findings {
   fixes = Set.of(failures.map(failure => failure.fix)).keys()
   fixed_source = add_to_source(source, program, fixes)
   if not is_mended(fixed_source, demonstrations) { panic("the proposed instructions didn't work") }
-  Findings { failures, fixes, fixed_source, runs: inputs.size + 2 * demonstrations.size }
+
+  confirmed = Set.of(failures.map(failure => failure.use.taken_at))
+  unconfirmed = find_suspects(program, liveness).filter(each => not confirmed.has(each.taken_at))
+  Findings {
+    failures,
+    unconfirmed,
+    fixes,
+    fixed_source,
+    runs: inputs.size + 2 * demonstrations.size,
+  }
 }
 
 fn demonstrate(

@@ -100,7 +100,7 @@ test "check confirms a failure on the input that reaches it" with scenarios {
       fix: add `keep file` after line 3
 
     with 1 keep-alive instruction added, every replay passes
-    1 confirmed, in 4 runs
+    1 confirmed and 0 unconfirmed, in 4 runs
 
     """
   with_tool(() => {
@@ -117,7 +117,33 @@ test "fix prints a program that passes the same replay" with scenarios {
     write_file("fixed", fixed)
     expect run_command("replay fixed inputs --input 2 --collect-at 6")
       == CommandResult { stdout: "passed after 8 steps\n" }
-    expect run_command("check fixed inputs") == CommandResult { stdout: "0 confirmed, in 2 runs\n" }
+    expect run_command("check fixed inputs")
+      == CommandResult { stdout: "0 confirmed and 0 unconfirmed, in 2 runs\n" }
     expect run_command("fix fixed inputs") == CommandResult { stdout: fixed }
+  })
+}
+
+const unconfirmed = """
+  unconfirmed: the handle taken on line 2 may outlive file
+    it's used at line 3, but no input made it fail
+
+  0 confirmed and 1 unconfirmed, in 1 run
+
+  """
+
+test "a suspect that no input reaches isn't confirmed, or fixed" with scenarios {
+  with_tool(() => {
+    write_file("idle", "0")
+    expect run_command("check library idle") == CommandResult { stdout: unconfirmed }
+    expect run_command("fix library idle") == CommandResult { stdout: library }
+  })
+}
+
+test "a suspect whose wrapper a live object holds isn't confirmed" with scenarios {
+  with_tool(() => {
+    pooled = "  pool = new\n  set pool file file\n  call read file\n  keep pool\n"
+    write_file("pooled", library.replace("  call read file\n", pooled))
+    write_file("busy", "1")
+    expect run_command("check pooled busy") == CommandResult { stdout: unconfirmed }
   })
 }

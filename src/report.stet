@@ -6,6 +6,7 @@ import ./liveness { Liveness }
 import ./machine { ClosedUse }
 import ./program { Program, Variable }
 import ./replay { Replay }
+import ./suspects { Suspect }
 
 // Lists each line where variables stop being needed.
 pub fn last_needs(program: Program, liveness: Liveness) -> Text {
@@ -50,12 +51,14 @@ fn resource(program: Program, use: ClosedUse) -> Text {
 pub fn checked(program: Program, findings: Findings) -> Text {
   var out = ""
   for failure in findings.failures { add_failure(edit out, program, failure) }
+  for suspect in findings.unconfirmed { add_suspect(edit out, program, suspect) }
   if not findings.fixes.is_empty() {
     added = findings.fixes.size.with_noun("keep-alive instruction", "keep-alive instructions")
     out.add("with {added} added, every replay passes\n")
   }
 
-  out.add("{findings.failures.size} confirmed, in {findings.runs.with_noun("run", "runs")}\n")
+  out.add("{findings.failures.size} confirmed and {findings.unconfirmed.size} unconfirmed, ")
+  out.add("in {findings.runs.with_noun("run", "runs")}\n")
   out
 }
 
@@ -78,4 +81,21 @@ fn advice(program: Program, fix: KeepAlive) -> Text {
     :keep(_, at) => "add `{fix.record(program)}` after line {program.line(at)}"
     :pin(_, at) => "add `{fix.record(program)}` before line {program.line(at)}, which leaves it open until the program ends"
   }
+}
+
+fn add_suspect(edit out: Text, program: Program, suspect: Suspect) {
+  wrapper = program.variable_names[suspect.wrapper]
+  exposure = match program.instructions[suspect.exposed_at].operation {
+    :use(_) => "used"
+    :call(_, _) => "passed on"
+    :set(_, _, _) => "stored"
+    :leave(_) => "returned"
+    else => panic("nothing else exposes a handle")
+  }
+
+  out.add("unconfirmed: the handle taken on line {program.line(suspect.taken_at)} ")
+  out.add("may outlive {wrapper}\n")
+  out.add(
+    "  it's {exposure} at line {program.line(suspect.exposed_at)}, but no input made it fail\n\n"
+  )
 }
