@@ -1,0 +1,84 @@
+#!/usr/bin/env python3
+# Runs the built program, $PROGRAM, on long programs and long runs. For each, it checks the counts
+# of failures and runs, and that the fixed program has no failures left.
+import os
+import subprocess
+import time
+
+
+def repeat(count, records):
+    return ";".join(records.format(i=i) for i in range(count))
+
+
+def loop(name, count, records):
+    return f"n = copy {count};label {name};{records};n = sub n 1;if n {name}"
+
+
+def toosoon(command, path):
+    arguments = [os.environ["PROGRAM"], command, path]
+    return subprocess.run(arguments, capture_output=True, text=True, timeout=300)
+
+
+def expect_failures(name, count, body):
+    with open(name, "w") as file:
+        file.write(f"func main;{body};end;".replace(";", "\n"))
+
+    start = time.monotonic()
+    checked = toosoon("check", name)
+    print(f"{name}: {time.monotonic() - start:.2f} s", flush=True)
+    assert checked.returncode == 1, checked.stderr
+    summary = checked.stdout.splitlines()[-1]
+    assert summary == f"{count} confirmed and 0 unconfirmed, in 3 runs", summary
+
+    with open("fixed", "w") as file:
+        file.write(toosoon("fix", name).stdout)
+    assert toosoon("check", "fixed").returncode == 0
+
+
+many = 100_000
+
+expect_failures(
+    "branches",
+    many,
+    repeat(many, "f{i} = open a;h{i} = handle f{i};if 0 l{i};use h{i};label l{i}"),
+)
+
+expect_failures(
+    "all-live-at-once",
+    many // 4,
+    ";".join(
+        repeat(many // 4, part) for part in ["f{i} = open a", "h{i} = handle f{i}", "use h{i}"]
+    ),
+)
+
+expect_failures(
+    "functions",
+    many,
+    repeat(many, "f = open a;call read{i} f")
+    + ";"
+    + repeat(many, "end;func read{i} f;h = handle f;use h"),
+)
+
+expect_failures(
+    "one-handle", many, "f = open a;h = handle f;" + repeat(many, "if 0 l{i};use h;label l{i}")
+)
+
+expect_failures("long-run", 1, loop("again", 10 * many, "f = open a;h = handle f;use h"))
+
+# Only the head of a long list leads to the wrappers, and their handles are in a second list.
+# The last wrapper is also still in f, so the one `use` fails in two ways, with a keep for each.
+link = "node = new;set node next {0};set node item {1};{0} = copy node"
+expect_failures(
+    "deep-owners",
+    2,
+    loop("build", many, f"f = open a;h = handle f;{link.format('fs', 'f')};{link.format('hs', 'h')}")
+    + ";"
+    + loop("drain", many, "h = get hs item;use h;hs = get hs next"),
+)
+
+expect_failures(
+    "deep-calls",
+    1,
+    f"f = open a;h = handle f;call down h {10 * many};end;"
+    "func down h n;use h;n = sub n 1;if n deeper;return;label deeper;call down h n",
+)
