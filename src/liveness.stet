@@ -94,7 +94,9 @@ fn is_later(a: Address, b: Address) -> Bool { a > b }
 // Taking the latest instruction first settles code without loops in a single sweep.
 fn Solver.spread_backward(edit self) {
   var pending = Heap.of(copy @touched, is_later)
-  while pending.pop(is_later) is some(at) {
+  var next = pending.pop(is_later)
+  while next is some(at) {
+    next = none
     live = @masks[at].live
     for previous in @predecessors.row(at) {
       edit masks = @masks[previous]
@@ -102,8 +104,12 @@ fn Solver.spread_backward(edit self) {
       if gained == 0 { continue }
       if masks == Masks {} { @touched.push(previous) }
       masks.live |= gained
-      pending.push(previous, is_later)
+
+      // Most code is straight, and going up it directly is much quicker than using the heap.
+      if previous == at - 1 { next = previous } else { pending.push(previous, is_later) }
     }
+
+    if next is none { next = pending.pop(is_later) }
   }
 }
 
