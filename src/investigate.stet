@@ -8,7 +8,6 @@ import ./keep_alive { KeepAlive, add_to_source, merge, pin_for }
 import ./lifetimes { Lifetimes }
 import ./liveness { Liveness }
 import ./machine { ClosedUse, Instant, Machine }
-import ./objects { Step }
 import ./owners { Owners }
 import ./parse { parse_program }
 import ./program { Address, Input, Program }
@@ -31,7 +30,7 @@ pub data Findings {
 data Cause { used_at: Address, taken_at: Address, fix: KeepAlive }
 
 // An input that can fail, and the collections that demonstrated its failures.
-data Demonstration { input: Input, collections: List<Step> }
+data Demonstration { input: Input, collections: List<Int> }
 
 // The program has to be the one that the source parses to.
 pub fn investigate(source: Str, program: Program, inputs: [Input]) -> Findings {
@@ -69,7 +68,7 @@ fn demonstrate(
   take owners: Owners,
   edit found: Map<Cause, Failure>,
 ) -> Demonstration {
-  var machine = Machine.new(program, liveness, input), collections = List<Step>()
+  var machine = Machine.new(program, liveness, input), collections = List<Int>()
   while machine.is_running() {
     if machine.handle_about_to_be_used() is some(handle)
         and lifetimes.is_dead_at(handle.wrapper, machine.next_step()) {

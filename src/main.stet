@@ -22,7 +22,7 @@ data Timing {
   collect_at: List<Positive>,  // collect just before this step
 }
 
-type Positive = Size where it >= 1
+type Positive = Int where it >= 1
 
 Command is cli.Cli
 Timing is cli.Cli { input as "--input LINE", collect_at as "--collect-at STEP" }
@@ -84,7 +84,7 @@ fn run_replay(subject: Subject, inputs: [Input], timing: Timing) -> Outcome {
   input = inputs.first_where(each => each.line == line)
     else fail Trouble { message: "there's no input on line {line}" }
   program = subject.program
-  collections = timing.collect_at.map(step => Size(step))
+  collections = timing.collect_at.map(step => Int(step))
   replayed = replay.replay(program, Liveness.new(program), input, collections) catch fault {
     fail fault_in(subject, fault)
   }

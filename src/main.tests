@@ -87,6 +87,7 @@ test "a replay that can't be carried out is refused" with scenarios {
     expect run_command("replay library inputs --input 3") == trouble("there's no input on line 3")
     expect run_command("replay library inputs --collect-at 5")
       == trouble("there's no step 5, as the run ends at step 4")
+    expect run_command("replay library inputs --collect-at {Int.max_value()}").exit_code == 2
     expect run_command("replay library inputs --collect-at 0").exit_code == 2
   })
 }

@@ -2,7 +2,7 @@
 import ./lifetimes { Lifetimes }
 import ./liveness { Liveness }
 import ./machine { ClosedUse, Machine }
-import ./objects { Objects, Step }
+import ./objects { Objects }
 import ./program { Address, Input, Program }
 
 // It has the first closed use for each pair of a `use` and the `handle` that fed it.
@@ -13,7 +13,7 @@ pub data Replay {
   objects: Objects,
 }
 
-pub fn replay(program: Program, liveness: Liveness, input: Input, collections: [Step]) -> Replay {
+pub fn replay(program: Program, liveness: Liveness, input: Input, collections: [Int]) -> Replay {
   var machine = Machine.new(program, liveness, input)
   var due = collections.sorted_by(step => -step)
   var closed_uses = List<ClosedUse>(), seen = Set<(Address, Address)>()

@@ -10,7 +10,7 @@ test "a replay uses closed resources just where the model does" {
     liveness = Liveness.new(program)
     input = Input { line: 1, numbers: each_sample.inputs[0] }
     period = 1 + seed % 5
-    var collections = List<Step>()
+    var collections = List<Int>()
     for step in period..=replay(program, liveness, input, []).steps by period {
       collections.push(step)
     }
