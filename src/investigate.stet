@@ -34,9 +34,15 @@ data Demonstration { input: Input, collections: List<Int> }
 
 // The program has to be the one that the source parses to.
 pub fn investigate(source: Str, program: Program, inputs: [Input]) -> Findings {
+  // However long the program is, there are at most three runs for each input.
+  claim Machine.new.calls.size <= 3 * inputs.size
+  claim if succeeds { result.runs == Machine.new.calls.size }
+
   liveness = Liveness.new(program)
   var found = Map<Cause, Failure>(), demonstrations = List<Demonstration>()
-  for input in inputs {
+  for done, input in inputs {
+    invariant demonstrations.size <= done and Machine.new.calls.size == done + demonstrations.size
+
     Replay { lifetimes, objects, .. } = replay(program, liveness, input, [])
     if lifetimes.has_late_use {
       owners = Owners.new(objects.all)
@@ -68,6 +74,8 @@ fn demonstrate(
   take owners: Owners,
   edit found: Map<Cause, Failure>,
 ) -> Demonstration {
+  claim Machine.new.calls.size == 1
+
   var machine = Machine.new(program, liveness, input), collections = List<Int>()
   while machine.is_running() {
     if machine.handle_about_to_be_used() is some(handle)
@@ -121,11 +129,18 @@ fn share_fixes(program: Program, take failures: List<Failure>) -> List<Failure> 
 // Repeats each demonstration on the text that the user will get. Beyond passing those, it mustn't
 // fail for a collection at any other moment.
 fn is_mended(fixed_source: Str, demonstrations: [Demonstration]) -> Bool {
+  claim Machine.new.calls.size <= demonstrations.size
+  claim if result { Machine.new.calls.size == demonstrations.size }
+
   if demonstrations.is_empty() { return true }
   program = parse_program(fixed_source) catch _ { return false }
   liveness = Liveness.new(program)
-  demonstrations.all(each => {
+  for done, each in demonstrations {
+    invariant Machine.new.calls.size == done
+
     replayed = replay(program, liveness, each.input, each.collections) catch _ { return false }
-    replayed.closed_uses.is_empty() and not replayed.lifetimes.has_late_use
-  })
+    if not replayed.closed_uses.is_empty() or replayed.lifetimes.has_late_use { return false }
+  }
+
+  true
 }

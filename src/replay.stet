@@ -14,6 +14,8 @@ pub data Replay {
 }
 
 pub fn replay(program: Program, liveness: Liveness, input: Input, collections: [Int]) -> Replay {
+  claim Machine.new.calls.size == 1
+
   var machine = Machine.new(program, liveness, input)
   var due = collections.sorted_by(step => -step)
   var closed_uses = List<ClosedUse>(), seen = Set<(Address, Address)>()
