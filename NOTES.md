@@ -18,3 +18,22 @@ SPEC.md is a brief, so these were decided here. The owner may want otherwise.
 4. If a collection at any moment could make one of my inputs use a closed resource, I'm told.
 5. The replay that's given for a failure shows that failure, with one collection.
 6. A longer program, or one with more failures, doesn't take more reruns.
+
+## Other rules
+- A fault in the program, such as a value of the wrong kind, an overflow or an input that runs out,
+  stops the whole command with exit code 2. Nothing is reported for the other inputs.
+- There's no limit on a run's length, so a program that never ends keeps the command running.
+- A run carries on after it uses a closed resource, and a `use` gives no value, so a collection never
+  changes which steps are taken.
+- A failure is reported once for each `use`, `handle` and fix, on the first input that shows it.
+- A `keep` names the wrapper itself if it can, in the innermost call that holds it, and otherwise an
+  object that leads to it. A fix that a pin or a later keep in straight code covers is left out, but
+  the fixes aren't always the fewest possible.
+- Only confirmed failures get fixes, and those are only known to be enough for the given inputs.
+- A `handle` that has a confirmed failure isn't also listed as unconfirmed. Unconfirmed suspects don't
+  change the exit code.
+- `fix` prints the program, and never writes a file. It only adds lines.
+- `replay` lists only the first closed use for each `use` and `handle`, and refuses a step that the
+  run never reaches.
+- A variable that nothing in its function assigns is a mistake, and so is an inputs file that has no
+  inputs. Its blank lines and comments are skipped.

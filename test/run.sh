@@ -18,9 +18,19 @@ expect_text() {
   grep -qF -- "$2" "$1" || { echo "expected '$2' in $1, but got: $(cat "$1")"; exit 1; }
 }
 
-printf 'func main\n  f = open a\n  h = handle f\n  use h\nend\n' > early
-expect_exit 0 "$PROGRAM" needs early
-expect_text out 'line 3: last needs f'
+cp "$(dirname "$0")"/../examples/files.* .
+expect_exit 0 "$PROGRAM" needs files.prog
+expect_text out 'line 4: last needs file'
+
+expect_exit 1 "$PROGRAM" check files.prog files.inputs
+expect_text out 'confirmed: line 5 uses data.txt after its cleanup'
+expect_text out '1 confirmed and 1 unconfirmed, in 4 runs'
+
+# The replay that the report gives fails, until the program is fixed.
+timing=$(sed -n 's/^  replay: //p' out)
+expect_exit 1 "$PROGRAM" replay files.prog files.inputs $timing
+"$PROGRAM" fix files.prog files.inputs > fixed.prog
+expect_exit 0 "$PROGRAM" replay fixed.prog files.inputs $timing
 
 expect_exit 2 "$PROGRAM" needs missing
 expect_text err 'no such file or folder'

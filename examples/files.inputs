@@ -1,0 +1,3 @@
+# Whether to read the file.
+0
+1
