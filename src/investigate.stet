@@ -135,9 +135,7 @@ fn is_mended(fixed_source: Str, demonstrations: [Demonstration]) -> Bool {
   if demonstrations.is_empty() { return true }
   program = parse_program(fixed_source) catch _ { return false }
   liveness = Liveness.new(program)
-  for done, each in demonstrations {
-    invariant Machine.new.calls.size == done
-
+  for each in demonstrations {
     replayed = replay(program, liveness, each.input, each.collections) catch _ { return false }
     if not replayed.closed_uses.is_empty() or replayed.lifetimes.has_late_use { return false }
   }

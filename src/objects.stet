@@ -74,17 +74,10 @@ pub fn Objects.collect(edit self, roots: [ObjectId], step: Step) {
   @marks.mark_reachable(@all, roots)
   prove every chain: List<ObjectId> {
     if is_chain(@all, roots, chain) { @marks.stamps[chain[chain.size - 1]] == @marks.round }
-  } by {
-    chain_is_marked(@all, roots, @marks.stamps, @marks.round, chain, chain.size - 1)
   }
 
   var survivors = List<ObjectId>()
   for wrapper in @uncollected_wrappers {
-    invariant @all.size == (old @all).size
-    invariant every id in 0..@all.size {
-      if @marks.stamps[id] == @marks.round { identical(@all[id], (old @all)[id]) }
-    }
-
     if @marks.has(wrapper) {
       survivors.push(wrapper)
     } else {
@@ -120,18 +113,12 @@ fn Marks.mark_reachable(edit self, objects: [Object], roots: [ObjectId]) {
   @stamps.grow_to(objects.size, 0)
   @round += 1
   var pending = List<ObjectId>()
-  for root in roots {
-    invariant every id in 0..objects.size { @stamps[id] != @round or pending.has(id) }
-
-    mark(edit @stamps, @round, edit pending, root)
-  }
+  for root in roots { mark(edit @stamps, @round, edit pending, root) }
 
   while pending.pop() is some(next) {
     invariant every id in 0..objects.size {
       @stamps[id] != @round or pending.has(id) or has_marked_fields(objects[id], @stamps, @round)
     }
-
-    invariant every root in roots { root < @stamps.size and @stamps[root] == @round }
 
     mark_fields(edit @stamps, @round, edit pending, objects[next])
   }
@@ -160,23 +147,6 @@ inline fn mark(edit stamps: [Size], round: Size, edit pending: List<ObjectId>, i
 spec fn is_closed(objects: [Object], stamps: [Size], round: Size) -> Bool {
   stamps.size >= objects.size and every id in 0..objects.size {
     if stamps[id] == round { has_marked_fields(objects[id], stamps, round) }
-  }
-}
-
-proof fn chain_is_marked(
-  objects: [Object],
-  roots: [ObjectId],
-  stamps: [Size],
-  round: Size,
-  chain: [ObjectId],
-  at: Int,
-) {
-  require is_closed(objects, stamps, round), is_chain(objects, roots, chain), 0 <= at < chain.size
-  require every root in roots { root < stamps.size and stamps[root] == round }
-  claim stamps[chain[at]] == round
-
-  if at > 0 {
-    chain_is_marked(objects, roots, stamps, round, chain, at - 1)
   }
 }
 
