@@ -148,3 +148,186 @@ test "a suspect whose wrapper a live object holds isn't confirmed" with scenario
     expect run_command("check pooled busy") == CommandResult { stdout: unconfirmed }
   })
 }
+
+const two_files = """
+  func fd file
+    h = handle file
+    return h
+  end
+  func raw h
+    use h
+  end
+  func main
+    src = open in.txt
+    dst = open out.txt
+    a = call fd src
+    b = call fd dst
+    call raw a
+    call raw b
+  end
+
+  """
+
+test "two files that fail on the same lines each get their own replay" with scenarios {
+  stdout = """
+    confirmed: line 6 uses in.txt after its cleanup
+      the wrapper is opened on line 9, and its handle is taken on line 2
+      it's last reachable on line 2 (step 4), and the use is step 10
+      replay: --input 1 --collect-at 10
+      fix: add `keep src` after line 13
+
+    confirmed: line 6 uses out.txt after its cleanup
+      the wrapper is opened on line 10, and its handle is taken on line 2
+      it's last reachable on line 2 (step 7), and the use is step 13
+      replay: --input 1 --collect-at 13
+      fix: add `keep dst` after line 14
+
+    with 2 keep-alive instructions added, every replay passes
+    2 confirmed and 0 unconfirmed, in 3 runs
+
+    """
+  with_tool(() => {
+    write_file("two.prog", two_files)
+    expect run_command("check two.prog") == CommandResult { exit_code: 1, stdout }
+  })
+}
+
+test "the second file's replay shows that file, until it's kept alive" with scenarios {
+  stdout = """
+    step 13: line 6 uses out.txt, which the collection at step 13 closed
+    failed after 15 steps
+
+    """
+  fixed =
+    two_files.replace("raw a\n", "raw a\n  keep src\n").replace("raw b\n", "raw b\n  keep dst\n")
+  with_tool(() => {
+    write_file("two.prog", two_files)
+    expect run_command("replay two.prog --input 1 --collect-at 13")
+      == CommandResult { exit_code: 1, stdout }
+    write_file("fixed.prog", fixed)
+    expect run_command("replay fixed.prog --input 1 --collect-at 13")
+      == CommandResult { stdout: "passed after 15 steps\n" }
+  })
+}
+
+test "two uses of one resource each get their own replay" with scenarios {
+  source = """
+    func main
+      f = open log.txt
+      h = handle f
+      use h
+      use h
+    end
+
+    """
+  stdout = """
+    confirmed: line 4 uses log.txt after its cleanup
+      the wrapper is opened on line 2, and its handle is taken on line 3
+      it's last reachable on line 3 (step 2), and the use is step 3
+      replay: --input 1 --collect-at 3
+      fix: add `keep f` after line 5
+
+    confirmed: line 5 uses log.txt after its cleanup
+      the wrapper is opened on line 2, and its handle is taken on line 3
+      it's last reachable on line 3 (step 2), and the use is step 4
+      replay: --input 1 --collect-at 4
+      fix: add `keep f` after line 5
+
+    with 1 keep-alive instruction added, every replay passes
+    2 confirmed and 0 unconfirmed, in 3 runs
+
+    """
+  with_tool(() => {
+    write_file("twice.prog", source)
+    expect run_command("check twice.prog") == CommandResult { exit_code: 1, stdout }
+  })
+}
+
+test "two resources with the same name each get their own replay" with scenarios {
+  source = """
+    func make
+      w = open sock
+      return w
+    end
+    func fd w
+      h = handle w
+      return h
+    end
+    func raw h
+      use h
+    end
+    func main
+      x = call make
+      y = call make
+      a = call fd x
+      b = call fd y
+      call raw a
+      call raw b
+    end
+
+    """
+  stdout = """
+    confirmed: line 10 uses sock after its cleanup
+      the wrapper is opened on line 2, and its handle is taken on line 6
+      it's last reachable on line 6 (step 8), and the use is step 14
+      replay: --input 1 --collect-at 14
+      fix: add `keep x` after line 17
+
+    confirmed: line 10 uses sock after its cleanup
+      the wrapper is opened on line 2, and its handle is taken on line 6
+      it's last reachable on line 6 (step 11), and the use is step 17
+      replay: --input 1 --collect-at 17
+      fix: add `keep y` after line 18
+
+    with 2 keep-alive instructions added, every replay passes
+    2 confirmed and 0 unconfirmed, in 3 runs
+
+    """
+  with_tool(() => {
+    write_file("same.prog", source)
+    expect run_command("check same.prog") == CommandResult { exit_code: 1, stdout }
+  })
+}
+
+test "one use that fails for two callers gets a replay for each" with scenarios {
+  source = """
+    func raw h
+      use h
+    end
+    func main
+      go = input
+      if go work
+      return
+      label work
+      f = open dev
+      h = handle f
+      call raw h
+      jump later
+      label later
+      call raw h
+    end
+
+    """
+  stdout = """
+    confirmed: line 2 uses dev after its cleanup
+      the wrapper is opened on line 9, and its handle is taken on line 10
+      it's last reachable on line 10 (step 4), and the use is step 6
+      replay: --input 3 --collect-at 6
+      fix: add `keep f` after line 11
+
+    confirmed: line 2 uses dev after its cleanup
+      the wrapper is opened on line 9, and its handle is taken on line 10
+      it's last reachable on line 10 (step 4), and the use is step 10
+      replay: --input 3 --collect-at 10
+      fix: add `keep f` after line 14
+
+    with 2 keep-alive instructions added, every replay passes
+    2 confirmed and 0 unconfirmed, in 4 runs
+
+    """
+  with_tool(() => {
+    write_file("one.prog", source)
+    write_file("one.inputs", "# Whether to work.\n0\n1\n")
+    expect run_command("check one.prog one.inputs") == CommandResult { exit_code: 1, stdout }
+  })
+}
