@@ -1,5 +1,6 @@
 // These tests run the real main on a simulated machine.
 import server/scenarios { CommandResult, run_command, write_file }
+import ./samples { sample }
 
 const library = """
   func read file
@@ -329,5 +330,44 @@ test "one use that fails for two callers gets a replay for each" with scenarios 
     write_file("one.prog", source)
     write_file("one.inputs", "# Whether to work.\n0\n1\n")
     expect run_command("check one.prog one.inputs") == CommandResult { exit_code: 1, stdout }
+  })
+}
+
+fn between(text: Str, before: Str, after: Str) -> Str {
+  (_, some(rest)) = text.cut_text(before) else panic("`{before}` is missing")
+  rest.cut_text(after).0
+}
+
+// This goes by what's printed alone, as a user would.
+test "each replay in a report shows its own failure first, and passes once it's fixed"
+    with scenarios {
+  with_tool(() => {
+    var later_failures = 0
+    for seed in 0..100 {
+      each_sample = sample(seed)
+      write_file("sample", each_sample.source)
+      write_file(
+        "numbers",
+        each_sample.inputs.map(line => line.map(n => "{n}").join(" ")).join("\n"),
+      )
+      write_file("fixed", run_command("fix sample numbers").stdout)
+      printed = run_command("check sample numbers").stdout
+      failures = printed.split_text("\n\n").filter(part => part.starts_with("confirmed: "))
+      for index, failure in failures {
+        use = between(failure, "confirmed: ", " after its cleanup")
+        step = between(failure, "the use is step ", "\n")
+        timing = between(failure, "replay: ", "\n")
+        shown = run_command("replay sample numbers {timing}")
+        expect shown.exit_code == 1
+        expect shown.stdout.lines()[0]
+          == "step {step}: {use}, which the collection at step {step} closed"
+        expect timing.count("--collect-at") == 1
+        expect run_command("replay fixed numbers {timing}").exit_code == 0
+        later_failures += Int(index > 0)
+      }
+    }
+
+    // The samples are worth little unless failures often come after others.
+    expect later_failures >= 50
   })
 }
