@@ -16,7 +16,8 @@ SPEC.md is a brief, so these were decided here. The owner may want otherwise.
 2. A wrapper that's still reachable, even only through another live object, is never cleaned up.
 3. With the proposed keep-alive instructions added, every confirmed failure's replay passes.
 4. If a collection at any moment could make one of my inputs use a closed resource, I'm told.
-5. The replay that's given for a failure shows that failure, with one collection.
+5. The replay that's given for a failure has one collection, just before that failure's own use, even
+   if an earlier one would do. The first line it prints names that failure's step, line and resource.
 6. A longer program, or one with more failures, doesn't take more reruns.
 
 ## Other rules

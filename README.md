@@ -57,16 +57,18 @@ Each line of the inputs file has the numbers for one run, and is known by its li
 file, the program is run once, with no numbers.
 
 Every record that's run is a *step*, except `func`, `label`, `keep` and `pin`, so a fix doesn't
-change a replay's timing. `--collect-at N` collects just before step N, and can be repeated.
+change a replay's timing. `--collect-at N` collects just before step N, and can be repeated. The
+replay that `check` gives for a failure collects once, just before that failure's own use, so that
+failure is the first that it prints.
 
 ## How it works
 An input is run at most three times, however long the program is:
 
 1. The first run records when each object becomes unreachable (src/lifetimes.stet). If no handle is
    used after its wrapper's end, no collection can break this input.
-2. Otherwise the second collects just before those uses, and records the failures. For each, it looks
-   for a variable that still holds the wrapper or an object that leads to it, and proposes a `keep`.
-   If there's none, it proposes a `pin`.
+2. Otherwise the second collects just before those uses, unless the resource is closed already, and
+   records the failures. For each, it looks for a variable that still holds the wrapper or an object
+   that leads to it, and proposes a `keep`. If there's none, it proposes a `pin`.
 3. The third repeats those collections on the fixed program.
 
 A program of 500,000 lines with 100,000 failures takes about half a second. Time is quadratic when
@@ -84,9 +86,14 @@ live objects take 3 seconds. A run's objects stay in memory until it ends, at ab
 
 **Checked on every call**
 - Before anything is printed, each failing input is replayed on the fixed text. It has to pass, and
-  to leave no other moment at which a collection would break it, or the command panics.
+  to leave no other moment at which a collection would break it, or the command panics. That covers
+  the replays in the report, which aren't run one by one.
 
 **Tested,** on random programs, against a plain interpreter that can collect before every step
 - The confirmed failures are exactly the ones that some collection can cause on the given inputs.
 - Each one's replay shows it, and the fixed program passes wherever collections fall.
 - The search of the program's text suspects every handle that fails.
+
+**Tested,** on random programs, through the command itself
+- Each replay in a report begins with its failure's step, line and resource, and passes on the
+  program that `fix` prints.

@@ -14,7 +14,9 @@ import ./program { Address, Input, Program }
 import ./replay { Replay, replay }
 import ./suspects { Suspect, find_suspects }
 
-// To see it again, replay the input with one collection, at the step `use.collected`.
+// To see it again, replay the input with one collection, at `use.step`. The wrapper is dead by
+// then, and no earlier use can fail. The collection at `use.collected` may have been made for
+// another failure, which it would show first.
 pub data Failure { input_line: Size, use: ClosedUse, wrapper_end: Instant, fix: KeepAlive }
 
 pub data Findings {
@@ -127,7 +129,8 @@ fn share_fixes(program: Program, take failures: List<Failure>) -> List<Failure> 
 }
 
 // Repeats each demonstration on the text that the user will get. Beyond passing those, it mustn't
-// fail for a collection at any other moment.
+// fail for a collection at any other moment. That covers each failure's own replay, without the
+// cost of a collection for each.
 fn is_mended(fixed_source: Str, demonstrations: [Demonstration]) -> Bool {
   claim Machine.new.calls.size <= demonstrations.size
   claim if result { Machine.new.calls.size == demonstrations.size }

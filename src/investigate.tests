@@ -25,7 +25,7 @@ test "what's confirmed is exactly what fails if the model collects before every 
   }
 }
 
-test "one collection shows each failure, whether it's the one given or the earliest" {
+test "one collection shows each failure, whether it's the earliest, the recorded or the given one" {
   for seed in 0..seeds {
     each_sample = sample(seed)
     program = parse_program(each_sample.source)
@@ -37,7 +37,7 @@ test "one collection shows each failure, whether it's the one given or the earli
       numbers = each_sample.inputs[failure.input_line - 1]
       first_chance = failure.wrapper_end.step + 1
       expect first_chance <= failure.use.collected <= failure.use.step
-      for step in [first_chance, failure.use.collected] {
+      for step in [first_chance, failure.use.collected, failure.use.step] {
         shown = model.failures(each_sample.source, numbers, each => each == step)
         expect shown.has(lines_of(program, failure))
       }

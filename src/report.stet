@@ -69,7 +69,7 @@ fn add_failure(edit out: Text, program: Program, failure: Failure) {
     confirmed: line {program.line(use.used_at)} uses {resource(program, use)} after its cleanup
       the wrapper is opened on line {program.line(use.opened_at)}, and its handle is taken on line {program.line(use.taken_at)}
       it's last reachable on line {program.line(end.at)} (step {end.step}), and the use is step {use.step}
-      replay: --input {failure.input_line} --collect-at {use.collected}
+      replay: --input {failure.input_line} --collect-at {use.step}
       fix: {advice(program, failure.fix)}
 
 
