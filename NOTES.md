@@ -1,15 +1,7 @@
 # Notes
 
 ## Open questions
-SPEC.md is a brief, so these were decided here. The owner may want otherwise.
-
-- **What is an instruction record?** One line of text in a small assembly language, with functions,
-  branches, objects and fields.
-- **What if no variable holds the wrapper any more,** as when a function returns a handle and
-  forgets its wrapper? No `keep` can help then, so there is a second keep-alive instruction, `pin`,
-  which keeps an object until the program ends.
-- **Is a use after the program's own `close` a confirmed failure?** No. The collector didn't cause
-  it and no keep-alive would mend it, so it's an error in the program.
+None.
 
 ## Rules that must always hold
 1. A problem is called confirmed only when a recorded run uses a closed resource.
@@ -21,6 +13,11 @@ SPEC.md is a brief, so these were decided here. The owner may want otherwise.
 6. A longer program, or one with more failures, doesn't take more reruns.
 
 ## Other rules
+- An instruction record is one line of text in the small assembly language that README.md describes.
+- Where no variable leads to the wrapper any more, as when a function returns a handle and forgets
+  its wrapper, the fix is a `pin`, which keeps it until the program ends.
+- A use after the program's own `close` is a fault in the program, with exit code 2, and not a
+  confirmed failure. The collector didn't cause it, and no keep-alive would mend it.
 - A fault in the program, such as a value of the wrong kind, an overflow or an input that runs out,
   stops the whole command with exit code 2. Nothing is reported for the other inputs.
 - There's no limit on a run's length, so a program that never ends keeps the command running.
