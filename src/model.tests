@@ -12,19 +12,20 @@ type Model {
   objects: List<Map<Text, Thing>> = [],
   pinned: List<Thing> = [],
   dead: Set<Int> = Set(),
+  closed: Set<Int> = Set(),  // The program closed these itself.
   unread: Deque<Int> = Deque(),
   failures: Set<(Int, Int)> = Set(),
 }
 
 // Returns the line of each use of a closed resource, with the line that took the handle.
 pub fn failures(source: Str, numbers: [Int], collects_at: fn(Int) -> Bool) -> Set<(Int, Int)> {
-  var model = Model { code: source.lines().map(line => line.words().map(word => "{word}")) }
+  var model = Model { code: source.lines().map(line => words_of(line)) }
   for number in numbers { model.unread.push_back(number) }
   model.calls.push(Activation { at: model.find("func", "main") })
 
   var step = 0
   while model.calls.last() is some(top) {
-    if model.code[top.at][0] is not "func" | "label" | "keep" | "pin" {
+    if model.code[top.at][0] is not "func" | "label" | "keep" | "pin" | "blank" {
       step += 1
       if collects_at(step) { model.collect() }
     }
@@ -33,6 +34,11 @@ pub fn failures(source: Str, numbers: [Int], collects_at: fn(Int) -> Bool) -> Se
   }
 
   model.failures
+}
+
+fn words_of(line: Str) -> List<Text> {
+  words = line.cut('#').0.words().map(word => "{word}")
+  if words.is_empty() { ["blank"] } else { words }
 }
 
 // The samples never use a label's name in two functions.
@@ -78,13 +84,18 @@ fn Model.collect(edit self) {
   }
 
   for id in 0..@objects.size {
-    if not reached.has(id) { @dead.add(id) }
+    if not reached.has(id) and not @closed.has(id) { @dead.add(id) }
   }
 }
 
 fn Model.value(self, word: Str) -> Thing {
   if word.to_int() is some(number) { return :number(number) }
   @calls[@calls.size - 1].variables.get(word) else :number(0)
+}
+
+fn Model.number(self, word: Str) -> Int {
+  :number(number) = @value(word) else panic("{word} isn't a number")
+  number
 }
 
 fn Model.object(self, word: Str) -> Int {
@@ -99,7 +110,10 @@ fn Model.execute(edit self) {
   match words[0] {
     "copy" => answer = @value(words[1])
     "input" => answer = :number(@unread.pop_front() else panic("no input"))
-    "equal" => answer = :number(Int(@value(words[1]) == @value(words[2])))
+    "add" => answer = :number(@number(words[1]) + @number(words[2]))
+    "sub" => answer = :number(@number(words[1]) - @number(words[2]))
+    "less" => answer = :number(Int(@number(words[1]) < @number(words[2])))
+    "equal" => answer = :number(Int(@number(words[1]) == @number(words[2])))
     "new" | "open" => {
       answer = :object(@objects.size)
       @objects.push(Map())
@@ -110,6 +124,7 @@ fn Model.execute(edit self) {
     "use" => if @value(words[1]) is :handle(wrapper, line) and @dead.has(wrapper) {
       @failures.add((at + 1, line))
     }
+    "close" => @closed.add(@object(words[1]))
     "pin" => @pinned.push(@value(words[1]))
     "jump" | "if" => if words[0] == "jump" or @value(words[1]) != :number(0) {
       @calls[@calls.size - 1].at = @find("label", words[words.size - 1])
@@ -125,7 +140,7 @@ fn Model.execute(edit self) {
       @calls.pop()
       if @calls.is_empty() { return }
     }
-    "func" | "label" | "keep" => {}
+    "func" | "label" | "keep" | "blank" => {}
     else => panic("the model has no {words[0]}")
   }
 

@@ -1,7 +1,8 @@
 // Makes random programs that always finish without a fault.
 //
 // A variable's first letter says what it holds: w for a wrapper, h for a handle, and o for an
-// object. An object has a field for each of those kinds, and a function returns one of them.
+// object. An object has a field for each of those kinds, a wrapper may have, and a function returns
+// one of them.
 import random
 
 const kinds: List<Text> = ["w", "h", "o"]
@@ -14,16 +15,38 @@ type Writer { rng: random.Rng, lines: List<Text> = [], skips: Int = 0 }
 
 pub fn sample(seed: Int) -> Sample {
   var writer = Writer { rng: random.new(seed) }
+  writer.helpers()
   for function in 0..function_count { writer.function(function) }
 
   // Only a 1 can send a run backward or deeper, so the zeros bring it to an end.
   inputs =
     List.filled_by(2, _ => List.filled_by(12, _ => writer.rng.below(2)) + List.filled(999, 0))
-  Sample { source: writer.lines.join("\n") + "\n", inputs }
+  ending = if writer.rng.below(4) == 0 { "\r\n" } else { "\n" }
+  Sample { source: writer.lines.join(ending) + ending, inputs }
 }
 
+// Some records get an indent, a comment, or a line before them that isn't a record.
 fn Writer.add(edit self, records: Str) {
-  for record in records.split(';') { @lines.push(record) }
+  for record in records.split(';') {
+    match @rng.below(20) {
+      0 => @lines.extend(["", "{record}"])
+      1 => @lines.extend(["  # keep w0", "{record}"])
+      2 => @lines.push("{record}# use h0")
+      3 => @lines.push("\t {record.replace(" ", "  ")} ")
+      else => @lines.push(record)
+    }
+  }
+}
+
+// Liveness is solved 64 variables at a time, so `unused` moves that boundary into any function.
+// The call of `bare` has no variables, and is between two that have.
+fn Writer.helpers(edit self) {
+  @add("func unused {List.filled_by(20 + @rng.below(45), i => "p{i}").join(" ")};end")
+  @add("func bare;call local;return;end")
+  @add(
+    "func local;w0 = open d;h0 = handle w0;call raw h0;{@rng.choice(["keep", "close"]) else ""} w0;end"
+  )
+  @add("func raw h0;use h0;end")
 }
 
 fn Writer.any(edit self, kind: Str) -> Text { "{kind}{@rng.below(2)}" }
@@ -50,7 +73,7 @@ fn Writer.function(edit self, function: Int) {
 fn Writer.statement(edit self, function: Int) {
   kind = kinds[@rng.below(3)]
   label = "l{function}_{@rng.below(labels_per_function)}"
-  match @rng.below(24) {
+  match @rng.below(32) {
     0 | 1 => @add("{@any("w")} = open b")
     2 | 3 => @add("w1 = open c;{@any("h")} = handle w1")
     4 | 5 => @add("{@any("h")} = handle {@any("w")}")
@@ -64,9 +87,41 @@ fn Writer.statement(edit self, function: Int) {
     18 => @sometimes("jump {label}")
     19 => @sometimes("return {@any(kinds[function % 3])}")
     20 => @sometimes(@call(1 + @rng.below(function_count - 1)))
+    21 | 22 => @add("set {@any("w")} {kind} {@any(kind)}")
+    23 => @read_wrapper_field(kind)
+    24 => @open_and_close()
+    25 => @repeat(function)
+    26 => @add(if @rng.below(2) == 0 { "call bare" } else { "call raw {@any("h")}" })
     else => if function + 1 < function_count {
       @add(@call(@rng.between(function + 1, function_count - 1)))
     }
+  }
+}
+
+// The field holds 0 if it was never set.
+fn Writer.read_wrapper_field(edit self, kind: Str) {
+  @skips += 1
+  @add("x = get {@any("w")} {kind};if x found{@skips};jump skip{@skips};label found{@skips}")
+  @add("{@any(kind)} = copy x;label skip{@skips}")
+}
+
+// Until it's closed, the wrapper keeps the one in its field alive. Its own handle goes nowhere
+// else.
+fn Writer.open_and_close(edit self) {
+  @add("w2 = open e;h2 = handle w2;set w2 w {@any("w")};use h2;use {@any("h")};close w2")
+  if @rng.below(2) == 0 { @add("close w2;{@any("w")} = get w2 w") }
+}
+
+// Counts up or down around another statement.
+fn Writer.repeat(edit self, function: Int) {
+  @skips += 1
+  (counter, again) = ("n{@skips}", "again{@skips}")
+  @add("{counter} = copy 0;label {again}")
+  @statement(function)
+  if @rng.below(2) == 0 {
+    @add("{counter} = add {counter} 1;c = less {counter} 2;if c {again}")
+  } else {
+    @add("{counter} = sub {counter} 2;c = less -4 {counter};if c {again}")
   }
 }
 
@@ -77,4 +132,12 @@ fn Writer.call(edit self, function: Int) -> Text {
 fn Writer.sometimes(edit self, record: Str) {
   @skips += 1
   @add("c = input;c = equal c 0;if c skip{@skips};{record};label skip{@skips}")
+}
+
+test "the samples have every kind of record, and lines that aren't records" {
+  all = List.filled_by(20, seed => sample(seed).source).join("")
+  records =
+    "call return jump if copy input add sub less equal new get set open handle use close keep pin"
+  for word in records.words() { expect all.contains("\n{word} ") or all.contains("= {word}") }
+  for part in ["\nset w0 ", "\n\n", "\n  #", "\r\n"] { expect all.contains(part) }
 }
