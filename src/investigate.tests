@@ -1,5 +1,6 @@
+import ./machine { Fault }
 import ./model
-import ./samples { sample }
+import ./samples { careless_sample, sample }
 
 const seeds = 300
 
@@ -52,6 +53,29 @@ test "once it's fixed, the model can collect at every step and nothing fails" {
     fixed = investigate(each_sample.source, program, inputs_of(each_sample.inputs)).fixed_source
     for numbers in each_sample.inputs {
       expect model.failures(fixed, numbers, _ => true).is_empty()
+    }
+  }
+}
+
+test "a fault on any input stops it all, and a close or a fault that's never run hides nothing" {
+  for seed in 0..seeds {
+    each_sample = careless_sample(seed)
+    source = each_sample.source
+    program = parse_program(source)
+    inputs = inputs_of(each_sample.inputs)
+    var expected = Set<(Int, Int)>(), faults = List<Fault>()
+    for input in inputs {
+      expected.add_all(model.failures(source, input.numbers, _ => true) catch stop {
+        faults.push(Fault { line: Size(stop.line), input_line: input.line, message: stop.message })
+        continue
+      })
+    }
+
+    if faults.first() is some(fault) {
+      expect investigate(source, program, inputs) fails fault
+    } else {
+      findings = investigate(source, program, inputs)
+      expect Set.of(findings.failures.map(failure => lines_of(program, failure))) == expected
     }
   }
 }

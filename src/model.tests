@@ -6,34 +6,48 @@ type Thing = number(Int) | object(Int) | handle(wrapper: Int, line: Int)
 // In a caller, `at` is the call that it's waiting for.
 data Activation { at: Int, variables: Map<Text, Thing> = Map() }
 
+// A use of a resource that the collection at `collected` closed.
+pub data Use { step: Int, line: Int, taken_on: Int, opened_on: Int, collected: Int }
+
+// The program's own mistake.
+pub data Stop { line: Int, message: Text }
+
+// For each object that a collection found dead, `deaths` has the step of the first that did.
+pub data Outcome { steps: Int, uses: List<Use>, deaths: Map<Int, Int> }
+
 type Model {
   code: List<List<Text>>,
   calls: List<Activation> = [],
   objects: List<Map<Text, Thing>> = [],
   pinned: List<Thing> = [],
-  dead: Set<Int> = Set(),
+  opened_on: Map<Int, Int> = Map(),
+  deaths: Map<Int, Int> = Map(),
   closed: Set<Int> = Set(),  // The program closed these itself.
   unread: Deque<Int> = Deque(),
-  failures: Set<(Int, Int)> = Set(),
+  step: Int = 0,
+  uses: List<Use> = [],
 }
 
 // Returns the line of each use of a closed resource, with the line that took the handle.
 pub fn failures(source: Str, numbers: [Int], collects_at: fn(Int) -> Bool) -> Set<(Int, Int)> {
+  Set.of(run(source, numbers, collects_at).uses.map(use => (use.line, use.taken_on)))
+}
+
+pub fn run(source: Str, numbers: [Int], collects_at: fn(Int) -> Bool) -> Outcome {
   var model = Model { code: source.lines().map(line => words_of(line)) }
   for number in numbers { model.unread.push_back(number) }
   model.calls.push(Activation { at: model.find("func", "main") })
 
-  var step = 0
   while model.calls.last() is some(top) {
     if model.code[top.at][0] is not "func" | "label" | "keep" | "pin" | "blank" {
-      step += 1
-      if collects_at(step) { model.collect() }
+      model.step += 1
+      if collects_at(model.step) { model.collect() }
     }
 
     model.execute()
   }
 
-  model.failures
+  Outcome { steps: model.step, uses: model.uses, deaths: model.deaths }
 }
 
 fn words_of(line: Str) -> List<Text> {
@@ -84,7 +98,7 @@ fn Model.collect(edit self) {
   }
 
   for id in 0..@objects.size {
-    if not reached.has(id) and not @closed.has(id) { @dead.add(id) }
+    if not reached.has(id) and not @deaths.has(id) { @deaths[id] = @step }
   }
 }
 
@@ -93,13 +107,36 @@ fn Model.value(self, word: Str) -> Thing {
   @calls[@calls.size - 1].variables.get(word) else :number(0)
 }
 
-fn Model.number(self, word: Str) -> Int {
-  :number(number) = @value(word) else panic("{word} isn't a number")
-  number
+fn Model.stop(self, message: Str) -> Stop { Stop { line: @calls[@calls.size - 1].at + 1, message } }
+
+fn Model.compute(self, words: [Text]) -> Int {
+  (:number(a), :number(b)) =
+    (@value(words[1]), @value(words[2])) else fail @stop("{words[0]} needs two numbers")
+  exact: i128 = match words[0] {
+    "add" => i128(a) + b
+    "sub" => i128(a) - b
+    "less" => Int(a < b)
+    else => Int(a == b)
+  }
+
+  Int.of(exact) else fail @stop("the answer doesn't fit in 64 bits")
+}
+
+fn Model.wrapper(self, word: Str) -> Int {
+  if @value(word) is :object(id) and @opened_on.has(id) { return id }
+  fail @stop("{word} isn't a wrapper")
+}
+
+fn Model.use(edit self, word: Str, line: Int) {
+  :handle(wrapper, taken_on) = @value(word) else fail @stop("{word} isn't a handle")
+  if @closed.has(wrapper) { fail @stop("the program has already closed this resource") }
+  if @deaths.get(wrapper) is some(collected) {
+    @uses.push(Use { step: @step, line, taken_on, opened_on: @opened_on[wrapper], collected })
+  }
 }
 
 fn Model.object(self, word: Str) -> Int {
-  :object(id) = @value(word) else panic("{word} isn't an object")
+  :object(id) = @value(word) else fail @stop("{word} isn't an object")
   id
 }
 
@@ -109,22 +146,19 @@ fn Model.execute(edit self) {
   var answer = Thing.number(0)
   match words[0] {
     "copy" => answer = @value(words[1])
-    "input" => answer = :number(@unread.pop_front() else panic("no input"))
-    "add" => answer = :number(@number(words[1]) + @number(words[2]))
-    "sub" => answer = :number(@number(words[1]) - @number(words[2]))
-    "less" => answer = :number(Int(@number(words[1]) < @number(words[2])))
-    "equal" => answer = :number(Int(@number(words[1]) == @number(words[2])))
+    "input" =>
+      answer = :number(@unread.pop_front() else fail @stop("the input has no numbers left"))
+    "add" | "sub" | "less" | "equal" => answer = :number(@compute(words))
     "new" | "open" => {
       answer = :object(@objects.size)
+      if words[0] == "open" { @opened_on[@objects.size] = at + 1 }
       @objects.push(Map())
     }
     "get" => answer = @objects[@object(words[1])].get(words[2]) else :number(0)
     "set" => @objects[@object(words[1])][words[2]] = @value(words[3])
-    "handle" => answer = :handle(@object(words[1]), at + 1)
-    "use" => if @value(words[1]) is :handle(wrapper, line) and @dead.has(wrapper) {
-      @failures.add((at + 1, line))
-    }
-    "close" => @closed.add(@object(words[1]))
+    "handle" => answer = :handle(@wrapper(words[1]), at + 1)
+    "use" => @use(words[1], at + 1)
+    "close" => @closed.add(@wrapper(words[1]))
     "pin" => @pinned.push(@value(words[1]))
     "jump" | "if" => if words[0] == "jump" or @value(words[1]) != :number(0) {
       @calls[@calls.size - 1].at = @find("label", words[words.size - 1])

@@ -1,4 +1,4 @@
-// Makes random programs that always finish without a fault.
+// Makes random programs that always finish.
 //
 // A variable's first letter says what it holds: w for a wrapper, h for a handle, and o for an
 // object. An object has a field for each of those kinds, a wrapper may have, and a function returns
@@ -11,10 +11,19 @@ const labels_per_function = 2
 
 pub data Sample { source: Text, inputs: List<List<Int>> }
 
-type Writer { rng: random.Rng, lines: List<Text> = [], skips: Int = 0 }
+type Writer { rng: random.Rng, is_careless: Bool, lines: List<Text> = [], skips: Int = 0 }
 
-pub fn sample(seed: Int) -> Sample {
-  var writer = Writer { rng: random.new(seed) }
+// Its runs have no fault.
+pub fn sample(seed: Int) -> Sample { write(Writer { rng: random.new(seed), is_careless: false }) }
+
+// It has some records that may be faults, and its second input may run out.
+pub fn careless_sample(seed: Int) -> Sample {
+  var made = write(Writer { rng: random.new(seed), is_careless: true })
+  if seed % 4 == 0 { made.inputs[1].truncate(seed % 11) }
+  made
+}
+
+fn write(take writer: Writer) -> Sample {
   writer.helpers()
   for function in 0..function_count { writer.function(function) }
 
@@ -71,6 +80,7 @@ fn Writer.function(edit self, function: Int) {
 }
 
 fn Writer.statement(edit self, function: Int) {
+  if @is_careless and @rng.below(25) == 0 { @risky_record() }
   kind = kinds[@rng.below(3)]
   label = "l{function}_{@rng.below(labels_per_function)}"
   match @rng.below(32) {
@@ -96,6 +106,21 @@ fn Writer.statement(edit self, function: Int) {
       @add(@call(@rng.between(function + 1, function_count - 1)))
     }
   }
+}
+
+fn Writer.risky_record(edit self) {
+  value = @any(kinds[@rng.below(3)])
+  edge = "{Int.max_value() - @rng.below(3)}"
+  @add(match @rng.below(10) {
+    0 | 1 | 2 => "close {@any("w")}"
+    3 => "close {value}"
+    4 => "use {value}"
+    5 => "{@any("h")} = handle {value}"
+    6 => "set {value} x0 0;{@any("o")} = get {@any("w")} o"
+    7 => "{@any("w")} = call bare"
+    8 => "c = {@rng.choice(["add", "sub", "less", "equal"]) else ""} 1 {value}"
+    else => if @rng.below(2) == 0 { "c = add {edge} 1" } else { "c = sub -{edge} 2" }
+  })
 }
 
 // The field holds 0 if it was never set.
