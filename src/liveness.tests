@@ -1,5 +1,7 @@
+import ./model
 import ./parse { parse_program }
 import ./report
+import ./samples { sample }
 
 // Takes the body of main, with semicolons between its records. The body begins on line 2.
 fn needs(body: Str) -> List<Text> {
@@ -40,4 +42,19 @@ test "variables in different groups don't disturb each other" {
   body = List.filled_by(count, i => "v{i} = new") + List.filled_by(count, i => "keep v{i}")
   expect needs(body.join(";"))
     == List.filled_by(count, i => "line {count + i + 2}: last needs v{i}")
+}
+
+test "each variable is dropped just where the model's search for a read gives out" {
+  for seed in 0..40 {
+    source = sample(seed).source
+    program = parse_program(source)
+    var expected = Set<Text>(), printed = List<Text>()
+    for name in Set.of(program.variable_names) { expected.add_all(model.needs(source, name)) }
+    for line in report.last_needs(program, Liveness.new(program)).lines() {
+      (start, some(names)) = line.cut_text("needs ") else panic("each line has a list")
+      for name in names.split_text(", ") { printed.push("{start}needs {name}") }
+    }
+
+    expect printed.sorted() == expected.keys().sorted()
+  }
 }

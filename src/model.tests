@@ -68,19 +68,57 @@ fn operation_of(words: [Text]) -> [Text] {
   if words.get(1) == "=" { words[2..] } else { words }
 }
 
-// Searches for a path to a read. The samples never give anything else a variable's name.
+// Searches for a path to a read. No field, label or function in the samples has a variable's name.
 fn Model.is_needed(self, name: Str, from: Int) -> Bool {
   var pending: List<Int> = [from], seen = Set<Int>()
   while pending.pop() is some(at) {
     if not seen.add(at) { continue }
-    words = operation_of(@code[at])
-    if words[1..].any(word => word == name) { return true }
-    if target_of(@code[at]) is some(target) and target == name { continue }
-    if words[0] is "jump" | "if" { pending.push(@find("label", words[words.size - 1])) }
-    if words[0] is not "jump" | "return" | "end" { pending.push(at + 1) }
+    if @reads(at, name) { return true }
+    if not @writes(at, name) { pending.append(@successors(at)) }
   }
 
   false
+}
+
+fn Model.reads(self, at: Int, name: Str) -> Bool {
+  words = operation_of(@code[at])
+  words[0] is not "func" | "open" and words[1..].any(word => word == name)
+}
+
+fn Model.writes(self, at: Int, name: Str) -> Bool {
+  words = @code[at]
+  if words[0] == "func" { words[2..].any(word => word == name) } else { target_of(words) == name }
+}
+
+fn Model.successors(self, at: Int) -> List<Int> {
+  words = operation_of(@code[at])
+  var found = List<Int>()
+  if words[0] is "jump" | "if" { found.push(@find("label", words[words.size - 1])) }
+  if words[0] is not "jump" | "return" | "end" {
+    found.push(at + 1 + (@code[at + 1..].find_where(next => next[0] != "blank") else 0))
+  }
+
+  found
+}
+
+// Returns the lines that `needs` should print about a variable's name.
+pub fn needs(source: Str, name: Str) -> Set<Text> {
+  model = Model { code: source.lines().map(line => words_of(line)) }
+  is_live = List.filled_by(model.code.size, at => model.is_needed(name, at))
+  var lines = Set<Text>()
+  for at, words in model.code {
+    if words[0] == "blank" { continue }
+    is_written = model.writes(at, name)
+    survives = not is_written and model.successors(at).any(next => is_live[next])
+    if model.reads(at, name) and not survives { lines.add("line {at + 1}: last needs {name}") }
+    for next in model.successors(at) {
+      if (survives or is_written) and not is_live[next] {
+        lines.add("line {next + 1}: no longer needs {name}")
+      }
+    }
+  }
+
+  lines
 }
 
 fn Model.collect(edit self) {
