@@ -7,11 +7,12 @@
 import ./keep_alive { KeepAlive, add_to_source, merge, pin_for }
 import ./lifetimes { Lifetimes }
 import ./liveness { Liveness }
-import ./machine { ClosedUse, Instant, Machine }
+import ./machine { ClosedUse, Machine }
 import ./owners { Owners }
 import ./parse { parse_program }
 import ./program { Address, Input, Program }
 import ./replay { Replay, replay }
+import ./run { Instant, Run }
 import ./suspects { Suspect, find_suspects }
 
 // To see it again, replay the input with one collection, at `use.step`. The wrapper is dead by
@@ -38,6 +39,7 @@ data Demonstration { input: Input, collections: List<Int> }
 pub fn investigate(source: Str, program: Program, inputs: [Input]) -> Findings {
   // However long the program is, there are at most three runs for each input.
   claim Machine.new.calls.size <= 3 * inputs.size
+  claim never uses Run.new except [Machine.new]
   claim if succeeds { result.runs == Machine.new.calls.size }
 
   liveness = Liveness.new(program)
@@ -79,14 +81,14 @@ fn demonstrate(
   claim Machine.new.calls.size == 1
 
   var machine = Machine.new(program, liveness, input), collections = List<Int>()
-  while machine.is_running() {
-    if machine.handle_about_to_be_used() is some(handle)
-        and lifetimes.is_dead_at(handle.wrapper, machine.next_step()) {
-      fix = owners.keep_for(machine, handle.wrapper) else pin_for(program, handle.taken_at)
-      cause = Cause { used_at: machine.at, taken_at: handle.taken_at, fix }
+  while machine.run.is_running() {
+    if machine.run.handle_about_to_be_used() is some(handle)
+        and lifetimes.is_dead_at(handle.wrapper, machine.run.next_step()) {
+      fix = owners.keep_for(machine.run, handle.wrapper) else pin_for(program, handle.taken_at)
+      cause = Cause { used_at: machine.run.at, taken_at: handle.taken_at, fix }
       if not found.has(cause) {
-        if machine.objects.resource(handle.wrapper).state is :open {
-          collections.push(machine.next_step())
+        if machine.collector.cleaned_up_at(handle.wrapper) is none {
+          collections.push(machine.run.next_step())
           machine.collect()
         }
 

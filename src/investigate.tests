@@ -1,5 +1,5 @@
-import ./machine { Fault }
 import ./model
+import ./run { Fault }
 import ./samples { careless_sample, sample }
 
 const seeds = 300

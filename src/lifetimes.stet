@@ -4,8 +4,8 @@
 // let go by a variable or a field. An object also lives as long as any object that still refers to
 // it at the end, so those times are passed down the fields, latest first. That gives what a
 // collection before every step would have found, without making any.
-import ./machine { Instant, Machine }
 import ./objects { ObjectId, Step }
+import ./run { Instant, Run }
 
 pub type Lifetimes {
   ends: List<Instant>,
@@ -14,7 +14,7 @@ pub type Lifetimes {
   pub readonly has_late_use: Bool,
 }
 
-pub fn Lifetimes.new(finished: Machine) -> Lifetimes {
+pub fn Lifetimes.new(finished: Run) -> Lifetimes {
   require not finished.is_running()
 
   var ends = finished.histories.map(history => history.last_held)

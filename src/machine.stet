@@ -1,15 +1,11 @@
-// Runs a program one step at a time, so that a collection can be placed between any two steps.
+// Puts a run and a collector together, so that a collection can be placed between any two steps.
 //
-// A collection changes nothing but which resources are closed, and a run carries on after it has
-// used a closed one. So every run on the same input takes the same steps.
-import ./keep_alive { KeepAlive }
+// A collection only reads the run, and the run carries on after it has used a closed resource.
+import ./collector { Collector }
 import ./liveness { Liveness }
-import ./objects { Handle, ObjectId, Objects, Step, Value }
-import ./program { Address, Input, Instruction, Operand, Operator, Program, Variable }
-import ./stack { Stack }
-
-// A mistake of the program's own, which ends the run.
-pub data Fault { line: Size, input_line: Size, message: Text }
+import ./objects { Step }
+import ./program { Address, Input, Program }
+import ./run { Run }
 
 // The record of a run's use of a resource that a collection had closed. Only a machine can make
 // one.
@@ -21,219 +17,35 @@ pub type ClosedUse {
   pub readonly collected: Step,
 }
 
-// A moment of a run: how many steps have begun, and the latest instruction that did anything.
-pub data Instant { step: Step, at: Address }
-
-// When a variable or a field last let go of an object, and when its handle was last used, or 0.
-pub data History { last_held: Instant, last_used: Step = 0 }
-
-pub type Machine {
-  program: read Program,
-  liveness: read Liveness,
-  input: read Input,
-  numbers_read: Size = 0,
-  pub readonly objects: Objects = Objects.new(),
-  stack: Stack = Stack.new(),
-  pub readonly histories: List<History> = [],  // There's one for each object.
-  pub readonly pinned: Set<ObjectId> = Set(),
-  pub readonly at: Address,  // Between steps, this is the next step's instruction.
-  pub readonly now: Instant,
-}
+pub type Machine { pub readonly run: Run, pub readonly collector: Collector = Collector.new() }
 
 pub fn Machine.new(program: Program, liveness: Liveness, input: Input) -> Machine {
-  main = program.functions[program.main]
-  var machine = Machine {
-    program,
-    liveness,
-    input,
-    at: main.entry,
-    now: Instant { step: 0, at: main.entry },
-  }
-
-  machine.stack.enter(main, none)
-  machine.go_to(main.entry)
-  machine
+  Machine { run: Run.new(program, liveness, input) }
 }
 
-pub fn Machine.into_objects(take self) -> Objects { take @objects }
-
-pub fn Machine.is_running(self) -> Bool { not @stack.is_empty() }
-
-pub fn Machine.next_step(self) -> Step { @now.step + 1 }
-
-pub fn Machine.handle_about_to_be_used(self) -> Handle? {
-  :use(variable) = @program.instructions[@at].operation else return none
-  if @stack.read(variable) is :handle(handle) { handle } else { none }
-}
-
-// Returns a keep that would have held this object through the next step, if a variable still has
-// it.
-pub fn Machine.keep_for(self, object: ObjectId) -> KeepAlive? {
-  // After `x = call …`, a `keep x` would keep the call's result instead.
-  holder = try @stack.find_holder(object, each => {
-    @program.instructions[each.waiting_at else @at].target != each.variable
-  })
-
-  :keep(holder.variable, holder.waiting_at else @at)
-}
+pub fn Machine.into_run(take self) -> Run { take @run }
 
 pub fn Machine.collect(edit self) {
-  var roots = @stack.root_objects()
-  for id in @pinned { roots.push(id) }
-  @objects.collect(roots, @next_step())
+  @collector.collect(@run.objects.all, @run.roots(), @run.next_step())
 }
 
 // Takes one step, and says if it used a resource that had been cleaned up.
 pub fn Machine.step(edit self) -> ClosedUse? {
-  @now = Instant { step: @next_step(), at: @at }
-  @drop(@liveness.dropped_by(@at))
-
-  program = @program
-  instruction = program.instructions[@at]
-  var next = @at + 1, closed_use: ClosedUse? = none
-  match instruction.operation {
-    :enter | :label | :keep(_) | :pin(_) => panic("go_to passes over what isn't a step")
-    :jump(to) => next = to
-    :branch(condition, to) => if @value(condition) != :number(0) { next = to }
-    :call(function, arguments) => next = @call(function, arguments)
-    :leave(operand) => {
-      value = @value(operand)
-      call = @stack.leave() else return none
-      @assign(program.instructions[call], value)
-      next = call + 1
-    }
-    :move(operand) => @assign(instruction, @value(operand))
-    :input => @assign(instruction, :number(@read_input()))
-    :compute(operator, left, right) =>
-      @assign(instruction, :number(@compute(operator, left, right)))
-    :create => @assign_new(instruction, @objects.create())
-    :get(object, field) => @assign(instruction, @objects.get(@object(object), field))
-    :set(object, field, operand) => {
-      replaced = @objects.set(@object(object), field, @value(operand))
-      if replaced is :object(id) { @histories[id].last_held = @now }
-    }
-    :open(_) => @assign_new(instruction, @objects.open(@at))
-    :handle(wrapper) =>
-      @assign(instruction, :handle(Handle { wrapper: @wrapper(wrapper), taken_at: @at }))
-    :use(variable) => {
-      handle = @handle(variable)
-      @histories[handle.wrapper].last_used = @now.step
-      closed_use = @use(handle)
-    }
-    :close(wrapper) => @objects.close(@wrapper(wrapper))
-  }
-
-  @go_to(next)
-  closed_use
-}
-
-// Moves on to the next instruction that's a step. `keep` and `pin` aren't steps, so that adding
-// them to a program leaves the timing of its replays as it was.
-fn Machine.go_to(edit self, to: Address) {
-  @at = to
-  loop {
-    @drop(@liveness.dropped_before(@at))
-    match @program.instructions[@at].operation {
-      :enter | :label => {}
-      :keep(_) => @now.at = @at
-      :pin(variable) => if @stack.read(variable) is :object(id) { @pinned.add(id) }
-      else => return
-    }
-
-    @drop(@liveness.dropped_by(@at))
-    @at += 1
-  }
-}
-
-fn Machine.drop(edit self, variables: [Variable]) {
-  for variable in variables {
-    if @stack.drop(variable) is some(id) { @histories[id].last_held = @now }
-  }
-}
-
-fn Machine.assign(edit self, instruction: Instruction, value: Value) {
-  if instruction.target is some(variable) { @stack.assign(variable, value) }
-}
-
-fn Machine.assign_new(edit self, instruction: Instruction, id: ObjectId) {
-  @histories.push(History { last_held: @now })
-  @assign(instruction, :object(id))
-}
-
-// Returns where the function begins.
-fn Machine.call(edit self, id: Size, arguments: [Operand]) -> Address {
-  function = @program.functions[id]
-  values = arguments.map(argument => @value(argument))
-  @stack.enter(function, @at)
-  for index, value in values { @stack.assign(function.first_variable + index, value) }
-  function.entry
-}
-
-fn Machine.use(self, handle: Handle) -> ClosedUse? {
   // A use is recorded as a failure exactly when a collection has closed its resource.
   claim if succeeds {
-    (result is not none) == (@objects.all[handle.wrapper].resource?.state is some(:cleaned_up(_)))
+    (result is not none)
+      == ((old @run).handle_about_to_be_used() is some(handle)
+        and (old @collector).cleaned_up_at(handle.wrapper) is not none)
   }
 
-  resource = @objects.resource(handle.wrapper)
-  match resource.state {
-    :open => none
-    :closed_by_program => fail @fault("the program has already closed this resource")
-    :cleaned_up(collected) => ClosedUse {
-      step: @now.step,
-      used_at: @at,
-      taken_at: handle.taken_at,
-      opened_at: resource.opened_at,
-      collected,
-    }
+  used_at = @run.at
+  handle = try @run.step()
+  collected = try @collector.cleaned_up_at(handle.wrapper)
+  ClosedUse {
+    step: @run.now.step,
+    used_at,
+    taken_at: handle.taken_at,
+    opened_at: @run.objects.resource(handle.wrapper).opened_at,
+    collected,
   }
-}
-
-fn Machine.read_input(edit self) -> Int {
-  number = @input.numbers.get(@numbers_read) else fail @fault("the input has no numbers left")
-  @numbers_read += 1
-  number
-}
-
-fn Machine.compute(self, operator: Operator, left: Operand, right: Operand) -> Int {
-  (:number(a), :number(b)) =
-    (@value(left), @value(right)) else fail @fault("{operator.name} needs two numbers")
-  answer = match operator {
-    :add => a.checked_add(b)
-    :sub => a.checked_sub(b)
-    :less => Int(a < b)
-    :equal => Int(a == b)
-  }
-
-  answer else fail @fault("the answer doesn't fit in 64 bits")
-}
-
-fn Machine.value(self, operand: Operand) -> Value {
-  match operand {
-    :number(number) => :number(number)
-    :variable(variable) => @stack.read(variable)
-  }
-}
-
-fn Machine.object(self, variable: Variable) -> ObjectId {
-  :object(id) = @stack.read(variable) else fail @wrong_kind(variable, "an object")
-  id
-}
-
-fn Machine.wrapper(self, variable: Variable) -> ObjectId {
-  if @stack.read(variable) is :object(id) and @objects.all[id].resource is not none { return id }
-  fail @wrong_kind(variable, "a wrapper")
-}
-
-fn Machine.handle(self, variable: Variable) -> Handle {
-  :handle(handle) = @stack.read(variable) else fail @wrong_kind(variable, "a handle")
-  handle
-}
-
-fn Machine.wrong_kind(self, variable: Variable, expected: Str) -> Fault {
-  @fault("{@program.variable_names[variable]} isn't {expected}")
-}
-
-fn Machine.fault(self, take message: Text) -> Fault {
-  Fault { line: @program.line(@at), input_line: @input.line, message }
 }

@@ -1,4 +1,5 @@
 import ./parse { parse_program }
+import ./run { Fault }
 
 // Runs the body of main, which begins on line 2 and has semicolons between its records. It collects
 // before every step, and returns the lines that used a closed resource.
@@ -7,7 +8,7 @@ fn failing_lines(body: Str, numbers: [Int] = []) -> List<Size> {
   liveness = Liveness.new(program)
   input = Input { line: 1, numbers }
   var machine = Machine.new(program, liveness, input), lines = List<Size>()
-  while machine.is_running() {
+  while machine.run.is_running() {
     machine.collect()
     if machine.step() is some(use) { lines.push(program.line(use.used_at)) }
   }
@@ -62,4 +63,9 @@ test "a program's own mistakes end its run" {
   expect fault_in("f = open a;use f") == "3: f isn't a handle"
   expect fault_in("f = open a;h = handle f;close f;use h")
     == "5: the program has already closed this resource"
+}
+
+test "a resource that the program closed isn't blamed on a later collection" {
+  expect fault_in("f = open a;h = handle f;close f;n = copy 0;use h")
+    == "6: the program has already closed this resource"
 }

@@ -4,11 +4,11 @@ import io
 import system
 import ./investigate { Findings, investigate }
 import ./liveness { Liveness }
-import ./machine { Fault }
 import ./parse { Mistake, parse_inputs, parse_program }
 import ./program { Input, Program }
 import ./replay
 import ./report
+import ./run { Fault }
 
 // Finds places where a wrapper's cleanup could close a resource that's still in use.
 type Command =

@@ -5,9 +5,9 @@
 // the end of the run, and it never gains a variable. So one index serves a whole run, and a search
 // can save later ones from repeating its work.
 import ./keep_alive { KeepAlive }
-import ./machine { Machine }
 import ./objects { Object, ObjectId }
 import ./rows { Rows }
+import ./run { Run }
 
 pub type Owners {
   direct: Rows,  // For each object, these have it in a field.
@@ -30,17 +30,17 @@ pub fn Owners.new(objects: [Object]) -> Owners {
   Owners { direct: Rows.new(objects.size, links) }
 }
 
-// The machine is in another run on the same input, and is about to use the dead wrapper's handle.
-pub fn Owners.keep_for(edit self, machine: Machine, wrapper: ObjectId) -> KeepAlive? {
+// This is another run on the same input, which is about to use the dead wrapper's handle.
+pub fn Owners.keep_for(edit self, run: Run, wrapper: ObjectId) -> KeepAlive? {
   if @abandoned.has(wrapper) { return none }
-  if machine.keep_for(wrapper) is some(keep) { return keep }
+  if run.keep_for(wrapper) is some(keep) { return keep }
 
   var visits: List<Visit> = [Visit { object: wrapper, previous: none }], seen = Set.of([wrapper])
   var index = 0
   while index < visits.size {
     object = visits[index].object
     for candidate in [object, @last_found.get(object) else object] {
-      if machine.keep_for(candidate) is some(keep) {
+      if run.keep_for(candidate) is some(keep) {
         @remember(visits, index, candidate)
         return keep
       }

@@ -20,8 +20,8 @@ pub fn replay(program: Program, liveness: Liveness, input: Input, collections: [
   var due = collections.sorted_by(step => -step)
   var closed_uses = List<ClosedUse>(), seen = Set<(Address, Address)>()
   due.dedup()
-  while machine.is_running() {
-    if due.last() == machine.next_step() {
+  while machine.run.is_running() {
+    if due.last() == machine.run.next_step() {
       machine.collect()
       due.pop()
     }
@@ -31,6 +31,7 @@ pub fn replay(program: Program, liveness: Liveness, input: Input, collections: [
     }
   }
 
-  lifetimes = Lifetimes.new(machine)
-  Replay { steps: machine.now.step, closed_uses, lifetimes, objects: machine.into_objects() }
+  run = machine.into_run()
+  lifetimes = Lifetimes.new(run)
+  Replay { steps: run.now.step, closed_uses, lifetimes, objects: run.into_objects() }
 }

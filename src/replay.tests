@@ -1,6 +1,6 @@
-import ./machine { Fault }
 import ./model
 import ./parse { parse_program }
+import ./run { Fault }
 import ./samples { careless_sample, sample }
 
 test "a replay uses closed resources just where the model does" {

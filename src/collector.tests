@@ -1,35 +1,29 @@
+import ./objects { Handle, Objects }
+
 test "a wrapper lives as long as an object that leads to it" {
-  var objects = Objects {}
+  var objects = Objects.new(), collector = Collector {}
   pool = objects.create()
   connection = objects.create()
   socket = objects.open(0)
   objects.set(pool, 0, :object(connection))
   objects.set(connection, 0, :object(socket))
-  objects.collect([pool], 1)
-  expect objects.resource(socket).state == :open
+  collector.collect(objects.all, [pool], 1)
+  expect collector.cleaned_up_at(socket) is none
 
   expect objects.set(pool, 0, :number(0)) == :object(connection)
-  objects.collect([pool], 2)
-  objects.collect([], 3)
-  expect objects.resource(socket).state == :cleaned_up(2)
+  collector.collect(objects.all, [pool], 2)
+  collector.collect(objects.all, [], 3)
+  expect collector.cleaned_up_at(socket) == 2
 }
 
 test "neither a handle nor a dead cycle keeps a wrapper alive" {
-  var objects = Objects {}
+  var objects = Objects.new(), collector = Collector {}
   holder = objects.create()
   wrapper = objects.open(0)
   objects.set(holder, 0, :handle(Handle { wrapper, taken_at: 0 }))
   objects.set(wrapper, 0, :object(wrapper))
-  objects.collect([holder], 1)
-  expect objects.resource(wrapper).state == :cleaned_up(1)
-}
-
-test "a resource that the program closed isn't cleaned up again" {
-  var objects = Objects {}
-  wrapper = objects.open(0)
-  objects.close(wrapper)
-  objects.collect([], 1)
-  expect objects.resource(wrapper).state == :closed_by_program
+  collector.collect(objects.all, [holder], 1)
+  expect collector.cleaned_up_at(wrapper) == 1
 }
 
 type Small = Size where it < 6
@@ -38,7 +32,7 @@ test "exactly the unreachable wrappers are cleaned up" (
   links: List<(Small, Small)>,
   roots: List<Small>,
 ) {
-  var objects = Objects {}
+  var objects = Objects.new(), collector = Collector {}
   for _ in 0..6 { _ = objects.open(0) }
   for field, (from, to) in links { objects.set(from, field, :object(to)) }
 
@@ -49,8 +43,8 @@ test "exactly the unreachable wrappers are cleaned up" (
     }
   }
 
-  objects.collect(roots.map(root => ObjectId(root)), 1)
+  collector.collect(objects.all, roots.map(root => ObjectId(root)), 1)
   for id in 0..6 {
-    expect (objects.resource(id).state == :open) == reached.has(Small(id))
+    expect (collector.cleaned_up_at(id) is none) == reached.has(Small(id))
   }
 }

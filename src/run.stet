@@ -1,0 +1,212 @@
+// Runs a program one step at a time. It knows nothing of collections, so every run on the same
+// input takes the same steps.
+import ./keep_alive { KeepAlive }
+import ./liveness { Liveness }
+import ./objects { Handle, ObjectId, Objects, Step, Value }
+import ./program { Address, Input, Instruction, Operand, Operator, Program, Variable }
+import ./stack { Stack }
+
+// A mistake of the program's own, which ends the run.
+pub data Fault { line: Size, input_line: Size, message: Text }
+
+// A moment of a run: how many steps have begun, and the latest instruction that did anything.
+pub data Instant { step: Step, at: Address }
+
+// When a variable or a field last let go of an object, and when its handle was last used, or 0.
+pub data History { last_held: Instant, last_used: Step = 0 }
+
+pub type Run {
+  program: read Program,
+  liveness: read Liveness,
+  input: read Input,
+  numbers_read: Size = 0,
+  pub readonly objects: Objects = Objects.new(),
+  stack: Stack = Stack.new(),
+  pub readonly histories: List<History> = [],  // There's one for each object.
+  pub readonly pinned: Set<ObjectId> = Set(),
+  pub readonly at: Address,  // Between steps, this is the next step's instruction.
+  pub readonly now: Instant,
+}
+
+pub fn Run.new(program: Program, liveness: Liveness, input: Input) -> Run {
+  main = program.functions[program.main]
+  var run = Run {
+    program,
+    liveness,
+    input,
+    at: main.entry,
+    now: Instant { step: 0, at: main.entry },
+  }
+
+  run.stack.enter(main, none)
+  run.go_to(main.entry)
+  run
+}
+
+pub fn Run.into_objects(take self) -> Objects { take @objects }
+
+pub fn Run.is_running(self) -> Bool { not @stack.is_empty() }
+
+pub fn Run.next_step(self) -> Step { @now.step + 1 }
+
+pub fn Run.handle_about_to_be_used(self) -> Handle? {
+  :use(variable) = @program.instructions[@at].operation else return none
+  if @stack.read(variable) is :handle(handle) { handle } else { none }
+}
+
+// Returns a keep that would have held this object through the next step, if a variable still has
+// it.
+pub fn Run.keep_for(self, object: ObjectId) -> KeepAlive? {
+  // After `x = call …`, a `keep x` would keep the call's result instead.
+  holder = try @stack.find_holder(object, each => {
+    @program.instructions[each.waiting_at else @at].target != each.variable
+  })
+
+  :keep(holder.variable, holder.waiting_at else @at)
+}
+
+// Returns the objects that a collection would start from.
+pub fn Run.roots(self) -> List<ObjectId> {
+  var roots = @stack.root_objects()
+  for id in @pinned { roots.push(id) }
+  roots
+}
+
+// Takes one step, and returns the handle that it used, if any.
+pub fn Run.step(edit self) -> Handle? {
+  @now = Instant { step: @next_step(), at: @at }
+  @drop(@liveness.dropped_by(@at))
+
+  program = @program
+  instruction = program.instructions[@at]
+  var next = @at + 1, used: Handle? = none
+  match instruction.operation {
+    :enter | :label | :keep(_) | :pin(_) => panic("go_to passes over what isn't a step")
+    :jump(to) => next = to
+    :branch(condition, to) => if @value(condition) != :number(0) { next = to }
+    :call(function, arguments) => next = @call(function, arguments)
+    :leave(operand) => {
+      value = @value(operand)
+      call = @stack.leave() else return none
+      @assign(program.instructions[call], value)
+      next = call + 1
+    }
+    :move(operand) => @assign(instruction, @value(operand))
+    :input => @assign(instruction, :number(@read_input()))
+    :compute(operator, left, right) =>
+      @assign(instruction, :number(@compute(operator, left, right)))
+    :create => @assign_new(instruction, @objects.create())
+    :get(object, field) => @assign(instruction, @objects.get(@object(object), field))
+    :set(object, field, operand) => {
+      replaced = @objects.set(@object(object), field, @value(operand))
+      if replaced is :object(id) { @histories[id].last_held = @now }
+    }
+    :open(_) => @assign_new(instruction, @objects.open(@at))
+    :handle(wrapper) =>
+      @assign(instruction, :handle(Handle { wrapper: @wrapper(wrapper), taken_at: @at }))
+    :use(variable) => {
+      handle = @handle(variable)
+      if @objects.resource(handle.wrapper).is_closed {
+        fail @fault("the program has already closed this resource")
+      }
+
+      @histories[handle.wrapper].last_used = @now.step
+      used = handle
+    }
+    :close(wrapper) => @objects.close(@wrapper(wrapper))
+  }
+
+  @go_to(next)
+  used
+}
+
+// Moves on to the next instruction that's a step. `keep` and `pin` aren't steps, so that adding
+// them to a program leaves the timing of its replays as it was.
+fn Run.go_to(edit self, to: Address) {
+  @at = to
+  loop {
+    @drop(@liveness.dropped_before(@at))
+    match @program.instructions[@at].operation {
+      :enter | :label => {}
+      :keep(_) => @now.at = @at
+      :pin(variable) => if @stack.read(variable) is :object(id) { @pinned.add(id) }
+      else => return
+    }
+
+    @drop(@liveness.dropped_by(@at))
+    @at += 1
+  }
+}
+
+fn Run.drop(edit self, variables: [Variable]) {
+  for variable in variables {
+    if @stack.drop(variable) is some(id) { @histories[id].last_held = @now }
+  }
+}
+
+fn Run.assign(edit self, instruction: Instruction, value: Value) {
+  if instruction.target is some(variable) { @stack.assign(variable, value) }
+}
+
+fn Run.assign_new(edit self, instruction: Instruction, id: ObjectId) {
+  @histories.push(History { last_held: @now })
+  @assign(instruction, :object(id))
+}
+
+// Returns where the function begins.
+fn Run.call(edit self, id: Size, arguments: [Operand]) -> Address {
+  function = @program.functions[id]
+  values = arguments.map(argument => @value(argument))
+  @stack.enter(function, @at)
+  for index, value in values { @stack.assign(function.first_variable + index, value) }
+  function.entry
+}
+
+fn Run.read_input(edit self) -> Int {
+  number = @input.numbers.get(@numbers_read) else fail @fault("the input has no numbers left")
+  @numbers_read += 1
+  number
+}
+
+fn Run.compute(self, operator: Operator, left: Operand, right: Operand) -> Int {
+  (:number(a), :number(b)) =
+    (@value(left), @value(right)) else fail @fault("{operator.name} needs two numbers")
+  answer = match operator {
+    :add => a.checked_add(b)
+    :sub => a.checked_sub(b)
+    :less => Int(a < b)
+    :equal => Int(a == b)
+  }
+
+  answer else fail @fault("the answer doesn't fit in 64 bits")
+}
+
+fn Run.value(self, operand: Operand) -> Value {
+  match operand {
+    :number(number) => :number(number)
+    :variable(variable) => @stack.read(variable)
+  }
+}
+
+fn Run.object(self, variable: Variable) -> ObjectId {
+  :object(id) = @stack.read(variable) else fail @wrong_kind(variable, "an object")
+  id
+}
+
+fn Run.wrapper(self, variable: Variable) -> ObjectId {
+  if @stack.read(variable) is :object(id) and @objects.all[id].resource is not none { return id }
+  fail @wrong_kind(variable, "a wrapper")
+}
+
+fn Run.handle(self, variable: Variable) -> Handle {
+  :handle(handle) = @stack.read(variable) else fail @wrong_kind(variable, "a handle")
+  handle
+}
+
+fn Run.wrong_kind(self, variable: Variable, expected: Str) -> Fault {
+  @fault("{@program.variable_names[variable]} isn't {expected}")
+}
+
+fn Run.fault(self, take message: Text) -> Fault {
+  Fault { line: @program.line(@at), input_line: @input.line, message }
+}
