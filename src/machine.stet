@@ -18,6 +18,7 @@ pub type ClosedUse {
 }
 
 pub type Machine { pub readonly run: Run, pub readonly collector: Collector = Collector.new() }
+  claim @collector.is_watching(@run.objects.all)
 
 pub fn Machine.new(program: Program, liveness: Liveness, input: Input) -> Machine {
   Machine { run: Run.new(program, liveness, input) }

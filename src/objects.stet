@@ -19,6 +19,10 @@ pub data Resource { opened_at: Address, is_closed: Bool = false }
 // An object that has a resource is a wrapper.
 pub data Object { fields: Map<Field, Value>, resource: Resource? }
 
+pub spec fn is_wrapper(objects: [Object], id: Int) -> Bool {
+  0 <= id < objects.size and objects[id].resource is not none
+}
+
 pub type Objects { pub readonly all: List<Object> = [] }
 
 pub fn Objects.new() -> Objects { Objects {} }
@@ -50,16 +54,4 @@ pub fn Objects.resource(self, wrapper: ObjectId) -> Resource {
 // Closing a resource that's already closed does nothing.
 pub fn Objects.close(edit self, wrapper: ObjectId) {
   if edit @all[wrapper].resource is some(resource) { resource.is_closed = true }
-}
-
-pub spec fn refers_to(object: Object, id: ObjectId) -> Bool {
-  any _, value in object.fields { value == :object(id) }
-}
-
-// A chain begins at a root, and each object in it has the next in one of its fields.
-pub spec fn is_chain(objects: [Object], roots: [ObjectId], chain: [ObjectId]) -> Bool {
-  chain.size > 0
-    and roots.has(chain[0])
-    and every id in chain { id < objects.size }
-    and every i in 1..chain.size { refers_to(objects[chain[i - 1]], chain[i]) }
 }

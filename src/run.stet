@@ -2,7 +2,7 @@
 // input takes the same steps.
 import ./keep_alive { KeepAlive }
 import ./liveness { Liveness }
-import ./objects { Handle, ObjectId, Objects, Step, Value }
+import ./objects { Handle, ObjectId, Objects, Step, Value, is_wrapper }
 import ./program { Address, Input, Instruction, Operand, Operator, Program, Variable }
 import ./stack { Stack }
 
@@ -74,6 +74,13 @@ pub fn Run.roots(self) -> List<ObjectId> {
 
 // Takes one step, and returns the handle that it used, if any.
 pub fn Run.step(edit self) -> Handle? {
+  claim @objects.all.size >= old @objects.all.size
+  claim every id in 0..old @objects.all.size {
+    is_wrapper(@objects.all, id) == is_wrapper(old @objects.all, id)
+  }
+
+  claim if succeeds { result == (old self).handle_about_to_be_used() }
+
   @now = Instant { step: @next_step(), at: @at }
   @drop(@liveness.dropped_by(@at))
 
