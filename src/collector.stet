@@ -52,7 +52,6 @@ pub fn Collector.collect(edit self, objects: [Object], roots: [ObjectId], step: 
   spec before = @cleanups
   for done, id in @uncollected_wrappers {
     invariant survivors == @uncollected_wrappers[..done].filter(each => @marks.has(each))
-    invariant @cleanups.size == before.size
     invariant every other in 0..before.size {
       @cleanups[other]
         == if @uncollected_wrappers[..done].has(other) and not @marks.has(other) {
@@ -74,9 +73,6 @@ fn Collector.watch_new_wrappers(edit self, objects: [Object]) {
   claim every id: ObjectId { @cleaned_up_at(id) == (old self).cleaned_up_at(id) }
 
   for id in @cleanups.size..objects.size {
-    invariant @cleanups.size == id and @is_watching(objects)
-    invariant every other: ObjectId { @cleaned_up_at(other) == (old self).cleaned_up_at(other) }
-
     @cleanups.push(none)
     if objects[id].resource is not none { @uncollected_wrappers.push(id) }
   }

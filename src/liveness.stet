@@ -6,6 +6,12 @@
 // Variables are solved 64 at a time, one in each bit of a word, and each group visits only the
 // instructions where one of its variables is live. So a long program of short-lived variables
 // takes linear time, where a bit set for each instruction would be quadratic.
+part proofs/liveness
+
+import ./need {
+  is_assigned, is_last_read, is_left_behind, is_needed, is_parameter, is_passed_on, is_read,
+  is_target, may_follow, no_need_is_missed, survives,
+}
 import ./program { Address, Program, Variable }
 import ./rows { Rows }
 
@@ -19,6 +25,16 @@ pub fn Liveness.dropped_before(self, at: Address) -> [Variable] { @arrivals.row(
 
 // Returns the variables whose values an instruction reads for the last time.
 pub fn Liveness.dropped_by(self, at: Address) -> [Variable] { @last_reads.row(at) }
+
+// A variable is dropped wherever it stops being needed, and nowhere else.
+pub spec fn Liveness.is_right_for(self, program: Program) -> Bool {
+  every at in 0..program.instructions.size {
+    every variable in 0..program.variable_names.size {
+      @last_reads.has(at, variable) == is_last_read(program, variable, at)
+        and @arrivals.has(at, variable) == is_left_behind(program, variable, at)
+    }
+  }
+}
 
 // What one instruction has to do with the current group's variables.
 data Masks { reads: u64 = 0, writes: u64 = 0, live: u64 = 0, dropped_before: u64 = 0 }
@@ -35,10 +51,13 @@ type Solver {
 }
 
 pub fn Liveness.new(program: Program) -> Liveness {
+  claim result.is_right_for(program)
+
   var solver = Solver.new(program)
-  for first in 0..program.variable_names.size by group_size {
+  for group in 0..program.variable_names.size.ceil_div(group_size) {
+    first = group * group_size
     solver.mark_mentions(first)
-    solver.spread_backward()
+    solver.spread_backward(first)
     solver.record_drops(first)
     solver.clear_masks()
   }
@@ -50,16 +69,36 @@ pub fn Liveness.new(program: Program) -> Liveness {
 }
 
 fn Solver.new(program: Program) -> Solver {
+  claim identical(result.program, program) and result.is_indexed() and result.is_clear()
+  claim result.arrivals.is_empty() and result.last_reads.is_empty()
+
   var edges = List<(Address, Address)>()
   var reads = List<(Variable, Address)>(), writes = List<(Variable, Address)>()
   for at, instruction in program.instructions {
+    invariant every edge: (Address, Address) {
+      edges.has(edge) == (edge.1 < at and may_follow(program, edge.1, edge.0))
+    }
+
+    invariant every pair: (Variable, Address) {
+      reads.has(pair) == (pair.1 < at and is_read(program, pair.0, pair.1))
+    }
+
     program.each_successor(at, next => edges.push((next, at)))
-    instruction.operation.each_read(variable => reads.push((variable, at)))
+    program.list_reads(at, edit reads)
     if instruction.target is some(variable) { writes.push((variable, at)) }
   }
 
-  for function in program.functions {
+  for done, function in program.functions {
+    invariant lists_writes(writes, program, done)
+
+    spec before = writes
     for index in 0..function.parameter_count {
+      invariant every pair: (Variable, Address) {
+        writes.has(pair)
+          == (before.has(pair)
+            or (function.entry == pair.1 and 0 <= pair.0 - function.first_variable < index))
+      }
+
       writes.push((function.first_variable + index, function.entry))
     }
   }
@@ -74,15 +113,38 @@ fn Solver.new(program: Program) -> Solver {
 }
 
 fn Solver.mark_mentions(edit self, first: Variable) {
+  proved require @is_indexed() and @is_clear()
+  claim @is_ready_to_spread(first)
+
   for variable in first..min(first + group_size, @program.variable_names.size) {
+    invariant @has_mentions_below(first, variable)
+
     bit = u64(1) << (variable - first)
-    for at in @readers.row(variable) {
+    spec before = @masks
+    for done, at in @readers.row(variable) {
+      invariant every other, masks in @masks {
+        masks.writes == before[other].writes and every k in 0..group_size {
+          has_bit(masks.reads, k)
+            == (has_bit(before[other].reads, k)
+              or (first + k == variable and @readers.row(variable)[..done].has(other)))
+        }
+      }
+
       if @masks[at] == Masks {} { @touched.push(at) }
       @masks[at].reads |= bit
       @masks[at].live |= bit
     }
 
-    for at in @writers.row(variable) {
+    spec between = @masks
+    for done, at in @writers.row(variable) {
+      invariant every other, masks in @masks {
+        masks.reads == between[other].reads and every k in 0..group_size {
+          has_bit(masks.writes, k)
+            == (has_bit(between[other].writes, k)
+              or (first + k == variable and @writers.row(variable)[..done].has(other)))
+        }
+      }
+
       if @masks[at] == Masks {} { @touched.push(at) }
       @masks[at].writes |= bit
     }
@@ -91,14 +153,31 @@ fn Solver.mark_mentions(edit self, first: Variable) {
 
 fn is_later(a: Address, b: Address) -> Bool { a > b }
 
-// Taking the latest instruction first settles code without loops in a single sweep.
-fn Solver.spread_backward(edit self) {
+// Taking the latest instruction first settles code without loops in a single sweep. Only the
+// proof needs to know which group it is.
+fn Solver.spread_backward(edit self, _first: Variable) {
+  proved require @is_indexed() and @is_ready_to_spread(_first)
+  claim @has_needs(_first) and @drops_only_after([])
+
   var pending = Heap.of(copy @touched, is_later)
   var next = pending.pop(is_later)
   while next is some(at) {
+    invariant @is_spreading(_first) and (next is not none or pending.items().is_empty())
+    invariant every other in 0..@masks.size {
+      next == other or pending.items().has(other) or @is_settled(other)
+    }
+
     next = none
     live = @masks[at].live
-    for previous in @predecessors.row(at) {
+    for done, previous in @predecessors.row(at) {
+      invariant @is_spreading(_first)
+      invariant @masks[at].live == live and (next is none or next == at - 1)
+      invariant every other in 0..@masks.size {
+        other == at or next == other or pending.items().has(other) or @is_settled(other)
+      }
+
+      invariant every other in @predecessors.row(at)[..done] { @has_spread(at, other) }
+
       edit masks = @masks[previous]
       gained = live & ~masks.writes & ~masks.live
       if gained == 0 { continue }
@@ -111,29 +190,58 @@ fn Solver.spread_backward(edit self) {
 
     if next is none { next = pending.pop(is_later) }
   }
+
+  proof settled_has_needs(self, _first)
 }
 
 fn Solver.record_drops(edit self, first: Variable) {
-  for at in @touched {
+  proved require @is_indexed() and @has_needs(first) and @drops_only_after([])
+  proved require @has_drops_below(first)
+  claim @has_drops_below(first + group_size) and @lists_touched() and @drops_only_after(@touched)
+
+  for done, at in @touched {
+    invariant @has_needs(first) and @drops_only_after(@touched)
+    invariant @has_added_last_reads(old self, first, @touched[..done])
+    invariant @has_added_arrivals(old self, first) and @has_drops_after(first, @touched[..done])
+
     masks = @masks[at]
     var live_after = u64(0)
     @program.each_successor(at, next => live_after |= @masks[next].live)
 
     // In `x = add x 1`, what's live afterward is a new value, and the old one is dropped.
     survivors = live_after & ~masks.writes
-    each_bit(masks.reads & ~survivors, bit => @last_reads.push((at, first + bit)))
+    prove every k in 0..group_size {
+      has_bit(survivors, k)
+        == (@is_in_group(first, first + k) and survives(@program, first + k, at))
+    }
+
+    add_drops(edit @last_reads, at, first, masks.reads & ~survivors)
 
     @program.each_successor(at, next => {
       edit following = @masks[next]
       dropped = (survivors | masks.writes) & ~following.live & ~following.dropped_before
       following.dropped_before |= dropped
-      each_bit(dropped, bit => @arrivals.push((next, first + bit)))
+      add_drops(edit @arrivals, next, first, dropped)
     })
+  }
+
+  proof only_touched_have_drops(self, first)
+  prove every next, masks in @masks {
+    every variable: Variable {
+      has_bit(masks.dropped_before, variable - first)
+        == (@is_in_group(first, variable) and is_left_behind(@program, variable, next))
+    }
   }
 }
 
 fn Solver.clear_masks(edit self) {
-  for at in @touched {
+  proved require @is_indexed() and @lists_touched() and @drops_only_after(@touched)
+  claim @is_clear()
+
+  for done, at in @touched {
+    invariant @drops_only_after(@touched[done..])
+    invariant every other, masks in @masks { @touched[done..].has(other) or masks.is_untouched() }
+
     @masks[at] = Masks {}
     @program.each_successor(at, next => @masks[next].dropped_before = 0)
   }
@@ -141,10 +249,27 @@ fn Solver.clear_masks(edit self) {
   @touched.clear()
 }
 
-inline fn each_bit(mask: u64, visit: fn(Int)) {
+// Adds a drop for each variable whose bit is set.
+inline fn add_drops(
+  edit drops: List<(Address, Variable)>,
+  at: Address,
+  first: Variable,
+  mask: u64,
+) {
+  claim every pair: (Address, Variable) {
+    drops.has(pair) == ((old drops).has(pair) or (pair.0 == at and has_bit(mask, pair.1 - first)))
+  }
+
   var rest = mask
   while rest != 0 {
-    visit(rest.trailing_zeros())
+    invariant rest & ~mask == 0
+    invariant every pair: (Address, Variable) {
+      drops.has(pair)
+        == ((old drops).has(pair)
+          or (pair.0 == at and has_bit(mask, pair.1 - first) and not has_bit(rest, pair.1 - first)))
+    }
+
+    drops.push((at, first + rest.trailing_zeros()))
     rest &= rest - 1
   }
 }

@@ -1,4 +1,5 @@
 // A program to be examined, with each name replaced by a number.
+import ./need { is_read }
 
 // A position in Program.instructions.
 pub type Address = Size
@@ -63,26 +64,32 @@ pub fn Program.function_of(self, at: Address) -> FunctionId {
   @functions.partition_point(function => function.entry <= at) - 1
 }
 
-pub fn Operand.if_variable(self, visit: fn(Variable)) {
-  if self is :variable(variable) { visit(variable) }
-}
+// Adds a pair for each variable that the instruction reads.
+pub fn Program.list_reads(self, at: Address, edit reads: List<(Variable, Address)>) {
+  claim every pair: (Variable, Address) {
+    reads.has(pair) == ((old reads).has(pair) or (pair.1 == at and is_read(self, pair.0, at)))
+  }
 
-pub fn Operation.each_read(self, visit: fn(Variable)) {
-  match self {
+  match @instructions[at].operation {
     :enter | :label | :jump(_) | :input | :create | :open(_) => {}
-    :branch(value, _) | :leave(value) | :move(value) => value.if_variable(visit)
-    :call(_, arguments) => for argument in arguments { argument.if_variable(visit) }
+    :branch(value, _) | :leave(value) | :move(value) => value.list_read(at, edit reads)
+    :call(_, arguments) => for argument in arguments { argument.list_read(at, edit reads) }
     :compute(_, left, right) => {
-      left.if_variable(visit)
-      right.if_variable(visit)
+      left.list_read(at, edit reads)
+      right.list_read(at, edit reads)
     }
     :set(object, _, value) => {
-      visit(object)
-      value.if_variable(visit)
+      reads.push((object, at))
+      value.list_read(at, edit reads)
     }
-    :get(variable, _) | :handle(variable) | :use(variable) | :close(variable) => visit(variable)
-    :keep(variable) | :pin(variable) => visit(variable)
+    :get(variable, _) | :handle(variable) | :use(variable) | :close(variable) =>
+      reads.push((variable, at))
+    :keep(variable) | :pin(variable) => reads.push((variable, at))
   }
+}
+
+fn Operand.list_read(self, at: Address, edit reads: List<(Variable, Address)>) {
+  if self is :variable(variable) { reads.push((variable, at)) }
 }
 
 // Visits the instructions of the same function that may run straight after this one.

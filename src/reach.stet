@@ -29,8 +29,6 @@ pub spec fn is_reachable(objects: [Object], roots: [ObjectId], id: Int) -> Bool 
 proof fn chain_leads(objects: [Object], chain: Chain, from: Int, to: Int) {
   require is_chain(objects, chain.ids, from, to)
   claim leads_to(objects, from, to)
-
-  unfold leads_to(objects, from, to)
 }
 
 pub proof fn leads_to_itself(objects: [Object], id: Int) {

@@ -45,7 +45,7 @@ pub fn find_suspects(program: Program, liveness: Liveness) -> List<Suspect> {
 fn Tracker.new(program: Program, liveness: Liveness) -> Tracker {
   var reads = List<(Variable, Address)>(), drops = List<(Variable, Size)>(), turns = List<Address>()
   for at, instruction in program.instructions {
-    instruction.operation.each_read(variable => reads.push((variable, at)))
+    program.list_reads(at, edit reads)
     for variable in liveness.dropped_before(at) { drops.push((variable, point_before(at))) }
     for variable in liveness.dropped_by(at) { drops.push((variable, point_within(at))) }
     if instruction.operation is :jump(_) | :branch(_, _) | :leave(_) { turns.push(at) }
