@@ -25,18 +25,93 @@ pub type Stack {
   roots: List<Root> = [],
   newest_holders: List<SlotId?> = [],  // This is indexed by object.
 }
+  // The frames share out the slots, in order.
+  claim if @frames.is_empty() { @slots.is_empty() } else { @frames[0].first_slot == 0 }
+  claim every j, frame in @frames {
+    frame.first_slot <= @slots.size
+      and every i in 0..j { @frames[i].first_slot <= frame.first_slot }
+  }
+  // The list of roots and the slots agree.
+  claim every index, root in @roots {
+    @slots.get(root.slot) is some(slot)
+      and slot.root_index == index
+      and slot.value == :object(root.object)
+  }
+  claim every id, slot in @slots {
+    if slot.root_index is some(index) { index < @roots.size and @roots[index].slot == id }
+  }
 
 // A variable that holds an object. Unless its function is running, that's waiting for a call.
 pub data Holder { variable: Variable, waiting_at: Address? }
+
+// Claims know a call by its depth, which is 0 for main.
+pub spec fn Stack.top(self) -> Int { @frames.size - 1 }
+
+pub spec fn Stack.called_at(self, depth: Int) -> Address? { @frames.get(depth)?.called_at }
+
+spec fn Stack.slot_in(self, depth: Int, variable: Int) -> Slot {
+  frame = @frames.get(depth) else return Slot {}
+  id = frame.first_slot + variable - frame.first_variable
+  end = @frames.get(depth + 1)?.first_slot else @slots.size
+  if frame.first_slot <= id < end { @slots[id] } else { Slot {} }
+}
+
+pub spec fn Stack.object_in(self, depth: Int, variable: Int) -> ObjectId? {
+  if @slot_in(depth, variable).value is :object(id) { id } else { none }
+}
+
+pub spec fn Stack.is_root(self, depth: Int, variable: Int) -> Bool {
+  @slot_in(depth, variable).root_index is not none
+}
+
+// The variable is the same in both.
+pub spec fn Stack.agrees(self, other: Stack, depth: Int, variable: Int) -> Bool {
+  @object_in(depth, variable) == other.object_in(depth, variable)
+    and @is_root(depth, variable) == other.is_root(depth, variable)
+}
+
+pub spec fn Stack.has_same_callers(self, other: Stack) -> Bool {
+  every depth in 0..=min(@top(), other.top()) { @called_at(depth) == other.called_at(depth) }
+}
 
 pub fn Stack.new() -> Stack { Stack {} }
 
 pub fn Stack.is_empty(self) -> Bool { @frames.is_empty() }
 
-pub fn Stack.root_objects(self) -> List<ObjectId> { @roots.map(root => root.object) }
+pub fn Stack.root_objects(self) -> List<ObjectId> {
+  claim every id: ObjectId {
+    result.has(id) == any depth: Int {
+      any variable: Int {
+        @is_root(depth, variable) and @object_in(depth, variable) == id
+      }
+    }
+  }
+
+  prove every root in @roots {
+    any depth: Int {
+      any variable: Int {
+        @is_root(depth, variable) and @object_in(depth, variable) == root.object
+      }
+    }
+  } by {
+    if @frames.find_last_where(frame => frame.first_slot <= root.slot) is some(owner) {
+      named = @frames[owner].first_variable + root.slot - @frames[owner].first_slot
+      prove @is_root(owner, named) and @object_in(owner, named) == root.object
+    }
+  }
+
+  @roots.map(root => root.object)
+}
 
 // Every variable starts at 0. Only main has no caller.
 pub fn Stack.enter(edit self, function: Function, called_at: Address?) {
+  claim @top() == (old self).top() + 1
+    and @has_same_callers(old self)
+    and @called_at(@top()) == called_at
+  claim every depth: Int {
+    every variable: Int { @agrees(old self, depth, variable) }
+  }
+
   first_variable = function.first_variable
   @frames.push(Frame { first_slot: @slots.size, first_variable, called_at })
   @slots.grow_by(function.variable_count, Slot {})
@@ -44,21 +119,48 @@ pub fn Stack.enter(edit self, function: Function, called_at: Address?) {
 
 // Returns the call that has now finished. Nothing is live at a return, so no root is left behind.
 pub fn Stack.leave(edit self) -> Address? {
-  frame = @frames.pop() else panic("a return is inside a call")
-  for slot in frame.first_slot..@slots.size { @unlink(slot) }
+  claim @top() == (old self).top() - 1 and @has_same_callers(old self)
+  claim result == (old self).called_at((old self).top())
+  claim every depth in 0..=@top() {
+    every variable: Int { @agrees(old self, depth, variable) }
+  }
+
+  frame = @frames.last() else panic("a return is inside a call")
+  for slot in frame.first_slot..@slots.size {
+    if @slots[slot].root_index is not none {
+      panic("a variable is dropped before its call returns")
+    }
+
+    @unlink(slot)
+  }
+
   @slots.truncate(frame.first_slot)
+  @frames.pop()
   frame.called_at
 }
 
 fn Stack.slot_of(self, variable: Variable) -> SlotId {
   frame = @frames[@frames.size - 1]
-  frame.first_slot + (variable - frame.first_variable)
+  frame.first_slot + Size(variable - frame.first_variable)
 }
 
-pub fn Stack.read(self, variable: Variable) -> Value { @slots[@slot_of(variable)].value }
+pub fn Stack.read(self, variable: Variable) -> Value {
+  claim @object_in(@top(), variable) == if result is :object(id) { id } else { none }
+
+  @slots[@slot_of(variable)].value
+}
 
 // The old value has been dropped by now, since nothing can read it again.
 pub fn Stack.assign(edit self, variable: Variable, value: Value) {
+  claim @top() == (old self).top() and @top() >= 0 and @has_same_callers(old self)
+  claim @object_in(@top(), variable) == if value is :object(id) { id } else { none }
+  claim @is_root(@top(), variable) == (value is :object(_))
+  claim every depth: Int {
+    every other: Int {
+      (depth == @top() and other == variable) or @agrees(old self, depth, other)
+    }
+  }
+
   slot = @slot_of(variable)
   if @slots[slot].root_index is not none { panic("a variable is dropped before it's overwritten") }
   @unlink(slot)
@@ -104,6 +206,17 @@ pub fn Stack.find_holder(self, object: ObjectId, is_suitable: fn(Holder) -> Bool
 
 // Hides a variable from the collector, and returns the object that it was keeping alive, if any.
 pub fn Stack.drop(edit self, variable: Variable) -> ObjectId? {
+  claim @top() == (old self).top() and @has_same_callers(old self)
+  claim not @is_root(@top(), variable)
+  claim @object_in(@top(), variable) == (old self).object_in(@top(), variable)
+  claim result
+    == if (old self).is_root(@top(), variable) { @object_in(@top(), variable) } else { none }
+  claim every depth: Int {
+    every other: Int {
+      (depth == @top() and other == variable) or @agrees(old self, depth, other)
+    }
+  }
+
   index = try @slots[@slot_of(variable)].root_index.take()
   root = @roots.swap_remove(index)
   if index < @roots.size { @slots[@roots[index].slot].root_index = index }
