@@ -78,6 +78,7 @@ fn demonstrate(
   take owners: Owners,
   edit found: Map<Cause, Failure>,
 ) -> Demonstration {
+  proved require liveness.is_right_for(program)
   claim Machine.new.calls.size == 1
 
   var machine = Machine.new(program, liveness, input), collections = List<Int>()

@@ -25,6 +25,12 @@ pub spec fn is_wrapper(objects: [Object], id: Int) -> Bool {
 
 pub type Objects { pub readonly all: List<Object> = [] }
 
+// No object has gone, and none has become a wrapper or stopped being one.
+pub spec fn Objects.has_grown_from(self, before: Objects) -> Bool {
+  @all.size >= before.all.size
+    and every id in 0..before.all.size { is_wrapper(@all, id) == is_wrapper(before.all, id) }
+}
+
 pub fn Objects.new() -> Objects { Objects {} }
 
 pub fn Objects.create(edit self) -> ObjectId {

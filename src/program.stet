@@ -37,6 +37,7 @@ pub type Operation =
   | pin(Variable)
 
 pub data Instruction { line: Size, target: Variable?, operation: Operation }
+  where target is none or operation.gives_value()
 
 // Its variables are numbered in a row, and begin with its parameters.
 pub data Function {
@@ -54,9 +55,25 @@ pub data Program {
   variable_names: List<Text>,
   field_count: Size,
 }
+  where every function in functions {
+    instructions.get(function.entry)?.operation is some(:enter)
+      and function.first_variable + function.parameter_count <= variable_names.size
+  },
+    every instruction in instructions { (instruction.target else -1) < variable_names.size }
 
 // The numbers that one run reads. An input is known by its line in the file of inputs.
 pub data Input { line: Size, numbers: List<Int> }
+
+pub fn Operation.gives_value(self) -> Bool {
+  self is :call(_, _)
+    | :move(_)
+    | :input
+    | :compute(_, _, _)
+    | :create
+    | :get(_, _)
+    | :open(_)
+    | :handle(_)
+}
 
 pub fn Program.line(self, at: Address) -> Size { @instructions[at].line }
 

@@ -14,6 +14,7 @@ pub data Replay {
 }
 
 pub fn replay(program: Program, liveness: Liveness, input: Input, collections: [Int]) -> Replay {
+  proved require liveness.is_right_for(program)
   claim Machine.new.calls.size == 1
 
   var machine = Machine.new(program, liveness, input)

@@ -1,9 +1,15 @@
 // Runs a program one step at a time. It knows nothing of collections, so every run on the same
 // input takes the same steps.
+part proofs/run
+
 import ./keep_alive { KeepAlive }
 import ./liveness { Liveness }
-import ./objects { Handle, ObjectId, Objects, Step, Value, is_wrapper }
-import ./program { Address, Input, Instruction, Operand, Operator, Program, Variable }
+import ./need { is_assigned, is_left_behind, is_needed, is_passed_on, is_read, survives }
+import ./objects { Handle, ObjectId, Objects, Step, Value }
+import ./program {
+  Address, Function, Input, Instruction, Operand, Operation, Operator, Program, Variable,
+}
+import ./reach { leads_to }
 import ./stack { Stack }
 
 // A mistake of the program's own, which ends the run.
@@ -28,7 +34,30 @@ pub type Run {
   pub readonly now: Instant,
 }
 
+// A variable of a call in progress may yet be read. In a caller, that's after the call it waits
+// for.
+spec fn Run.needs(self, depth: Int, variable: Int) -> Bool {
+  if depth == @stack.top() { return is_needed(@program, variable, @at) }
+  @stack.called_at(depth + 1) is some(call) and survives(@program, variable, call)
+}
+
+// The object is pinned, or it's in a variable that's still needed.
+pub spec fn Run.holds(self, id: ObjectId) -> Bool {
+  @pinned.has(id) or any depth: Int {
+    any variable: Int {
+      @stack.object_in(depth, variable) == id and @needs(depth, variable)
+    }
+  }
+}
+
+pub spec fn Run.can_reach(self, id: Int) -> Bool {
+  any root: ObjectId { @holds(root) and leads_to(@objects.all, root, id) }
+}
+
 pub fn Run.new(program: Program, liveness: Liveness, input: Input) -> Run {
+  proved require liveness.is_right_for(program)
+  claim result.is_sound()
+
   main = program.functions[program.main]
   var run = Run {
     program,
@@ -39,7 +68,7 @@ pub fn Run.new(program: Program, liveness: Liveness, input: Input) -> Run {
   }
 
   run.stack.enter(main, none)
-  run.go_to(main.entry)
+  run.go_to(main.entry + 1)
   run
 }
 
@@ -67,6 +96,9 @@ pub fn Run.keep_for(self, object: ObjectId) -> KeepAlive? {
 
 // Returns the objects that a collection would start from.
 pub fn Run.roots(self) -> List<ObjectId> {
+  proved require @is_sound()
+  claim every id: ObjectId { result.has(id) == @holds(id) }
+
   var roots = @stack.root_objects()
   for id in @pinned { roots.push(id) }
   roots
@@ -74,21 +106,21 @@ pub fn Run.roots(self) -> List<ObjectId> {
 
 // Takes one step, and returns the handle that it used, if any.
 pub fn Run.step(edit self) -> Handle? {
-  claim @objects.all.size >= old @objects.all.size
-  claim every id in 0..old @objects.all.size {
-    is_wrapper(@objects.all, id) == is_wrapper(old @objects.all, id)
-  }
-
+  claim if (old self).is_sound() and succeeds { @is_sound() }
+  claim @objects.has_grown_from(old @objects)
   claim if succeeds { result == (old self).handle_about_to_be_used() }
 
   @now = Instant { step: @next_step(), at: @at }
   @drop(@liveness.dropped_by(@at))
+  prove if (old self).is_sound() {
+    @has_sound_callers() and @has_roots(variable => survives(@program, variable, @at))
+  }
 
   program = @program
   instruction = program.instructions[@at]
   var next = @at + 1, used: Handle? = none
   match instruction.operation {
-    :enter | :label | :keep(_) | :pin(_) => panic("go_to passes over what isn't a step")
+    :enter | :label | :keep(_) | :pin(_) => panic("a run never stops at what isn't a step")
     :jump(to) => next = to
     :branch(condition, to) => if @value(condition) != :number(0) { next = to }
     :call(function, arguments) => next = @call(function, arguments)
@@ -98,43 +130,68 @@ pub fn Run.step(edit self) -> Handle? {
       @assign(program.instructions[call], value)
       next = call + 1
     }
-    :move(operand) => @assign(instruction, @value(operand))
-    :input => @assign(instruction, :number(@read_input()))
-    :compute(operator, left, right) =>
-      @assign(instruction, :number(@compute(operator, left, right)))
-    :create => @assign_new(instruction, @objects.create())
-    :get(object, field) => @assign(instruction, @objects.get(@object(object), field))
+    :use(variable) => used = @use(variable)
+    :move(_)
+      | :input
+      | :compute(_, _, _)
+      | :create
+      | :get(_, _)
+      | :set(_, _, _)
+      | :open(_)
+      | :handle(_)
+      | :close(_) => @assign(instruction, @evaluate(instruction.operation))
+  }
+
+  prove if (old self).is_sound() { @is_arriving(next) }
+  @go_to(next)
+  used
+}
+
+// Carries out an operation on values or objects. Those that give no value return 0.
+fn Run.evaluate(edit self, operation: Operation) -> Value {
+  claim @objects.has_grown_from(old @objects)
+
+  match operation {
+    :move(operand) => return @value(operand)
+    :input => return :number(@read_input())
+    :compute(operator, left, right) => return :number(@compute(operator, left, right))
+    :create => return @start_history(@objects.create())
+    :open(_) => return @start_history(@objects.open(@at))
+    :get(object, field) => return @objects.get(@object(object), field)
+    :handle(wrapper) => return :handle(Handle { wrapper: @wrapper(wrapper), taken_at: @at })
     :set(object, field, operand) => {
       replaced = @objects.set(@object(object), field, @value(operand))
       if replaced is :object(id) { @histories[id].last_held = @now }
     }
-    :open(_) => @assign_new(instruction, @objects.open(@at))
-    :handle(wrapper) =>
-      @assign(instruction, :handle(Handle { wrapper: @wrapper(wrapper), taken_at: @at }))
-    :use(variable) => {
-      handle = @handle(variable)
-      if @objects.resource(handle.wrapper).is_closed {
-        fail @fault("the program has already closed this resource")
-      }
-
-      @histories[handle.wrapper].last_used = @now.step
-      used = handle
-    }
     :close(wrapper) => @objects.close(@wrapper(wrapper))
+    else => panic("step carries out the others itself")
   }
 
-  @go_to(next)
-  used
+  :number(0)
+}
+
+fn Run.use(edit self, variable: Variable) -> Handle {
+  handle = @handle(variable)
+  if @objects.resource(handle.wrapper).is_closed {
+    fail @fault("the program has already closed this resource")
+  }
+
+  @histories[handle.wrapper].last_used = @now.step
+  handle
 }
 
 // Moves on to the next instruction that's a step. `keep` and `pin` aren't steps, so that adding
 // them to a program leaves the timing of its replays as it was.
 fn Run.go_to(edit self, to: Address) {
+  claim if (old self).is_arriving(to) { @is_sound() }
+
   @at = to
   loop {
+    invariant if (old self).is_arriving(to) { @is_arriving(@at) }
+
     @drop(@liveness.dropped_before(@at))
     match @program.instructions[@at].operation {
-      :enter | :label => {}
+      :label => {}
       :keep(_) => @now.at = @at
       :pin(variable) => if @stack.read(variable) is :object(id) { @pinned.add(id) }
       else => return
@@ -146,7 +203,11 @@ fn Run.go_to(edit self, to: Address) {
 }
 
 fn Run.drop(edit self, variables: [Variable]) {
-  for variable in variables {
+  claim @has_dropped(old self, variables)
+
+  for done, variable in variables {
+    invariant @has_dropped(old self, variables[..done])
+
     if @stack.drop(variable) is some(id) { @histories[id].last_held = @now }
   }
 }
@@ -155,18 +216,27 @@ fn Run.assign(edit self, instruction: Instruction, value: Value) {
   if instruction.target is some(variable) { @stack.assign(variable, value) }
 }
 
-fn Run.assign_new(edit self, instruction: Instruction, id: ObjectId) {
+fn Run.start_history(edit self, id: ObjectId) -> Value {
   @histories.push(History { last_held: @now })
-  @assign(instruction, :object(id))
+  :object(id)
 }
 
-// Returns where the function begins.
+// Returns the address after the function's first line.
 fn Run.call(edit self, id: Size, arguments: [Operand]) -> Address {
+  require arguments.size == @program.functions[id].parameter_count
+  claim result == @program.functions[id].entry + 1
+  claim @has_entered(old self, @program.functions[id])
+
   function = @program.functions[id]
   values = arguments.map(argument => @value(argument))
   @stack.enter(function, @at)
-  for index, value in values { @stack.assign(function.first_variable + index, value) }
-  function.entry
+  for index, value in values {
+    invariant @has_entered(old self, function)
+
+    @stack.assign(function.first_variable + index, value)
+  }
+
+  function.entry + 1
 }
 
 fn Run.read_input(edit self) -> Int {
