@@ -5,7 +5,7 @@ import ./collector { Collector }
 import ./liveness { Liveness }
 import ./objects { ObjectId, Step, is_wrapper }
 import ./program { Address, Input, Program }
-import ./run { Run }
+import ./run { Run, unreachable_stays_unreachable }
 
 // The record of a run's use of a resource that a collection had closed. Only a machine can make
 // one.
@@ -21,7 +21,11 @@ pub type Machine { pub readonly run: Run, pub readonly collector: Collector = Co
   claim @collector.is_watching(@run.objects.all)
 
 // This holds until a step ends in a fault.
-pub spec fn Machine.is_sound(self) -> Bool { @run.is_sound() }
+pub spec fn Machine.is_sound(self) -> Bool {
+  @run.is_sound() and every id: ObjectId {
+    if @collector.cleaned_up_at(id) is not none { not @run.can_reach(id) }
+  }
+}
 
 pub fn Machine.new(program: Program, liveness: Liveness, input: Input) -> Machine {
   proved require liveness.is_right_for(program)
@@ -65,8 +69,18 @@ pub fn Machine.step(edit self) -> ClosedUse? {
         and (old @collector).cleaned_up_at(handle.wrapper) is not none)
   }
 
+  // A wrapper that has been cleaned up is never reachable, then or later.
+  claim if succeeds {
+    every id: ObjectId {
+      if @run.can_reach(id) { @collector.cleaned_up_at(id) is none }
+    }
+  }
+
   used_at = @run.at
-  handle = try @run.step()
+  used = @run.step()
+  proof unreachable_stays_unreachable(old @run, @run)
+
+  handle = try used
   collected = try @collector.cleaned_up_at(handle.wrapper)
   ClosedUse {
     step: @run.now.step,

@@ -76,3 +76,10 @@ pub proof fn stays_inside(objects: [Object], is_inside: fn(Int) -> Bool) {
     }
   }
 }
+
+pub proof fn leads_through(objects: [Object], from: Int, via: Int, to: Int) {
+  require leads_to(objects, from, via), leads_to(objects, via, to)
+  claim leads_to(objects, from, to)
+
+  stays_inside(objects, id => leads_to(objects, from, id))
+}

@@ -5,11 +5,11 @@ part proofs/run
 import ./keep_alive { KeepAlive }
 import ./liveness { Liveness }
 import ./need { is_assigned, is_left_behind, is_needed, is_passed_on, is_read, survives }
-import ./objects { Handle, ObjectId, Objects, Step, Value }
+import ./objects { Handle, ObjectId, Objects, Step, Value, is_wrapper }
 import ./program {
   Address, Function, Input, Instruction, Operand, Operation, Operator, Program, Variable,
 }
-import ./reach { leads_to }
+import ./reach { leads_further, leads_through, leads_to, leads_to_itself, refers_to, stays_inside }
 import ./stack { Stack }
 
 // A mistake of the program's own, which ends the run.
@@ -52,6 +52,15 @@ pub spec fn Run.holds(self, id: ObjectId) -> Bool {
 
 pub spec fn Run.can_reach(self, id: Int) -> Bool {
   any root: ObjectId { @holds(root) and leads_to(@objects.all, root, id) }
+}
+
+// The histories show that nothing which leads to the object has been held at this step, or since.
+pub spec fn Run.is_dead_since(self, id: Int, step: Int) -> Bool {
+  0 <= id < @objects.all.size and every owner in 0..@objects.all.size {
+    if leads_to(@objects.all, owner, id) {
+      not @holds(owner) and @histories.get(owner) is some(history) and history.last_held.step < step
+    }
+  }
 }
 
 pub fn Run.new(program: Program, liveness: Liveness, input: Input) -> Run {
@@ -106,31 +115,47 @@ pub fn Run.roots(self) -> List<ObjectId> {
 
 // Takes one step, and returns the handle that it used, if any.
 pub fn Run.step(edit self) -> Handle? {
-  claim if (old self).is_sound() and succeeds { @is_sound() }
+  claim if (old self).is_sound() and succeeds { @is_sound() and @has_kept_within_reach(old self) }
+  claim if succeeds { @now.step == old @now.step + 1 }
+  claim if succeeds and result is some(handle) {
+    is_wrapper(old @objects.all, handle.wrapper)
+      and @histories[handle.wrapper].last_used == @now.step
+  }
+
   claim @objects.has_grown_from(old @objects)
   claim if succeeds { result == (old self).handle_about_to_be_used() }
 
   @now = Instant { step: @next_step(), at: @at }
   @drop(@liveness.dropped_by(@at))
-  prove if (old self).is_sound() {
-    @has_sound_callers() and @has_roots(variable => survives(@program, variable, @at))
+  spec dropped = self
+  prove if (old self).is_sound() { @is_midway() }
+
+  used = @handle_about_to_be_used()
+  next = @execute()
+  spec executed = self
+  if next is some(to) { @go_to(to) }
+  proof if (old self).is_sound() { step_keeps_within_reach(old self, dropped, executed, self) }
+  used
+}
+
+// Carries out the step's instruction, and returns where to go next, unless main has returned.
+fn Run.execute(edit self) -> Address? {
+  claim if succeeds and (old self).is_midway() { @has_executed(old self, result) }
+  claim @objects.has_grown_from(old @objects)
+  claim if succeeds and (old self).handle_about_to_be_used() is some(handle) {
+    is_wrapper(old @objects.all, handle.wrapper)
+      and @histories[handle.wrapper].last_used == @now.step
   }
 
   program = @program
   instruction = program.instructions[@at]
-  var next = @at + 1, used: Handle? = none
   match instruction.operation {
     :enter | :label | :keep(_) | :pin(_) => panic("a run never stops at what isn't a step")
-    :jump(to) => next = to
-    :branch(condition, to) => if @value(condition) != :number(0) { next = to }
-    :call(function, arguments) => next = @call(function, arguments)
-    :leave(operand) => {
-      value = @value(operand)
-      call = @stack.leave() else return none
-      @assign(program.instructions[call], value)
-      next = call + 1
-    }
-    :use(variable) => used = @use(variable)
+    :jump(to) => return to
+    :branch(condition, to) => if @value(condition) != :number(0) { return to }
+    :call(function, arguments) => return @call(function, arguments)
+    :leave(operand) => return @leave(operand)
+    :use(variable) => @use(variable)
     :move(_)
       | :input
       | :compute(_, _, _)
@@ -139,17 +164,37 @@ pub fn Run.step(edit self) -> Handle? {
       | :set(_, _, _)
       | :open(_)
       | :handle(_)
-      | :close(_) => @assign(instruction, @evaluate(instruction.operation))
+      | :close(_) => @perform(instruction)
   }
 
-  prove if (old self).is_sound() { @is_arriving(next) }
-  @go_to(next)
-  used
+  @at + 1
+}
+
+fn Run.perform(edit self, instruction: Instruction) {
+  proved require identical(instruction, @program.instructions[@at])
+  claim if succeeds and (old self).is_midway() { @has_executed(old self, @at + 1) }
+  claim @objects.has_grown_from(old @objects)
+
+  @assign(instruction, @evaluate(instruction.operation))
+}
+
+fn Run.leave(edit self, operand: Operand) -> Address? {
+  proved require @program.instructions[@at].operation == :leave(operand)
+  claim if (old self).is_midway() { @has_executed(old self, result) }
+
+  program = @program
+  value = @value(operand)
+  call = try @stack.leave()
+  @assign(program.instructions[call], value)
+  call + 1
 }
 
 // Carries out an operation on values or objects. Those that give no value return 0.
 fn Run.evaluate(edit self, operation: Operation) -> Value {
+  proved require identical(operation, @program.instructions[@at].operation)
   claim @objects.has_grown_from(old @objects)
+  claim if succeeds { @has_only_touched(old self, id => (old self).is_at_hand(id)) }
+  claim if succeeds and result is :object(id) { (old self).is_at_hand(id) }
 
   match operation {
     :move(operand) => return @value(operand)
@@ -170,24 +215,25 @@ fn Run.evaluate(edit self, operation: Operation) -> Value {
   :number(0)
 }
 
-fn Run.use(edit self, variable: Variable) -> Handle {
+fn Run.use(edit self, variable: Variable) {
   handle = @handle(variable)
   if @objects.resource(handle.wrapper).is_closed {
     fail @fault("the program has already closed this resource")
   }
 
   @histories[handle.wrapper].last_used = @now.step
-  handle
 }
 
 // Moves on to the next instruction that's a step. `keep` and `pin` aren't steps, so that adding
 // them to a program leaves the timing of its replays as it was.
 fn Run.go_to(edit self, to: Address) {
-  claim if (old self).is_arriving(to) { @is_sound() }
+  claim if (old self).is_arriving(to) { @is_sound() and @has_only_let_go(old self) }
+  claim @now.step == old @now.step
 
   @at = to
   loop {
-    invariant if (old self).is_arriving(to) { @is_arriving(@at) }
+    invariant if (old self).is_arriving(to) { @is_arriving(@at) and @has_only_let_go(old self) }
+    invariant @now.step == old @now.step
 
     @drop(@liveness.dropped_before(@at))
     match @program.instructions[@at].operation {
@@ -203,10 +249,10 @@ fn Run.go_to(edit self, to: Address) {
 }
 
 fn Run.drop(edit self, variables: [Variable]) {
-  claim @has_dropped(old self, variables)
+  claim @has_dropped(old self, variables) and @has_only_let_go(old self)
 
   for done, variable in variables {
-    invariant @has_dropped(old self, variables[..done])
+    invariant @has_dropped(old self, variables[..done]) and @has_only_let_go(old self)
 
     if @stack.drop(variable) is some(id) { @histories[id].last_held = @now }
   }
@@ -224,18 +270,22 @@ fn Run.start_history(edit self, id: ObjectId) -> Value {
 // Returns the address after the function's first line.
 fn Run.call(edit self, id: Size, arguments: [Operand]) -> Address {
   require arguments.size == @program.functions[id].parameter_count
-  claim result == @program.functions[id].entry + 1
-  claim @has_entered(old self, @program.functions[id])
+  proved require @program.instructions[@at].operation is :call(_, given) and given == arguments
+  claim if (old self).is_midway() { @has_executed(old self, result) }
 
   function = @program.functions[id]
   values = arguments.map(argument => @value(argument))
   @stack.enter(function, @at)
   for index, value in values {
     invariant @has_entered(old self, function)
+    invariant every variable: Int {
+      if @stack.object_in(@stack.top(), variable) is some(object) { values.has(:object(object)) }
+    }
 
     @stack.assign(function.first_variable + index, value)
   }
 
+  prove if (old self).is_midway() { @is_arriving(function.entry + 1) }
   function.entry + 1
 }
 

@@ -20,7 +20,7 @@ spec fn Run.has_roots(self, is_wanted: fn(Int) -> Bool) -> Bool {
 }
 
 spec fn Run.has_sound_callers(self) -> Bool {
-  @liveness.is_right_for(@program) and every depth in 0..@stack.top() {
+  @liveness.is_right_for(@program) and @has_sound_histories() and every depth in 0..@stack.top() {
     @stack.called_at(depth + 1) is some(call)
       and @program.instructions.get(call)?.operation is some(:call(_, _))
       and @has_roots_in(depth, variable => survives(@program, variable, call))
@@ -68,4 +68,190 @@ spec fn Run.has_entered(self, before: Run, function: Function) -> Bool {
           and 0 <= variable - function.first_variable < function.parameter_count
       }
     }
+}
+
+// Each object has one, and none is about a step that's yet to come.
+pub spec fn Run.has_sound_histories(self) -> Bool {
+  @histories.size == @objects.all.size and every history in @histories {
+    history.last_held.step <= @now.step and history.last_used <= @now.step
+  }
+}
+
+spec fn Run.has_root(self, id: Int) -> Bool {
+  any pinned in @pinned { pinned == id } or any depth: Int {
+    any variable: Int {
+      @stack.is_root(depth, variable)
+        and @stack.object_in(depth, variable) is some(held)
+        and held == id
+    }
+  }
+}
+
+spec fn Run.gives(self, operand: Operand, id: Int) -> Bool {
+  operand is :variable(variable)
+    and @stack.object_in(@stack.top(), variable) is some(held)
+    and held == id
+}
+
+// The instruction reads a variable that has the object.
+spec fn Run.reads_object(self, id: Int) -> Bool {
+  any variable: Variable {
+    is_read(@program, variable, @at) and @gives(:variable(variable), id)
+  }
+}
+
+// The instruction could come by the object, by making it, reading it, or looking in one that it
+// reads.
+spec fn Run.is_at_hand(self, id: Int) -> Bool {
+  id >= @objects.all.size or @reads_object(id) or any owner in 0..@objects.all.size {
+    @reads_object(owner) and refers_to(@objects.all, owner, id)
+  }
+}
+
+// Since `before`, only the allowed objects have been put in fields, or noted as held.
+spec fn Run.has_only_touched(self, before: Run, is_allowed: fn(Int) -> Bool) -> Bool {
+  (not before.has_sound_histories() or @has_sound_histories())
+    and @histories.size >= before.histories.size
+    and every id, history in before.histories {
+      @histories[id].last_used >= history.last_used
+        and (@histories[id].last_held == history.last_held or is_allowed(id))
+    }
+    and every from: Int {
+      every to: Int {
+        if refers_to(@objects.all, from, to) {
+          refers_to(before.objects.all, from, to) or is_allowed(to)
+        }
+      }
+    }
+}
+
+spec fn Run.has_only_let_go(self, before: Run) -> Bool {
+  (not before.has_sound_histories() or @has_sound_histories())
+    and @histories.size == before.histories.size
+    and every id, history in before.histories {
+      @histories[id].last_used == history.last_used
+        and (@histories[id].last_held == history.last_held or before.has_root(id))
+    }
+    and every id: ObjectId {
+      if @has_root(id) { before.has_root(id) }
+    }
+}
+
+// The step has dropped what it reads for the last time, and done nothing else.
+spec fn Run.is_midway(self) -> Bool {
+  @has_sound_callers() and @has_roots(variable => survives(@program, variable, @at))
+}
+
+spec fn Run.has_only_taken(self, before: Run) -> Bool {
+  @has_only_touched(before, id => before.is_at_hand(id)) and every id: ObjectId {
+    if @has_root(id) { before.has_root(id) or before.is_at_hand(id) }
+  }
+}
+
+spec fn Run.has_executed(self, before: Run, next: Int?) -> Bool {
+  @has_only_taken(before) and if next is some(to) { @is_arriving(to) } else { @is_sound() }
+}
+
+spec fn Run.is_within_reach(self, id: Int) -> Bool {
+  id >= @objects.all.size
+    or @has_root(id)
+    or any owner in 0..@objects.all.size { @has_root(owner) and refers_to(@objects.all, owner, id) }
+}
+
+// Since `before`, it has only held, stored or let go of objects that were reachable or are new.
+pub spec fn Run.has_kept_within_reach(self, before: Run) -> Bool {
+  @histories.size >= before.histories.size
+    and every id: ObjectId {
+      if @has_root(id) { before.is_within_reach(id) }
+    }
+    and every id, history in before.histories {
+      @histories[id].last_used >= history.last_used
+        and (@histories[id].last_held == history.last_held or before.is_within_reach(id))
+    }
+    and every from: Int {
+      every to: Int {
+        if refers_to(@objects.all, from, to) {
+          refers_to(before.objects.all, from, to) or before.is_within_reach(to)
+        }
+      }
+    }
+}
+
+// What a step reads is needed, and so it was a root when the step began.
+proof fn step_keeps_within_reach(before: Run, dropped: Run, executed: Run, after: Run) {
+  require before.is_sound()
+    and identical(dropped.program, before.program)
+    and dropped.at == before.at
+  require identical(dropped.objects, before.objects) and dropped.has_only_let_go(before)
+  require every variable: Int {
+    dropped.stack.object_in(dropped.stack.top(), variable)
+      == before.stack.object_in(before.stack.top(), variable)
+  }
+
+  require executed.has_only_taken(dropped)
+  require identical(after.objects, executed.objects) and after.has_only_let_go(executed)
+  claim after.has_kept_within_reach(before)
+
+  prove every id: Int {
+    if dropped.reads_object(id) { before.has_root(id) }
+  }
+
+  prove every id: Int {
+    if dropped.is_at_hand(id) { before.is_within_reach(id) }
+  }
+}
+
+proof fn roots_are_held(run: Run) {
+  require run.is_sound()
+  claim every id: ObjectId { run.has_root(id) == run.holds(id) }
+}
+
+// An object that can't be reached now was let go in an earlier step.
+pub proof fn unreachable_is_dead(run: Run, id: Int) {
+  require run.is_sound() and 0 <= id < run.objects.all.size
+  claim run.can_reach(id) == not run.is_dead_since(id, run.now.step + 1)
+
+  prove every root: ObjectId {
+    if leads_to(run.objects.all, root, id) { root < run.objects.all.size }
+  } by {
+    stays_inside(run.objects.all, each => each >= run.objects.all.size)
+  }
+}
+
+pub proof fn dead_stays_dead(before: Run, after: Run, id: Int, step: Int) {
+  require before.is_sound() and after.is_sound() and after.has_kept_within_reach(before)
+  require before.is_dead_since(id, step)
+  claim after.is_dead_since(id, step)
+
+  objects = before.objects.all
+  roots_are_held(before)
+  roots_are_held(after)
+  prove every from: Int {
+    every to: Int {
+      if refers_to(objects, from, to) and leads_to(objects, to, id) { leads_to(objects, from, id) }
+    }
+  } by {
+    leads_to_itself(objects, from)
+    if refers_to(objects, from, to) and leads_to(objects, to, id) {
+      leads_through(objects, from, to, id)
+    }
+  }
+
+  stays_inside(objects, each => each >= objects.size or each < 0)
+  prove every each: Int {
+    if leads_to(objects, each, id) { not before.is_within_reach(each) }
+  }
+
+  leads_to_itself(objects, id)
+  stays_inside(after.objects.all, each => not leads_to(objects, each, id))
+}
+
+pub proof fn unreachable_stays_unreachable(before: Run, after: Run) {
+  require before.is_sound() and after.is_sound() and after.has_kept_within_reach(before)
+  claim every id in 0..before.objects.all.size {
+    if after.can_reach(id) { before.can_reach(id) }
+  } by {
+    unreachable_is_dead(before, id)
+    if not before.can_reach(id) { dead_stays_dead(before, after, id, before.now.step + 1) }
+  }
 }
