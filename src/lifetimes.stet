@@ -5,7 +5,7 @@
 // it at the end, so those times are passed down the fields, latest first. That gives what a
 // collection before every step would have found, without making any.
 import ./objects { ObjectId, Step }
-import ./run { Instant, Run }
+import ./run { Instant, Run, dead_is_let_go, owner_is_dead_too }
 
 pub type Lifetimes {
   ends: List<Instant>,
@@ -14,9 +14,28 @@ pub type Lifetimes {
   pub readonly has_late_use: Bool,
 }
 
+// The object wasn't dead yet at that moment.
+spec fn may_end_at(finished: Run, id: Int, end: Instant) -> Bool {
+  every step: Step {
+    if finished.is_dead_since(id, step) { end.step < step }
+  }
+}
+
+spec fn ends_in_time(finished: Run, ends: [Instant]) -> Bool {
+  ends.size == finished.objects.all.size and every id, end in ends { may_end_at(finished, id, end) }
+}
+
 pub fn Lifetimes.new(finished: Run) -> Lifetimes {
   require not finished.is_running()
+  proved require finished.has_sound_histories()
 
+  // No object is thought to outlive the last thing that led to it.
+  claim ends_in_time(finished, result.ends)
+  claim every id, history in finished.histories {
+    if finished.is_dead_since(id, history.last_used) { result.has_late_use }
+  }
+
+  proof dead_is_let_go(finished)
   var ends = finished.histories.map(history => history.last_held)
   for id in finished.pinned { ends[id] = finished.now }
 
@@ -29,11 +48,20 @@ pub fn Lifetimes.new(finished: Run) -> Lifetimes {
   // In this order an object's end is raised at most once.
   owners.sort_by_int(id => -ends[id].step)
   for owner in owners {
+    invariant ends_in_time(finished, ends) and pending.is_empty()
+
     end = ends[owner]
     pending.push(owner)
     while pending.pop() is some(id) {
+      invariant ends_in_time(finished, ends)
+      invariant every each in pending { may_end_at(finished, each, end) }
+
       for _, value in objects[id].fields {
+        invariant ends_in_time(finished, ends)
+        invariant every each in pending { may_end_at(finished, each, end) }
+
         if value is :object(child) and ends[child].step < end.step {
+          proof owner_is_dead_too(finished, id, child)
           ends[child] = end
           pending.push(child)
         }

@@ -255,3 +255,20 @@ pub proof fn unreachable_stays_unreachable(before: Run, after: Run) {
     if not before.can_reach(id) { dead_stays_dead(before, after, id, before.now.step + 1) }
   }
 }
+
+pub proof fn dead_is_let_go(run: Run) {
+  claim every id, history in run.histories {
+    every step: Step {
+      if run.is_dead_since(id, step) { history.last_held.step < step and not run.pinned.has(id) }
+    }
+  } by {
+    leads_to_itself(run.objects.all, id)
+  }
+}
+
+pub proof fn owner_is_dead_too(run: Run, owner: Int, id: Int) {
+  require refers_to(run.objects.all, owner, id)
+  claim every step: Step {
+    if run.is_dead_since(id, step) { run.is_dead_since(owner, step) }
+  }
+}
