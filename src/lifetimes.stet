@@ -6,12 +6,22 @@
 // collection before every step would have found, without making any.
 import ./objects { ObjectId, Step }
 import ./run { Instant, Run, dead_is_let_go, owner_is_dead_too }
+import ./timeline { Timeline }
 
 pub type Lifetimes {
   ends: List<Instant>,
 
   // This is true if a collection at some moment would make the run use a closed resource.
   pub readonly has_late_use: Bool,
+}
+
+// They have the wrapper of each unsafe use as dead by then.
+pub spec fn Lifetimes.shows_unsafe_uses(self, timeline: Timeline) -> Bool {
+  every step: Step {
+    if timeline.unsafe_use(step) is some(use) {
+      @has_late_use and @ends.get(use.handle.wrapper) is some(end) and end.step < step
+    }
+  }
 }
 
 // The object wasn't dead yet at that moment.

@@ -6,6 +6,7 @@ import ./liveness { Liveness }
 import ./objects { ObjectId, Step, is_wrapper }
 import ./program { Address, Input, Program }
 import ./run { Run, unreachable_stays_unreachable }
+import ./timeline { Timeline, UnsafeUse }
 
 // The record of a run's use of a resource that a collection had closed. Only a machine can make
 // one.
@@ -17,21 +18,40 @@ pub type ClosedUse {
   pub readonly collected: Step,
 }
 
-pub type Machine { pub readonly run: Run, pub readonly collector: Collector = Collector.new() }
+// It describes an unsafe use that the program really makes at that step.
+pub spec fn ClosedUse.is_on(self, timeline: Timeline) -> Bool {
+  timeline.unsafe_use(@step) is some(use) and @is_like(use) and use.opened_at == @opened_at
+}
+
+// It's the same `use`, of a handle from the same `handle`.
+pub spec fn ClosedUse.is_like(self, use: UnsafeUse) -> Bool {
+  @used_at == use.used_at and @taken_at == use.handle.taken_at
+}
+
+pub type Machine {
+  pub readonly run: Run,
+  pub readonly collector: Collector = Collector.new(),
+  pub readonly timeline: ProofOnly<Timeline>,
+}
   claim @collector.is_watching(@run.objects.all)
 
 // This holds until a step ends in a fault.
 pub spec fn Machine.is_sound(self) -> Bool {
-  @run.is_sound() and every id: ObjectId {
+  @run.is_sound() and @timeline.has(@run) and every id: ObjectId {
     if @collector.cleaned_up_at(id) is not none { not @run.can_reach(id) }
   }
 }
 
 pub fn Machine.new(program: Program, liveness: Liveness, input: Input) -> Machine {
   proved require liveness.is_right_for(program)
-  claim result.is_sound()
+  claim result.is_sound() and result.run.now.step == 0
+  claim identical(result.timeline, Timeline { program, liveness, input })
+  claim every id: ObjectId { result.collector.cleaned_up_at(id) is none }
 
-  Machine { run: Run.new(program, liveness, input) }
+  Machine {
+    run: Run.new(program, liveness, input),
+    timeline: proof_only(Timeline { program, liveness, input }),
+  }
 }
 
 pub fn Machine.into_run(take self) -> Run { take @run }
@@ -59,14 +79,23 @@ pub fn Machine.collect(edit self) {
 
 // Takes one step, and says if it used a resource that had been cleaned up.
 pub fn Machine.step(edit self) -> ClosedUse? {
-  proved require @is_sound()
-  claim if succeeds { @is_sound() }
+  proved require @is_sound() and @run.is_running()
+  claim if succeeds { @is_sound() and @run.now.step == old @run.now.step + 1 }
+  claim if fails { @timeline.after(old @run.now.step + 1) is none }
 
   // A use is recorded as a failure exactly when a collection has closed its resource.
   claim if succeeds {
     (result is not none)
       == ((old @run).handle_about_to_be_used() is some(handle)
         and (old @collector).cleaned_up_at(handle.wrapper) is not none)
+  }
+
+  // The record describes this step, and the wrapper was unreachable.
+  claim if succeeds and result is some(use) {
+    use.step == @run.now.step
+      and use.is_on(@timeline)
+      and @timeline.unsafe_use(use.step) is some(unsafe)
+      and use.collected == @collector.cleaned_up_at(unsafe.handle.wrapper)
   }
 
   // A wrapper that has been cleaned up is never reachable, then or later.

@@ -64,8 +64,8 @@ pub spec fn Run.is_dead_since(self, id: Int, step: Int) -> Bool {
 }
 
 pub fn Run.new(program: Program, liveness: Liveness, input: Input) -> Run {
-  proved require liveness.is_right_for(program)
-  claim result.is_sound()
+  claim if liveness.is_right_for(program) { result.is_sound() }
+  claim result.now.step == 0
 
   main = program.functions[program.main]
   var run = Run {
@@ -118,7 +118,8 @@ pub fn Run.step(edit self) -> Handle? {
   claim if (old self).is_sound() and succeeds { @is_sound() and @has_kept_within_reach(old self) }
   claim if succeeds { @now.step == old @now.step + 1 }
   claim if succeeds and result is some(handle) {
-    is_wrapper(old @objects.all, handle.wrapper)
+    identical(@objects, old @objects)
+      and is_wrapper(old @objects.all, handle.wrapper)
       and @histories[handle.wrapper].last_used == @now.step
   }
 
@@ -143,7 +144,8 @@ fn Run.execute(edit self) -> Address? {
   claim if succeeds and (old self).is_midway() { @has_executed(old self, result) }
   claim @objects.has_grown_from(old @objects)
   claim if succeeds and (old self).handle_about_to_be_used() is some(handle) {
-    is_wrapper(old @objects.all, handle.wrapper)
+    identical(@objects, old @objects)
+      and is_wrapper(old @objects.all, handle.wrapper)
       and @histories[handle.wrapper].last_used == @now.step
   }
 

@@ -1,0 +1,132 @@
+// Says what a program does on an input, whatever collections there are. This is only for claims and
+// their proofs. It lets one run's findings be applied to every other run of the same input.
+import ./liveness { Liveness }
+import ./objects { Handle, Step }
+import ./program { Address, Input, Program }
+import ./run { Run, dead_stays_dead, unreachable_is_dead }
+
+pub spec data Timeline { program: Program, liveness: Liveness, input: Input }
+
+// A use of a handle whose wrapper can't be reached from any needed variable or pinned object.
+pub spec data UnsafeUse { used_at: Address, handle: Handle, opened_at: Address }
+
+pub fn started(program: Program, liveness: Liveness, input: Input) -> Run? {
+  Run.new(program, liveness, input)
+}
+
+// Returns none if the run has finished, or the step is a fault.
+pub fn stepped(run: Run) -> Run? {
+  if not run.is_running() { return none }
+  var next = copy run
+  _ = next.step() catch _ { return none }
+  next
+}
+
+pub spec fn Timeline.after(self, steps: Int) -> Run? {
+  decreases steps
+
+  if steps < 0 { return none }
+  if steps == 0 { return started(@program, @liveness, @input) }
+  stepped(try @after(steps - 1))
+}
+
+pub spec fn Timeline.has(self, run: Run) -> Bool {
+  @after(run.now.step) is some(expected) and identical(expected, run)
+}
+
+pub spec fn Timeline.ends_at(self, step: Int) -> Bool {
+  @after(step) is some(run) and not run.is_running()
+}
+
+pub spec fn next_unsafe_use(run: Run) -> UnsafeUse? {
+  if not run.is_running() { return none }
+  handle = try run.handle_about_to_be_used()
+  resource = try run.objects.all.get(handle.wrapper)?.resource
+  if run.can_reach(handle.wrapper) { return none }
+  UnsafeUse { used_at: run.at, handle, opened_at: resource.opened_at }
+}
+
+pub spec fn Timeline.unsafe_use(self, step: Int) -> UnsafeUse? {
+  next_unsafe_use(try @after(step - 1))
+}
+
+// There's nothing after a fault, or after the end.
+proof fn nothing_follows(timeline: Timeline, step: Int, later: Int) {
+  require 0 <= step < later and (timeline.after(step) is none or timeline.ends_at(step))
+  claim timeline.after(later) is none
+
+  if step + 1 < later { nothing_follows(timeline, step, later - 1) }
+}
+
+proof fn runs_are_sound(timeline: Timeline, steps: Int) {
+  require timeline.liveness.is_right_for(timeline.program)
+  claim if timeline.after(steps) is some(run) { run.is_sound() and run.now.step == steps }
+
+  if steps > 0 { runs_are_sound(timeline, steps - 1) }
+}
+
+// An unsafe use can be seen in the histories from then on.
+proof fn unsafe_use_leaves_a_trace(timeline: Timeline, step: Int, later: Int) {
+  require timeline.liveness.is_right_for(timeline.program) and step <= later
+  decreases later - step
+  claim if timeline.unsafe_use(step) is some(use) and timeline.after(later) is some(run) {
+    run.is_dead_since(use.handle.wrapper, step)
+      and run.histories.get(use.handle.wrapper) is some(history)
+      and history.last_used >= step
+  }
+
+  runs_are_sound(timeline, later - 1)
+  runs_are_sound(timeline, later)
+  if timeline.unsafe_use(step) is some(use)
+      and timeline.after(later - 1) is some(before)
+      and timeline.after(later) is some(run) {
+    if step == later {
+      unreachable_is_dead(before, use.handle.wrapper)
+    } else {
+      unsafe_use_leaves_a_trace(timeline, step, later - 1)
+    }
+
+    dead_stays_dead(before, run, use.handle.wrapper, step)
+  }
+}
+
+pub proof fn fault_rules_out_an_end(timeline: Timeline, steps: Int) {
+  require timeline.after(steps) is some(run) and run.is_running()
+  claim every end: Step {
+    if timeline.after(steps + 1) is none { not timeline.ends_at(end) }
+  } by {
+    if end < steps and timeline.ends_at(end) { nothing_follows(timeline, end, steps) }
+    if end > steps + 1 and timeline.after(steps + 1) is none {
+      nothing_follows(timeline, steps + 1, end)
+    }
+  }
+}
+
+pub proof fn nothing_is_after_the_end(timeline: Timeline, end: Int) {
+  require timeline.ends_at(end)
+  claim every step: Step {
+    if step > end {
+      timeline.after(step) is none and timeline.unsafe_use(step) is none
+    }
+  } by {
+    if step > end { nothing_follows(timeline, end, step) }
+    if step - 1 > end { nothing_follows(timeline, end, step - 1) }
+  }
+}
+
+pub proof fn end_shows_unsafe_uses(timeline: Timeline, run: Run) {
+  require timeline.liveness.is_right_for(timeline.program)
+    and timeline.has(run)
+    and not run.is_running()
+  claim every step: Step {
+    if timeline.unsafe_use(step) is some(use) {
+      step <= run.now.step
+        and run.is_dead_since(use.handle.wrapper, step)
+        and run.histories.get(use.handle.wrapper) is some(history)
+        and run.is_dead_since(use.handle.wrapper, history.last_used)
+    }
+  } by {
+    nothing_is_after_the_end(timeline, run.now.step)
+    if step <= run.now.step { unsafe_use_leaves_a_trace(timeline, step, run.now.step) }
+  }
+}
