@@ -8,12 +8,14 @@ import ./keep_alive { KeepAlive, add_to_source, merge, pin_for }
 import ./lifetimes { Lifetimes }
 import ./liveness { Liveness }
 import ./machine { ClosedUse, Machine }
+import ./objects { Step }
 import ./owners { Owners }
 import ./parse { parse_program }
 import ./program { Address, Input, Program }
 import ./replay { Replay, replay }
 import ./run { Instant, Run }
 import ./suspects { Suspect, find_suspects }
+import ./timeline { Timeline, nothing_is_after_the_end }
 
 // To see it again, replay the input with one collection, at `use.step`. The wrapper is dead by
 // then, and no earlier use can fail. The collection at `use.collected` may have been made for
@@ -35,6 +37,30 @@ data Cause { used_at: Address, taken_at: Address, fix: KeepAlive }
 // An input that can fail, and the collections that demonstrated its failures.
 data Demonstration { input: Input, collections: List<Int> }
 
+// It's the record of an unsafe use on this input.
+pub spec fn Failure.is_on(self, timeline: Timeline) -> Bool {
+  @input_line == timeline.input.line and @use.is_on(timeline)
+}
+
+// If the step is an unsafe use, there's a failure with the same `use` and `handle`.
+spec fn cover_step(failures: [Failure], timeline: Timeline, step: Int) -> Bool {
+  if timeline.unsafe_use(step) is some(use) {
+    any failure in failures { failure.use.is_like(use) }
+  } else {
+    true
+  }
+}
+
+pub spec fn cover(failures: [Failure], timeline: Timeline) -> Bool {
+  every step: Step { cover_step(failures, timeline, step) }
+}
+
+spec fn is_filed_by_cause(found: Map<Cause, Failure>) -> Bool {
+  every cause, failure in found {
+    cause.used_at == failure.use.used_at and cause.taken_at == failure.use.taken_at
+  }
+}
+
 // The program has to be the one that the source parses to.
 pub fn investigate(source: Str, program: Program, inputs: [Input]) -> Findings {
   // However long the program is, there are at most three runs for each input.
@@ -42,10 +68,28 @@ pub fn investigate(source: Str, program: Program, inputs: [Input]) -> Findings {
   claim never uses Run.new except [Machine.new]
   claim if succeeds { result.runs == Machine.new.calls.size }
 
+  // Every failure is an unsafe use on one of the inputs, and none is left out.
+  claim if succeeds and Liveness.new(program) returns liveness {
+    every failure in result.failures {
+      any input in inputs { failure.is_on(Timeline { program, liveness, input }) }
+    }
+      and every input in inputs {
+        cover(result.failures, Timeline { program, liveness, input })
+      }
+  }
+
   liveness = Liveness.new(program)
   var found = Map<Cause, Failure>(), demonstrations = List<Demonstration>()
   for done, input in inputs {
     invariant demonstrations.size <= done and Machine.new.calls.size == done + demonstrations.size
+    invariant is_filed_by_cause(found)
+    invariant every _, failure in found {
+      any each in inputs { failure.is_on(Timeline { program, liveness, input: each }) }
+    }
+
+    invariant every each in inputs[..done] {
+      cover(found.values(), Timeline { program, liveness, input: each })
+    }
 
     Replay { lifetimes, objects, .. } = replay(program, liveness, input, [])
     if lifetimes.has_late_use {
@@ -70,6 +114,17 @@ pub fn investigate(source: Str, program: Program, inputs: [Input]) -> Findings {
   }
 }
 
+// Nothing has been lost, and what's new is from this input.
+spec fn has_added(
+  found: Map<Cause, Failure>,
+  before: Map<Cause, Failure>,
+  timeline: Timeline,
+) -> Bool {
+  is_filed_by_cause(found)
+    and every cause, failure in before { found.get(cause) == failure }
+    and every cause, failure in found { before.has(cause) or failure.is_on(timeline) }
+}
+
 fn demonstrate(
   program: Program,
   liveness: Liveness,
@@ -79,10 +134,19 @@ fn demonstrate(
   edit found: Map<Cause, Failure>,
 ) -> Demonstration {
   proved require liveness.is_right_for(program)
+  spec timeline = Timeline { program, liveness, input }
+  proved require lifetimes.shows_unsafe_uses(timeline) and is_filed_by_cause(found)
   claim Machine.new.calls.size == 1
+  claim if succeeds {
+    has_added(found, old found, timeline) and cover(found.values(), timeline)
+  }
 
   var machine = Machine.new(program, liveness, input), collections = List<Int>()
   while machine.run.is_running() {
+    invariant machine.is_sound() and identical(machine.timeline, timeline)
+    invariant has_added(found, old found, timeline)
+    invariant every step in 0..=machine.run.now.step { cover_step(found.values(), timeline, step) }
+
     if machine.run.handle_about_to_be_used() is some(handle)
         and lifetimes.is_dead_at(handle.wrapper, machine.run.next_step()) {
       fix = owners.keep_for(machine.run, handle.wrapper) else pin_for(program, handle.taken_at)
@@ -103,11 +167,24 @@ fn demonstrate(
     _ = machine.step()
   }
 
+  proof nothing_is_after_the_end(timeline, machine.run.now.step)
   Demonstration { input, collections }
 }
 
 // Drops each fix that another makes needless, and then the failures that have become alike.
 fn share_fixes(program: Program, take failures: List<Failure>) -> List<Failure> {
+  claim every kept in result {
+    any failure in old failures {
+      kept.use == failure.use and kept.input_line == failure.input_line
+    }
+  }
+
+  claim every failure in old failures {
+    any kept in result {
+      kept.use.used_at == failure.use.used_at and kept.use.taken_at == failure.use.taken_at
+    }
+  }
+
   proposed = Set.of(failures.map(failure => failure.fix))
   for edit failure in failures {
     pin = pin_for(program, failure.use.taken_at)
@@ -119,16 +196,19 @@ fn share_fixes(program: Program, take failures: List<Failure>) -> List<Failure> 
     failure.fix = merged.get(failure.fix) else panic("all were merged")
   }
 
-  var causes = Set<Cause>()
-  failures.retain(failure => {
-    causes.add(Cause {
-      used_at: failure.use.used_at,
-      taken_at: failure.use.taken_at,
-      fix: failure.fix,
-    })
-  })
+  var distinct = Map<Cause, Failure>()
+  for done, failure in failures {
+    invariant is_filed_by_cause(distinct) and every _, kept in distinct { failures.has(kept) }
+    invariant every earlier in failures[..done] { distinct.has(cause_of(earlier)) }
 
-  failures
+    _ = distinct.get_or_insert(cause_of(failure), failure)
+  }
+
+  distinct.values()
+}
+
+fn cause_of(failure: Failure) -> Cause {
+  Cause { used_at: failure.use.used_at, taken_at: failure.use.taken_at, fix: failure.fix }
 }
 
 // Repeats each demonstration on the text that the user will get. Beyond passing those, it mustn't
