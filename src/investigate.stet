@@ -34,8 +34,9 @@ pub data Findings {
 // callers, each of which needs a fix of its own.
 data Cause { used_at: Address, taken_at: Address, fix: KeepAlive }
 
-// An input that can fail, and the collections that demonstrated its failures.
-data Demonstration { input: Input, collections: List<Int> }
+// An input that can fail, the length of its run, and the collections that demonstrated its
+// failures.
+data Demonstration { input: Input, steps: Step, collections: List<Int> }
 
 // It's the record of an unsafe use on this input.
 pub spec fn Failure.is_on(self, timeline: Timeline) -> Bool {
@@ -78,6 +79,29 @@ pub fn investigate(source: Str, program: Program, inputs: [Input]) -> Findings {
       }
   }
 
+  // If there's a failure, the fixed text parses. On the failure's input it has as many steps as
+  // before, and no unsafe use. This holds because is_mended checks it.
+  claim if succeeds and not result.failures.is_empty() {
+    parse_program(result.fixed_source) returns _
+  }
+
+  claim if succeeds
+      and Liveness.new(program) returns liveness
+      and parse_program(result.fixed_source) returns fixed
+      and Liveness.new(fixed) returns fixed_liveness {
+    every failure in result.failures {
+      every input in inputs {
+        if failure.is_on(Timeline { program, liveness, input }) {
+          Timeline { program: fixed, liveness: fixed_liveness, input }.mends(Timeline {
+            program,
+            liveness,
+            input,
+          })
+        }
+      }
+    }
+  }
+
   liveness = Liveness.new(program)
   var found = Map<Cause, Failure>(), demonstrations = List<Demonstration>()
   for done, input in inputs {
@@ -89,6 +113,15 @@ pub fn investigate(source: Str, program: Program, inputs: [Input]) -> Findings {
 
     invariant every each in inputs[..done] {
       cover(found.values(), Timeline { program, liveness, input: each })
+    }
+
+    invariant every each in demonstrations {
+      Timeline { program, liveness, input: each.input }.ends_at(each.steps)
+    }
+
+    invariant every each in inputs[..done] {
+      Timeline { program, liveness, input: each }.is_safe()
+        or any shown in demonstrations { shown.input == each }
     }
 
     Replay { lifetimes, objects, .. } = replay(program, liveness, input, [])
@@ -137,6 +170,7 @@ fn demonstrate(
   spec timeline = Timeline { program, liveness, input }
   proved require lifetimes.shows_unsafe_uses(timeline) and is_filed_by_cause(found)
   claim Machine.new.calls.size == 1
+  claim if succeeds { result.input == input and timeline.ends_at(result.steps) }
   claim if succeeds {
     has_added(found, old found, timeline) and cover(found.values(), timeline)
   }
@@ -168,7 +202,7 @@ fn demonstrate(
   }
 
   proof nothing_is_after_the_end(timeline, machine.run.now.step)
-  Demonstration { input, collections }
+  Demonstration { input, steps: machine.run.now.step, collections }
 }
 
 // Drops each fix that another makes needless, and then the failures that have become alike.
@@ -211,19 +245,33 @@ fn cause_of(failure: Failure) -> Cause {
   Cause { used_at: failure.use.used_at, taken_at: failure.use.taken_at, fix: failure.fix }
 }
 
+spec fn Demonstration.passes_on(self, program: Program, liveness: Liveness) -> Bool {
+  timeline = Timeline { program, liveness, input: @input }
+  timeline.is_safe() and timeline.ends_at(@steps)
+}
+
 // Repeats each demonstration on the text that the user will get. Beyond passing those, it mustn't
 // fail for a collection at any other moment. That covers each failure's own replay, without the
-// cost of a collection for each.
+// cost of a collection for each. It also has to take as many steps, or a replay's might not exist.
 fn is_mended(fixed_source: Str, demonstrations: [Demonstration]) -> Bool {
   claim Machine.new.calls.size <= demonstrations.size
   claim if result { Machine.new.calls.size == demonstrations.size }
+  claim if result and not demonstrations.is_empty() { parse_program(fixed_source) returns _ }
+  claim if result
+      and parse_program(fixed_source) returns program
+      and Liveness.new(program) returns liveness {
+    every each in demonstrations { each.passes_on(program, liveness) }
+  }
 
   if demonstrations.is_empty() { return true }
   program = parse_program(fixed_source) catch _ { return false }
   liveness = Liveness.new(program)
-  for each in demonstrations {
+  for done, each in demonstrations {
+    invariant every earlier in demonstrations[..done] { earlier.passes_on(program, liveness) }
+
     replayed = replay(program, liveness, each.input, each.collections) catch _ { return false }
     if not replayed.closed_uses.is_empty() or replayed.lifetimes.has_late_use { return false }
+    if replayed.steps != each.steps { return false }
   }
 
   true

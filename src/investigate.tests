@@ -141,10 +141,18 @@ test "a pin serves every use of the handles that are taken there" {
 }
 
 test "a program isn't mended if a collection at another moment would still break it" {
-  demonstrations = [Demonstration { input: inputs_of([[]])[0], collections: [3] }]
+  demonstrations = [Demonstration { input: inputs_of([[]])[0], steps: 5, collections: [3] }]
   expect not is_mended(source_of("f = open a;h = handle f;use h;use h"), demonstrations)
   expect not is_mended(source_of("f = open a;h = handle f;use h;keep f;use h"), demonstrations)
   expect is_mended(source_of("f = open a;h = handle f;use h;use h;keep f"), demonstrations)
+}
+
+test "a program isn't mended if it has a mistake or a fault, or takes other steps" {
+  demonstrations = [Demonstration { input: inputs_of([[]])[0], steps: 4, collections: [3] }]
+  expect is_mended(source_of("f = open a;h = handle f;use h;keep f"), demonstrations)
+  expect not is_mended(source_of("f = open a;h = handle f;use h;keep g"), demonstrations)
+  expect not is_mended(source_of("f = open a;h = handle f;use f;keep f"), demonstrations)
+  expect not is_mended(source_of("f = open a;h = handle f;keep f"), demonstrations)
 }
 
 test "the number of runs doesn't grow with the program or its failures" {

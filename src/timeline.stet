@@ -50,6 +50,15 @@ pub spec fn Timeline.unsafe_use(self, step: Int) -> UnsafeUse? {
   next_unsafe_use(try @after(step - 1))
 }
 
+pub spec fn Timeline.is_safe(self) -> Bool {
+  every step: Step { @unsafe_use(step) is none }
+}
+
+// It has no unsafe use, and finishes in as many steps as the other.
+pub spec fn Timeline.mends(self, original: Timeline) -> Bool {
+  @is_safe() and any last: Step { original.ends_at(last) and @ends_at(last) }
+}
+
 // There's nothing after a fault, or after the end.
 proof fn nothing_follows(timeline: Timeline, step: Int, later: Int) {
   require 0 <= step < later and (timeline.after(step) is none or timeline.ends_at(step))
