@@ -69,6 +69,11 @@ pub fn investigate(source: Str, program: Program, inputs: [Input]) -> Findings {
   claim never uses Run.new except [Machine.new]
   claim if succeeds { result.runs == Machine.new.calls.size }
 
+  // A fault on any input stops it.
+  claim if succeeds and Liveness.new(program) returns liveness {
+    every input in inputs { Timeline { program, liveness, input }.finishes() }
+  }
+
   // Every failure is an unsafe use on one of the inputs, and none is left out.
   claim if succeeds and Liveness.new(program) returns liveness {
     every failure in result.failures {
@@ -122,6 +127,10 @@ pub fn investigate(source: Str, program: Program, inputs: [Input]) -> Findings {
     invariant every each in inputs[..done] {
       Timeline { program, liveness, input: each }.is_safe()
         or any shown in demonstrations { shown.input == each }
+    }
+
+    invariant every each in inputs[..done] {
+      Timeline { program, liveness, input: each }.finishes()
     }
 
     Replay { lifetimes, objects, .. } = replay(program, liveness, input, [])

@@ -26,9 +26,7 @@ pub fn replay(program: Program, liveness: Liveness, input: Input, collections: [
 
   // Collections don't change how many steps there are, or whether there's a fault.
   claim if succeeds { timeline.ends_at(result.steps) }
-  claim if fails {
-    every step: Step { not timeline.ends_at(step) }
-  }
+  claim if fails { not timeline.finishes() }
 
   // Only an unsafe use can fail, and the lifetimes show them all, whichever were demonstrated.
   claim if succeeds {

@@ -125,6 +125,9 @@ pub fn Run.step(edit self) -> Handle? {
 
   claim @objects.has_grown_from(old @objects)
   claim if succeeds { result == (old self).handle_about_to_be_used() }
+  claim if succeeds {
+    (result is not none) == ((old @program).instructions[old @at].operation is :use(_))
+  }
 
   @now = Instant { step: @next_step(), at: @at }
   @drop(@liveness.dropped_by(@at))

@@ -38,7 +38,11 @@ pub spec fn Timeline.ends_at(self, step: Int) -> Bool {
   @after(step) is some(run) and not run.is_running()
 }
 
-pub spec fn next_unsafe_use(run: Run) -> UnsafeUse? {
+pub spec fn Timeline.finishes(self) -> Bool {
+  any last: Step { @ends_at(last) }
+}
+
+spec fn next_unsafe_use(run: Run) -> UnsafeUse? {
   if not run.is_running() { return none }
   handle = try run.handle_about_to_be_used()
   resource = try run.objects.all.get(handle.wrapper)?.resource
