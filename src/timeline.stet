@@ -3,7 +3,7 @@
 import ./liveness { Liveness }
 import ./objects { Handle, Step }
 import ./program { Address, Input, Program }
-import ./run { Run, dead_stays_dead, unreachable_is_dead }
+import ./run { Run, dead_stays_dead }
 
 pub spec data Timeline { program: Program, liveness: Liveness, input: Input }
 
@@ -89,15 +89,10 @@ proof fn unsafe_use_leaves_a_trace(timeline: Timeline, step: Int, later: Int) {
   }
 
   runs_are_sound(timeline, later - 1)
-  runs_are_sound(timeline, later)
   if timeline.unsafe_use(step) is some(use)
       and timeline.after(later - 1) is some(before)
       and timeline.after(later) is some(run) {
-    if step == later {
-      unreachable_is_dead(before, use.handle.wrapper)
-    } else {
-      unsafe_use_leaves_a_trace(timeline, step, later - 1)
-    }
+    if step < later { unsafe_use_leaves_a_trace(timeline, step, later - 1) }
 
     dead_stays_dead(before, run, use.handle.wrapper, step)
   }
@@ -108,7 +103,6 @@ pub proof fn fault_rules_out_an_end(timeline: Timeline, steps: Int) {
   claim every end: Step {
     if timeline.after(steps + 1) is none { not timeline.ends_at(end) }
   } by {
-    if end < steps and timeline.ends_at(end) { nothing_follows(timeline, end, steps) }
     if end > steps + 1 and timeline.after(steps + 1) is none {
       nothing_follows(timeline, steps + 1, end)
     }
@@ -123,7 +117,6 @@ pub proof fn nothing_is_after_the_end(timeline: Timeline, end: Int) {
     }
   } by {
     if step > end { nothing_follows(timeline, end, step) }
-    if step - 1 > end { nothing_follows(timeline, end, step - 1) }
   }
 }
 

@@ -132,14 +132,6 @@ proof fn only_touched_have_drops(solver: Solver, first: Int) {
       }
     }
   }
-
-  prove every at, masks in solver.masks {
-    every k in 0..group_size {
-      if solver.is_in_group(first, first + k) and is_passed_on(solver.program, first + k, at) {
-        has_bit(masks.writes, k) or has_bit(masks.live, k)
-      }
-    }
-  }
 }
 
 // Since `before`, it has added the group's last reads that are in these instructions.

@@ -195,27 +195,11 @@ proof fn step_keeps_within_reach(before: Run, dropped: Run, executed: Run, after
   prove every id: Int {
     if dropped.reads_object(id) { before.has_root(id) }
   }
-
-  prove every id: Int {
-    if dropped.is_at_hand(id) { before.is_within_reach(id) }
-  }
 }
 
 proof fn roots_are_held(run: Run) {
   require run.is_sound()
   claim every id: ObjectId { run.has_root(id) == run.holds(id) }
-}
-
-// An object that can't be reached now was let go in an earlier step.
-pub proof fn unreachable_is_dead(run: Run, id: Int) {
-  require run.is_sound() and 0 <= id < run.objects.all.size
-  claim run.can_reach(id) == not run.is_dead_since(id, run.now.step + 1)
-
-  prove every root: ObjectId {
-    if leads_to(run.objects.all, root, id) { root < run.objects.all.size }
-  } by {
-    stays_inside(run.objects.all, each => each >= run.objects.all.size)
-  }
 }
 
 pub proof fn dead_stays_dead(before: Run, after: Run, id: Int, step: Int) {
@@ -225,7 +209,6 @@ pub proof fn dead_stays_dead(before: Run, after: Run, id: Int, step: Int) {
 
   objects = before.objects.all
   roots_are_held(before)
-  roots_are_held(after)
   prove every from: Int {
     every to: Int {
       if refers_to(objects, from, to) and leads_to(objects, to, id) { leads_to(objects, from, id) }
@@ -237,12 +220,10 @@ pub proof fn dead_stays_dead(before: Run, after: Run, id: Int, step: Int) {
     }
   }
 
-  stays_inside(objects, each => each >= objects.size or each < 0)
   prove every each: Int {
     if leads_to(objects, each, id) { not before.is_within_reach(each) }
   }
 
-  leads_to_itself(objects, id)
   stays_inside(after.objects.all, each => not leads_to(objects, each, id))
 }
 
@@ -251,7 +232,6 @@ pub proof fn unreachable_stays_unreachable(before: Run, after: Run) {
   claim every id in 0..before.objects.all.size {
     if after.can_reach(id) { before.can_reach(id) }
   } by {
-    unreachable_is_dead(before, id)
     if not before.can_reach(id) { dead_stays_dead(before, after, id, before.now.step + 1) }
   }
 }
