@@ -253,7 +253,7 @@ fn Run.go_to(edit self, to: Address) {
   }
 }
 
-fn Run.drop(edit self, variables: [Variable]) {
+inline fn Run.drop(edit self, variables: [Variable]) {
   claim @has_dropped(old self, variables) and @has_only_let_go(old self)
 
   for done, variable in variables {
