@@ -1,6 +1,7 @@
 // These tests run the real main on a simulated machine.
 import server/scenarios { CommandResult, run_command, write_file }
-import ./samples { sample }
+import ./model
+import ./samples { Sample, sample }
 
 const library = """
   func read file
@@ -338,6 +339,15 @@ fn between(text: Str, before: Str, after: Str) -> Str {
   rest.cut_text(after).0
 }
 
+fn write_sample(each_sample: Sample) {
+  write_file("sample", each_sample.source)
+  write_file("numbers", each_sample.inputs.map(line => line.map(n => "{n}").join(" ")).join("\n"))
+}
+
+fn failures_in(report: Str) -> List<Text> {
+  report.split_text("\n\n").filter(part => part.starts_with("confirmed: ")).map(part => "{part}\n")
+}
+
 // This goes by what's printed alone, as a user would.
 test "each replay in a report shows its own failure first, and passes once it's fixed"
     with scenarios {
@@ -345,15 +355,9 @@ test "each replay in a report shows its own failure first, and passes once it's 
     var later_failures = 0
     for seed in 0..100 {
       each_sample = sample(seed)
-      write_file("sample", each_sample.source)
-      write_file(
-        "numbers",
-        each_sample.inputs.map(line => line.map(n => "{n}").join(" ")).join("\n"),
-      )
+      write_sample(each_sample)
       write_file("fixed", run_command("fix sample numbers").stdout)
-      printed = run_command("check sample numbers").stdout
-      failures = printed.split_text("\n\n").filter(part => part.starts_with("confirmed: "))
-      for index, failure in failures {
+      for index, failure in failures_in(run_command("check sample numbers").stdout) {
         use = between(failure, "confirmed: ", " after its cleanup")
         step = between(failure, "the use is step ", "\n")
         timing = between(failure, "replay: ", "\n")
@@ -369,5 +373,84 @@ test "each replay in a report shows its own failure first, and passes once it's 
 
     // The samples are worth little unless failures often come after others.
     expect later_failures >= 50
+  })
+}
+
+fn number_in(text: Str, before: Str) -> Int {
+  between(text, before, "\n").split_in(ascii_set(" ,)")).first()?.to_int()
+    else panic("no number follows `{before}`")
+}
+
+test "a report's lines, steps and exit code are the model's" with scenarios {
+  with_tool(() => {
+    for seed in 100..160 {
+      each_sample = sample(seed)
+      write_sample(each_sample)
+      checked = run_command("check sample numbers")
+      outcomes =
+        each_sample.inputs.map(numbers => model.run(each_sample.source, numbers, _ => true))
+      var reported = Set<(Int, Int)>()
+      for failure in failures_in(checked.stdout) {
+        use = model.Use {
+          step: number_in(failure, "the use is step "),
+          line: number_in(failure, "confirmed: line "),
+          taken_on: number_in(failure, "taken on line "),
+          opened_on: number_in(failure, "opened on line "),
+          collected: number_in(failure, "(step ") + 1,
+        }
+
+        expect outcomes[number_in(failure, "--input ") - 1].uses.has(use)
+        opening = each_sample.source.lines()[use.opened_on - 1].cut('#').0.words().last()
+        expect opening == between(failure, " uses ", " after its cleanup")
+        reported.add((use.line, use.taken_on))
+      }
+
+      expected = outcomes.flat_map(outcome => outcome.uses.map(use => (use.line, use.taken_on)))
+      expect reported == Set.of(expected)
+      expect checked.exit_code == if expected.is_empty() { 0 } else { 1 }
+    }
+  })
+}
+
+// Adds each instruction where the report says to, as a user would by hand.
+fn follow_advice(source: Str, report: Str) -> List<Text> {
+  advice = Set.of(failures_in(report).map(failure => "{between(failure, "fix: ", "\n")},"))
+  var lines = List<Text>()
+  for index, line in source.lines() {
+    for each in advice {
+      if each.contains(" before line {index + 1},") { lines.push(between(each, "`", "`")) }
+    }
+
+    lines.push(line.trim())
+    for each in advice {
+      if each.contains(" after line {index + 1},") { lines.push(between(each, "`", "`")) }
+    }
+  }
+
+  lines
+}
+
+test "following a report's advice gives the program that fix prints, and the model can't break it"
+    with scenarios {
+  with_tool(() => {
+    var pins = 0, keeps = 0
+    for seed in 160..260 {
+      each_sample = sample(seed)
+      write_sample(each_sample)
+      report = run_command("check sample numbers").stdout
+      by_hand = follow_advice(each_sample.source, report)
+      expect run_command("fix sample numbers").stdout.lines().map(line => "{line.trim()}")
+        == by_hand
+      for numbers in each_sample.inputs {
+        outcome = model.run(by_hand.join("\n"), numbers, _ => true)
+        expect outcome.uses.is_empty()
+        expect outcome.steps == model.run(each_sample.source, numbers, _ => false).steps
+      }
+
+      pins += report.count("`pin ")
+      keeps += report.count("`keep ")
+    }
+
+    expect pins >= 20 and keeps >= 20
   })
 }
