@@ -76,20 +76,45 @@ thousands of things are live across thousands of failures or branches: 20,000 fa
 live objects take 3 seconds. A run's objects stay in memory until it ends, at about 250 bytes each.
 
 ## What's proved, checked and tested
-**Proved**
-- A collection never cleans up a wrapper that a chain of fields leads to from the roots it's given.
-  That those roots are the live variables and the pinned objects is only tested.
-- A `use` is recorded as a failure exactly when its resource is marked as closed by a collection.
-  Each confirmed problem holds such a record, which no other module can make. The report's wording
-  is only tested.
-- Finding and fixing failures takes at most three runs for each input, and counts them correctly.
+The rules are numbered as in NOTES.md. A variable is *needed* if some path leads to a read of it with
+no assignment on the way (src/need.stet). A wrapper is *reachable* if a needed variable, in any call
+in progress, or a pinned object holds it or leads to it through fields.
+
+**Proved,** for every program, input and choice of collections
+- A collection cleans up no wrapper that's reachable, and every one that isn't. One that has been
+  cleaned up never becomes reachable again (rule 2, src/machine.stet).
+- A `use` is recorded as a failure exactly when a collection has cleaned up its wrapper. Each
+  confirmed problem holds such a record, which no other module can make (rule 1).
+- If a confirmed failure's input is replayed with one collection, just before its use, that use is
+  the first to fail, at the same step, with a handle and a wrapper from the same lines (rules 1 and
+  5, src/rules.stet).
+- If any collections make one of the inputs use a closed resource, a failure is confirmed for that
+  `use` and `handle` (rule 4), unless the command stops for a fault.
+- Finding and fixing failures takes at most three runs for each input, and counts them correctly
+  (rule 6).
 
 **Checked on every call**
-- Before anything is printed, each failing input is replayed on the fixed text. It has to pass, and
-  to leave no other moment at which a collection would break it, or the command panics. That covers
-  the replays in the report, which aren't run one by one.
+- Before anything is printed, each failing input is run on the fixed text, and the command panics
+  unless that passes a check (rule 3). It's proved that once the check has passed, the fixed text
+  reaches each failure's step and passes, whichever collections are made. So it covers the replays
+  in the report, which aren't run one by one. That the proposed fixes always pass it is only tested.
+- The parsed program has the shape that the proofs rely on, such as a `func` record at the start of
+  each function.
 
-**Tested,** on random programs, against a plain interpreter that can collect before every step
+**Where the proofs stop**
+- They begin at a parsed program and inputs that have different line numbers, and end at the
+  findings. Parsing, the command line, the report's words and the exit codes are only tested.
+- They take a run's steps as this interpreter carries them out. That each record does what the table
+  above says, as in arithmetic, branches, fields, `pin` and faults, is only tested.
+- They're about calls that return, and don't rule out a panic.
+- They don't cover the unconfirmed suspects, which fix is chosen, or where a wrapper is said to be
+  last reachable. It's proved that no wrapper is thought to live too long, and only tested that none
+  is thought to die too soon.
+
+**Tested,** on random programs, against a plain interpreter that can collect before every step. They
+have every kind of record, fields on wrappers, comments and blank lines, and some have faults.
+- A replay has the same steps and closed uses, or the same fault.
+- `needs` lists the same places, and each object is last reachable at the same step.
 - The confirmed failures are exactly the ones that some collection can cause on the given inputs.
 - Each one's replay shows it, and the fixed program passes wherever collections fall.
 - The search of the program's text suspects every handle that fails.
@@ -97,3 +122,8 @@ live objects take 3 seconds. A run's objects stay in memory until it ends, at ab
 **Tested,** on random programs, through the command itself
 - Each replay in a report begins with its failure's step, line and resource, and passes on the
   program that `fix` prints.
+- A report's steps, its resources, its lines for the `open`, `handle` and `use`, and its exit code
+  agree with the plain interpreter.
+- Following a report's advice by hand gives the program that `fix` prints.
+
+The line on which a wrapper is last reachable is only tested on examples.

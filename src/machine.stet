@@ -98,7 +98,7 @@ pub fn Machine.step(edit self) -> ClosedUse? {
       and use.collected == @collector.cleaned_up_at(unsafe.handle.wrapper)
   }
 
-  // A wrapper that has been cleaned up is never reachable, then or later.
+  // No step makes a wrapper reachable again once it has been cleaned up.
   claim if succeeds {
     every id: ObjectId {
       if @run.can_reach(id) { @collector.cleaned_up_at(id) is none }

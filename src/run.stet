@@ -34,8 +34,7 @@ pub type Run {
   pub readonly now: Instant,
 }
 
-// A variable of a call in progress may yet be read. In a caller, that's after the call it waits
-// for.
+// The variable may yet be read. In a caller, that's after the call that it's waiting for.
 spec fn Run.needs(self, depth: Int, variable: Int) -> Bool {
   if depth == @stack.top() { return is_needed(@program, variable, @at) }
   @stack.called_at(depth + 1) is some(call) and survives(@program, variable, call)
@@ -214,7 +213,7 @@ fn Run.evaluate(edit self, operation: Operation) -> Value {
       if replaced is :object(id) { @histories[id].last_held = @now }
     }
     :close(wrapper) => @objects.close(@wrapper(wrapper))
-    else => panic("step carries out the others itself")
+    else => panic("execute carries out the others")
   }
 
   :number(0)
