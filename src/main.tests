@@ -334,6 +334,15 @@ test "one use that fails for two callers gets a replay for each" with scenarios 
   })
 }
 
+test "a wrapper is last reachable where the object that holds it is kept" with scenarios {
+  source = "func main;f = open a;o = new;set o file f;h = handle f;keep o;use h;end"
+  with_tool(() => {
+    write_file("early", source.replace(";", "\n"))
+    expect run_command("check early").stdout.lines()[2]
+      == "  it's last reachable on line 6 (step 4), and the use is step 5"
+  })
+}
+
 fn between(text: Str, before: Str, after: Str) -> Str {
   (_, some(rest)) = text.cut_text(before) else panic("`{before}` is missing")
   rest.cut_text(after).0
