@@ -3,7 +3,7 @@ import ./model
 import ./parse { parse_program }
 import ./program { Input }
 import ./replay { replay }
-import ./samples { sample }
+import ./samples { Sample, sample, tangle }
 
 test "each object ends just before the first collection that would find it dead" {
   for seed in 0..200 {
@@ -23,5 +23,24 @@ test "each object ends just before the first collection that would find it dead"
     }
 
     expect replayed.lifetimes.has_late_use == not expected.uses.is_empty()
+  }
+}
+
+fn last_lines(source: Str, numbers: [Int]) -> List<Int> {
+  program = parse_program(source)
+  replayed = replay(program, Liveness.new(program), Input { line: 1, numbers }, [])
+  List.filled_by(replayed.objects.all.size, id => program.line(replayed.lifetimes.end_of(id).at))
+}
+
+test "each object ends on the last line where the model can reach it" {
+  for seed in 0..100 {
+    Sample { source, inputs } = sample(seed)
+    expect last_lines(source, inputs[0]) == model.last_lines(source, inputs[0])
+  }
+}
+
+test "objects that end between the same two steps each end on their own line" {
+  for seed in 0..1000 {
+    expect last_lines(tangle(seed), []) == model.last_lines(tangle(seed), [])
   }
 }

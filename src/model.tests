@@ -33,11 +33,15 @@ pub fn failures(source: Str, numbers: [Int], collects_at: fn(Int) -> Bool) -> Se
   Set.of(run(source, numbers, collects_at).uses.map(use => (use.line, use.taken_on)))
 }
 
-pub fn run(source: Str, numbers: [Int], collects_at: fn(Int) -> Bool) -> Outcome {
+fn start(source: Str, numbers: [Int]) -> Model {
   var model = Model { code: source.lines().map(line => words_of(line)) }
   for number in numbers { model.unread.push_back(number) }
   model.calls.push(Activation { at: model.find("func", "main") })
+  model
+}
 
+pub fn run(source: Str, numbers: [Int], collects_at: fn(Int) -> Bool) -> Outcome {
+  var model = start(source, numbers)
   while model.calls.last() is some(top) {
     if model.code[top.at][0] is not "func" | "label" | "keep" | "pin" | "blank" {
       model.step += 1
@@ -48,6 +52,20 @@ pub fn run(source: Str, numbers: [Int], collects_at: fn(Int) -> Bool) -> Outcome
   }
 
   Outcome { steps: model.step, uses: model.uses, deaths: model.deaths }
+}
+
+// For each object, returns the last line that began with it reachable, or else the one that made
+// it.
+pub fn last_lines(source: Str, numbers: [Int]) -> List<Int> {
+  var model = start(source, numbers), lines = List<Int>()
+  while model.calls.last() is some(top) {
+    line = top.at + 1
+    for id in model.reachable() { lines[id] = line }
+    model.execute()
+    lines.grow_to(model.objects.size, line)
+  }
+
+  lines
 }
 
 fn words_of(line: Str) -> List<Text> {
@@ -121,7 +139,7 @@ pub fn needs(source: Str, name: Str) -> Set<Text> {
   lines
 }
 
-fn Model.collect(edit self) {
+fn Model.reachable(self) -> Set<Int> {
   var pending = copy @pinned, reached = Set<Int>()
   for depth, call in @calls {
     is_waiting = depth < @calls.size - 1
@@ -135,6 +153,11 @@ fn Model.collect(edit self) {
     if thing is :object(id) and reached.add(id) { pending.append(@objects[id].values()) }
   }
 
+  reached
+}
+
+fn Model.collect(edit self) {
+  reached = @reachable()
   for id in 0..@objects.size {
     if not reached.has(id) and not @deaths.has(id) { @deaths[id] = @step }
   }

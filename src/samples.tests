@@ -23,6 +23,29 @@ pub fn careless_sample(seed: Int) -> Sample {
   made
 }
 
+// It links some objects at random, and then lets go of them in a random order. That's mostly by
+// keeps, so that many end between the same two steps.
+pub fn tangle(seed: Int) -> Text {
+  var rng = random.new(seed), records: List<Text> = ["func main"]
+  count = 2 + rng.below(5)
+  for i in 0..count { records.push("o{i} = new") }
+  for _ in 0..rng.below(2 * count) {
+    records.push("set o{rng.below(count)} x{rng.below(2)} o{rng.below(count)}")
+  }
+
+  for i in 0..rng.below(8) {
+    object = "o{rng.below(count)}"
+    records.push(match rng.below(10) {
+      0 => "set {object} x{rng.below(2)} 0"
+      1 => "call hold {object} o{rng.below(count)}"
+      2 => "jump b{i};label a{i};keep {object};jump c{i};label b{i};if o0 a{i};label c{i}"
+      else => "keep {object}"
+    })
+  }
+
+  "{records.join(";")};end;func hold a b;keep a;keep b;end".replace(";", "\n")
+}
+
 fn write(take writer: Writer) -> Sample {
   writer.helpers()
   for function in 0..function_count { writer.function(function) }
