@@ -1,4 +1,4 @@
-// Works out from one finished run the exact step after which each object was unreachable.
+// Works out from one finished run the exact moment after which each object was unreachable.
 //
 // This is the Merlin algorithm (Hertz and others, 2002). The run notes when each object was last
 // let go by a variable or a field. An object also lives as long as any object that still refers to
@@ -56,7 +56,7 @@ pub fn Lifetimes.new(finished: Run) -> Lifetimes {
   }
 
   // In this order an object's end is raised at most once.
-  owners.sort_by_int(id => -ends[id].step)
+  owners.sort_by(id => (-ends[id].step, -ends[id].keeps))
   for owner in owners {
     invariant ends_in_time(finished, ends) and pending.is_empty()
 
@@ -70,7 +70,7 @@ pub fn Lifetimes.new(finished: Run) -> Lifetimes {
         invariant ends_in_time(finished, ends)
         invariant every each in pending { may_end_at(finished, each, end) }
 
-        if value is :object(child) and ends[child].step < end.step {
+        if value is :object(child) and ends[child].is_before(end) {
           proof owner_is_dead_too(finished, id, child)
           ends[child] = end
           pending.push(child)

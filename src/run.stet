@@ -15,8 +15,13 @@ import ./stack { Stack }
 // A mistake of the program's own, which ends the run.
 pub data Fault { line: Size, input_line: Size, message: Text }
 
-// A moment of a run: how many steps have begun, and the latest instruction that did anything.
-pub data Instant { step: Step, at: Address }
+// A moment of a run: how many steps have begun, how many keeps have been passed since the last of
+// them, and the latest of those instructions.
+pub data Instant { step: Step, keeps: Size = 0, at: Address }
+
+pub fn Instant.is_before(self, other: Instant) -> Bool {
+  @step < other.step or (@step == other.step and @keeps < other.keeps)
+}
 
 // When a variable or a field last let go of an object, and when its handle was last used, or 0.
 pub data History { last_held: Instant, last_used: Step = 0 }
@@ -242,7 +247,7 @@ fn Run.go_to(edit self, to: Address) {
     @drop(@liveness.dropped_before(@at))
     match @program.instructions[@at].operation {
       :label => {}
-      :keep(_) => @now.at = @at
+      :keep(_) => @now = Instant { step: @now.step, keeps: @now.keeps + 1, at: @at }
       :pin(variable) => if @stack.read(variable) is :object(id) { @pinned.add(id) }
       else => return
     }
