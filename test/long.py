@@ -14,9 +14,10 @@ def loop(name, count, records):
     return f"n = copy {count};label {name};{records};n = sub n 1;if n {name}"
 
 
+# Each command takes a second or two, and would take many minutes if its time were quadratic.
 def toosoon(command, path):
     arguments = [os.environ["PROGRAM"], command, path]
-    return subprocess.run(arguments, capture_output=True, text=True, timeout=300)
+    return subprocess.run(arguments, capture_output=True, text=True, timeout=60)
 
 
 def expect_failures(name, count, body):
@@ -61,6 +62,15 @@ expect_failures(
 
 expect_failures(
     "one-handle", many, "f = open a;h = handle f;" + repeat(many, "if 0 l{i};use h;label l{i}")
+)
+
+# Only f and h are live, but any of the handles may reach any later use.
+expect_failures(
+    "refreshed-handle",
+    1,
+    "f = open a;h = handle f;"
+    + repeat(many, "if 0 l{i};h = handle f;label l{i};use h")
+    + ";keep f;g = open b;h = handle g;use h",
 )
 
 expect_failures("long-run", 1, loop("again", 10 * many, "f = open a;h = handle f;use h"))
