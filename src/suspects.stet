@@ -2,7 +2,8 @@
 // paths that no input takes, but can't see a wrapper that a caller or another object keeps alive.
 //
 // Each handle is followed from where it's taken. It's *guarded* until the variable that it was
-// taken from is dropped.
+// taken from is dropped. Where it joins the trail of an earlier handle, the rest is already known.
+import graph { Graph }
 import ./flow { Flow }
 import ./liveness { Liveness }
 import ./program { Address, Program, Variable }
@@ -11,8 +12,18 @@ import ./rows { Rows }
 // At `exposed_at` the handle is used, passed, stored or returned without its wrapper's protection.
 pub data Suspect { wrapper: Variable, taken_at: Address, exposed_at: Address }
 
-// The handle is in this variable, on the way to this instruction.
-data Trail { at: Address, variable: Variable, is_guarded: Bool }
+// A `handle` instruction.
+data Taking { at: Address, wrapper: Variable, handle: Variable }
+
+// The handle is in this variable, on the way to this instruction. While it's guarded, `guard` is
+// the variable that it was taken from.
+data Trail { at: Address, variable: Variable, guard: Variable? }
+
+// The trails that have been followed are numbered, and each leads to an exposure or to none.
+type Followed { ids: Map<Trail, Size> = Map(), exposures: List<Address?> = [] }
+
+// Memory would be quadratic if all were kept when thousands of handles are live at once.
+const trails_kept_per_instruction = 4
 
 // Each instruction has two points where variables are dropped.
 fn point_before(at: Address) -> Size { 2 * at }
@@ -30,15 +41,28 @@ type Tracker {
 // Returns at most one suspect for each `handle` instruction, in the program's order.
 pub fn find_suspects(program: Program, liveness: Liveness) -> List<Suspect> {
   tracker = Tracker.new(program, liveness)
-  var suspects = List<Suspect>()
+  var takings = List<Taking>()
   for at, instruction in program.instructions {
     (:handle(wrapper), some(handle)) = (instruction.operation, instruction.target) else continue
-    if program.instructions[at - 1].operation == :pin(wrapper) { continue }
-    if tracker.find_exposure(at, wrapper, handle) is some(exposed_at) {
-      suspects.push(Suspect { wrapper, taken_at: at, exposed_at })
+    if program.instructions[at - 1].operation != :pin(wrapper) {
+      takings.push(Taking { at, wrapper, handle })
     }
   }
 
+  var suspects = List<Suspect>(), followed = Followed {}
+  for _, alike in takings.group_by(taking => (taking.wrapper, taking.handle)) {
+    if followed.ids.size > trails_kept_per_instruction * program.instructions.size {
+      followed = Followed {}
+    }
+
+    for taking in alike {
+      if tracker.find_exposure(taking, edit followed) is some(exposed_at) {
+        suspects.push(Suspect { wrapper: taking.wrapper, taken_at: taking.at, exposed_at })
+      }
+    }
+  }
+
+  suspects.sort_by_int(suspect => suspect.taken_at)
   suspects
 }
 
@@ -60,39 +84,78 @@ fn Tracker.new(program: Program, liveness: Liveness) -> Tracker {
   }
 }
 
-fn Tracker.find_exposure(self, taken_at: Address, wrapper: Variable, handle: Variable) -> Address? {
-  is_kept = not @is_dropped(wrapper, point_within(taken_at), point_within(taken_at))
-  var pending: List<Trail> = [Trail { at: taken_at + 1, variable: handle, is_guarded: is_kept }]
-  var seen = Set<Trail>()
-  while pending.pop() is some(trail) {
-    variable = trail.variable
-    turn = first_from(@turns, trail.at) else panic("a function ends with a return")
-    at = min(turn, first_from(@readers.row(variable), trail.at) else turn)
-    if @is_dropped(variable, point_before(trail.at), point_before(at)) { continue }
-
-    is_guarded =
-      trail.is_guarded and not @is_dropped(wrapper, point_before(trail.at), point_within(at))
-    here = Trail { at, variable, is_guarded }
-    if not seen.add(here) { continue }
-    if @is_exposed(here) { return at }
-
-    instruction = @program.instructions[at]
-    if instruction.operation == :move(:variable(variable)) and instruction.target is some(alias) {
-      pending.push(Trail { at: at + 1, variable: alias, is_guarded })
+// Searches depth first, and follows no trail that's been followed before.
+fn Tracker.find_exposure(self, taking: Taking, edit followed: Followed) -> Address? {
+  guard = @guard_through(taking.wrapper, point_within(taking.at), point_within(taking.at))
+  start = Trail { at: taking.at + 1, variable: taking.handle, guard }
+  first = followed.exposures.size
+  var pending: List<(Size?, Trail)> = [(none, start)], links = List<(Size, Size)>()
+  while pending.pop() is some((previous, trail)) {
+    here = @skip_ahead(trail) else continue
+    count = followed.exposures.size
+    id = followed.ids.get_or_insert(here, count)
+    is_new = id == count
+    if is_new {
+      followed.exposures.push(if @is_exposed(here) { here.at } else { none })
     }
 
-    if not @is_dropped(variable, point_within(at), point_within(at)) {
-      @program.each_successor(at, next => pending.push(Trail { ..here, at: next }))
+    if followed.exposures[id] is some(exposed_at) {
+      if previous is some(last) { followed.spread(exposed_at, first, last, links) }
+      return exposed_at
     }
+
+    if previous is some(from) and id >= first { links.push((from, id)) }
+    if is_new { @each_onward(here, next => pending.push((id, next))) }
   }
 
   none
 }
 
+// A search, whose trails are numbered from `first`, has gone from `last` to an exposure. So each
+// trail that leads to `last` is exposed too. The others were followed to their ends, and are safe.
+fn Followed.spread(edit self, exposed_at: Address, first: Size, last: Size, links: [(Size, Size)]) {
+  count = Size(@exposures.size - first)
+  edges = links.map(((from, to)) => (from - first, to - first))
+  routes = Graph.from_edges(count, edges) else panic("a search has under 2^30 trails")
+  for index, is_exposed in routes.ancestors(List.filled_by(count, each => first + each == last)) {
+    if is_exposed { @exposures[first + index] = exposed_at }
+  }
+}
+
+// Goes to the next instruction that reads the handle or turns, unless it's dropped on the way.
+fn Tracker.skip_ahead(self, trail: Trail) -> Trail? {
+  variable = trail.variable
+  turn = first_from(@turns, trail.at) else panic("a function ends with a return")
+  at = min(turn, first_from(@readers.row(variable), trail.at) else turn)
+  if @is_dropped(variable, point_before(trail.at), point_before(at)) { return none }
+  Trail {
+    at,
+    variable,
+    guard: @guard_through(trail.guard, point_before(trail.at), point_within(at)),
+  }
+}
+
+fn Tracker.guard_through(self, guard: Variable?, from: Size, to: Size) -> Variable? {
+  if @is_dropped(try guard, from, to) { none } else { guard }
+}
+
+// Visits the trails that go on from this one's instruction.
+fn Tracker.each_onward(self, trail: Trail, visit: fn(Trail)) {
+  Trail { at, variable, guard } = trail
+  instruction = @program.instructions[at]
+  if instruction.operation == :move(:variable(variable)) and instruction.target is some(alias) {
+    visit(Trail { at: at + 1, variable: alias, guard })
+  }
+
+  if not @is_dropped(variable, point_within(at), point_within(at)) {
+    @program.each_successor(at, next => visit(Trail { ..trail, at: next }))
+  }
+}
+
 // A handle that's stored or returned has left its guard behind.
 fn Tracker.is_exposed(self, trail: Trail) -> Bool {
   match @program.instructions[trail.at].operation {
-    :use(_) => not trail.is_guarded
+    :use(_) => trail.guard is none
     :set(_, field, :variable(stored)) => stored == trail.variable and @flow.may_use_field(field)
     :leave(:variable(returned)) =>
       returned == trail.variable and @flow.may_use_result(@program.function_of(trail.at))
@@ -101,7 +164,7 @@ fn Tracker.is_exposed(self, trail: Trail) -> Bool {
         if argument != :variable(trail.variable) { continue }
         parameter = @program.functions[function].first_variable + index
         if @flow.may_use_parameter_later(parameter) { return true }
-        if @flow.may_use_parameter(parameter) and not trail.is_guarded { return true }
+        if @flow.may_use_parameter(parameter) and trail.guard is none { return true }
       }
 
       false

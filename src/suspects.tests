@@ -10,9 +10,12 @@ fn suspects_in(source: Str) -> List<(Int, Int)> {
 }
 
 // Takes what follows the taking of h from f, on line 3. It has semicolons between its records.
+fn main_with(rest: Str) -> Text {
+  "func main;f = open a;h = handle f;{rest};end".replace(";", "\n")
+}
+
 fn exposed_line(rest: Str) -> Int? {
-  source = "func main;f = open a;h = handle f;{rest};end".replace(";", "\n")
-  suspects_in(source).first_where(pair => pair.0 == 3)?.1
+  suspects_in(main_with(rest)).first_where(pair => pair.0 == 3)?.1
 }
 
 test "a use is suspect unless the wrapper's variable is needed after it" {
@@ -54,6 +57,31 @@ test "every handle that fails in the model is a suspect" {
     suspected = suspects_in(each_sample.source).map(pair => pair.0)
     for (_, taken_on) in model.failures(each_sample.source, each_sample.inputs[0], _ => true) {
       expect suspected.has(taken_on)
+    }
+  }
+}
+
+test "a handle that joins an earlier one's trail is suspect only if the rest of it is" {
+  // The first search finishes with the safe branch before it finds the use on line 5.
+  safe = "if 1 late;use h;return;label late;if 1 old;h = handle f;label old;use h;keep f"
+  expect suspects_in(main_with(safe)) == [(3, 5)]
+
+  // Here the branch looks finished too, but it loops back to that use.
+  looping = "label top;if 1 late;use h;return;label late;if 1 old;h = handle f;label old;if 1 top"
+  expect suspects_in(main_with(looping)) == [(3, 6), (10, 6)]
+}
+
+test "the trails of earlier handles don't change which are suspect" {
+  for seed in 0..500 {
+    program = parse_program(sample(seed).source)
+    tracker = Tracker.new(program, Liveness.new(program))
+    var followed = Followed {}
+    for at, instruction in program.instructions {
+      (:handle(wrapper), some(handle)) = (instruction.operation, instruction.target) else continue
+      var nothing = Followed {}
+      taking = Taking { at, wrapper, handle }
+      expect (tracker.find_exposure(taking, edit followed) is none)
+        == (tracker.find_exposure(taking, edit nothing) is none)
     }
   }
 }
