@@ -92,3 +92,26 @@ expect_failures(
     f"f = open a;h = handle f;call down h {10 * many};end;"
     "func down h n;use h;n = sub n 1;if n deeper;return;label deeper;call down h n",
 )
+
+# Each call's own `f` is about to be given a result, so only main's can be kept.
+expect_failures(
+    "deep-results",
+    1,
+    f"f = open a;h = handle f;call down f h {many};end;"
+    "func down f h n;n = sub n 1;if n deeper;f = copy 0;"
+    + loop("read", many, "use h")
+    + ";return;label deeper;f = call down f h n",
+)
+
+# Every node of a list holds the wrapper, and its handle is used on the way back from a walk.
+expect_failures(
+    "walked-owners",
+    1,
+    "list = call build;h = call fd list;call walk list h;end;"
+    "func fd node;f = get node item;h = handle f;return h;end;"
+    "func build;f = open a;"
+    + loop("more", 2 * many, link.format("list", "f"))
+    + ";return list;end;"
+    "func walk node h;if node deeper;return;label deeper;"
+    "rest = get node next;call walk rest h;rest = copy 0;use h",
+)
