@@ -40,5 +40,36 @@ def long_text(rng):
     return f"{block} ... {ending}", f"{start};{blocks};{ending};end;func raw h;use h"
 
 
-for seed in range(20):
-    expect_quick(*long_text(random.Random(seed)))
+# Builds a list that leads to the wrapper, and walks it recursively. The wrapper is dead by the time
+# that the handle is used, so each use has to find a variable that could have kept it.
+def deep_walk(rng):
+    holding = rng.choice(["set node file f", "set node file f;f = copy 0"])
+    linking = rng.choice(
+        [
+            "set node next list;list = copy node",
+            "set node next list;set list back node;list = copy node",
+            "set last next node;last = copy node",
+        ]
+    )
+    descent = rng.choice(
+        [
+            "rest = get node next;call walk rest h;rest = copy 0",
+            "node = get node next;node = call walk node h",
+            "rest = get node next;node = get node file;node = call walk rest h",
+            "f = get node file;node = get node next;f = call walk node h",
+        ]
+    )
+    use = rng.choice(["use h", "call raw h", "node = call raw h"])
+    return (
+        f"{holding} ... {linking} ... {descent};{use}",
+        "list = call build;h = get list fd;call walk list h;end;func raw h;use h;end;"
+        f"func build;f = open a;h = handle f;list = new;last = copy list;n = copy {4 * many};"
+        f"label more;node = new;{holding};{linking};n = sub n 1;if n more;"
+        "set list fd h;return list;end;"
+        f"func walk node h;if node deeper;return;label deeper;{descent};{use}",
+    )
+
+
+for shape in [long_text, deep_walk]:
+    for seed in range(20):
+        expect_quick(*shape(random.Random(seed)))
