@@ -133,9 +133,9 @@ pub fn investigate(source: Str, program: Program, inputs: [Input]) -> Findings {
       Timeline { program, liveness, input: each }.finishes()
     }
 
-    Replay { lifetimes, objects, .. } = replay(program, liveness, input, [])
+    Replay { lifetimes, objects, departures, .. } = replay(program, liveness, input, [])
     if lifetimes.has_late_use {
-      owners = Owners.new(objects.all)
+      owners = Owners.new(objects.all, departures)
       demonstrations.push(demonstrate(program, liveness, input, lifetimes, owners, edit found))
     }
   }
@@ -172,7 +172,7 @@ fn demonstrate(
   liveness: Liveness,
   input: Input,
   lifetimes: Lifetimes,
-  take owners: Owners,
+  owners: Owners,
   edit found: Map<Cause, Failure>,
 ) -> Demonstration {
   proved require liveness.is_right_for(program)

@@ -118,6 +118,13 @@ test "keeping an object that leads to the wrapper will do" {
   expect is_proposed("{build};h = call fd o;o = new;use h;{pinned_fd}")
 }
 
+test "a near owner is kept in preference to one that's held for longer" {
+  build = "app = new;o = new;f = open a;set app conn o;set o file f;f = copy 0;o = copy 0"
+  read = "func read app;o = get app conn;h = call fd o;use h;[keep o]"
+  fd = "func fd o;f = get o file;h = handle f;return h"
+  expect is_proposed("{build};call read app;end;{read};end;{fd}")
+}
+
 test "a wrapper that no variable holds any more is pinned" {
   expect is_proposed("h = call fd;use h;end;func fd;f = open a;[pin f];h = handle f;return h")
   expect is_proposed("f = open a;[pin f];f = handle f;use f")

@@ -12,6 +12,7 @@ pub data Replay {
   closed_uses: List<ClosedUse>,
   lifetimes: Lifetimes,
   objects: Objects,
+  departures: List<Size>,  // These put the objects in the order that they left their variables.
 }
 
 // The first use is at that step, and so is the collection that broke it.
@@ -72,5 +73,6 @@ pub fn replay(program: Program, liveness: Liveness, input: Input, collections: [
   run = machine.into_run()
   proof end_shows_unsafe_uses(timeline, run)
   lifetimes = Lifetimes.new(run)
-  Replay { steps: run.now.step, closed_uses, lifetimes, objects: run.into_objects() }
+  departures = run.departures()
+  Replay { steps: run.now.step, closed_uses, lifetimes, departures, objects: run.into_objects() }
 }

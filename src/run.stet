@@ -87,6 +87,8 @@ pub fn Run.new(program: Program, liveness: Liveness, input: Input) -> Run {
 
 pub fn Run.into_objects(take self) -> Objects { take @objects }
 
+pub fn Run.departures(self) -> List<Size> { @stack.departures() }
+
 pub fn Run.is_running(self) -> Bool { not @stack.is_empty() }
 
 pub fn Run.next_step(self) -> Step { @now.step + 1 }
@@ -99,11 +101,7 @@ pub fn Run.handle_about_to_be_used(self) -> Handle? {
 // Returns a keep that would have held this object through the next step, if a variable still has
 // it.
 pub fn Run.keep_for(self, object: ObjectId) -> KeepAlive? {
-  // After `x = call …`, a `keep x` would keep the call's result instead.
-  holder = try @stack.find_holder(object, each => {
-    @program.instructions[each.waiting_at else @at].target != each.variable
-  })
-
+  holder = try @stack.find_holder(object)
   :keep(holder.variable, holder.waiting_at else @at)
 }
 
@@ -284,9 +282,14 @@ fn Run.call(edit self, id: Size, arguments: [Operand]) -> Address {
 
   function = @program.functions[id]
   values = arguments.map(argument => @value(argument))
+
+  // After `x = call …`, a `keep x` would keep the call's result, so x gives up its value now.
+  program = @program
+  @assign(program.instructions[@at], :number(0))
+  spec cleared = self
   @stack.enter(function, @at)
   for index, value in values {
-    invariant @has_entered(old self, function)
+    invariant @has_entered(cleared, function)
     invariant every variable: Int {
       if @stack.object_in(@stack.top(), variable) is some(object) { values.has(:object(object)) }
     }

@@ -18,12 +18,16 @@ data Frame { first_slot: SlotId, first_variable: Variable, called_at: Address? }
 
 data Root { slot: SlotId, object: ObjectId }
 
+// The last slot in an object's list, and when one last left that list.
+data Holding { newest: SlotId? = none, departure: Size = 0 }
+
 // The roots are listed apart, so that a collection needn't look at every variable.
 pub type Stack {
   slots: List<Slot> = [],
   frames: List<Frame> = [],
   roots: List<Root> = [],
-  newest_holders: List<SlotId?> = [],  // This is indexed by object.
+  holdings: List<Holding> = [],  // This is indexed by object.
+  departure_count: Size = 0,
 }
   // The frames share out the slots, in order.
   claim if @frames.is_empty() { @slots.is_empty() } else { @frames[0].first_slot == 0 }
@@ -173,8 +177,8 @@ pub fn Stack.assign(edit self, variable: Variable, value: Value) {
 }
 
 fn Stack.link(edit self, slot: SlotId, object: ObjectId) {
-  @newest_holders.grow_to(object + 1, none)
-  older = replace(edit @newest_holders[object], slot)
+  @holdings.grow_to(object + 1, Holding {})
+  older = replace(edit @holdings[object].newest, slot)
   @slots[slot].older = older
   if older is some(other) { @slots[other].newer = slot }
 }
@@ -182,27 +186,25 @@ fn Stack.link(edit self, slot: SlotId, object: ObjectId) {
 fn Stack.unlink(edit self, slot: SlotId) {
   Slot { value: :object(object), older, newer, .. } = @slots[slot] else return
   if older is some(other) { @slots[other].newer = newer }
-  if newer is some(other) { @slots[other].older = older } else { @newest_holders[object] = older }
+  if newer is some(other) { @slots[other].older = older } else { @holdings[object].newest = older }
+  @departure_count += 1
+  @holdings[object].departure = @departure_count
 }
 
-// Returns the suitable variable that was most recently given this object and still holds it, even
-// if it has been dropped. That's one in the innermost call that has any.
-pub fn Stack.find_holder(self, object: ObjectId, is_suitable: fn(Holder) -> Bool) -> Holder? {
-  var next = @newest_holders[object]
-  while next is some(slot) {
-    depth = @frames.partition_point(frame => frame.first_slot <= slot) - 1
-    frame = @frames[depth]
-    holder = Holder {
-      variable: frame.first_variable + (slot - frame.first_slot),
-      waiting_at: @frames.get(depth + 1)?.called_at,
-    }
-
-    if is_suitable(holder) { return holder }
-    next = @slots[slot].older
+// Returns the variable that was most recently given this object and still holds it, even if it has
+// been dropped. That's one in the innermost call that has any.
+pub fn Stack.find_holder(self, object: ObjectId) -> Holder? {
+  slot = try @holdings[object].newest
+  depth = @frames.partition_point(frame => frame.first_slot <= slot) - 1
+  frame = @frames[depth]
+  Holder {
+    variable: frame.first_variable + (slot - frame.first_slot),
+    waiting_at: @frames.get(depth + 1)?.called_at,
   }
-
-  none
 }
+
+// Returns a number for each object, which is greater the later it last left a variable.
+pub fn Stack.departures(self) -> List<Size> { @holdings.map(holding => holding.departure) }
 
 // Hides a variable from the collector, and returns the object that it was keeping alive, if any.
 pub fn Stack.drop(edit self, variable: Variable) -> ObjectId? {
