@@ -115,3 +115,12 @@ expect_failures(
     "func walk node h;if node deeper;return;label deeper;"
     "rest = get node next;call walk rest h;rest = copy 0;use h",
 )
+
+# Nothing is live for long in this program, but the pin that mends its loop keeps every wrapper.
+expect_failures(
+    "many-pinned",
+    1 + many // 2,
+    loop("again", 10 * many, "f = open a;f = handle f;use f")
+    + ";"
+    + repeat(many // 2, "f = open b;h = handle f;use h"),
+)
