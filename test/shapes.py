@@ -70,6 +70,24 @@ def deep_walk(rng):
     )
 
 
-for shape in [long_text, deep_walk]:
-    for seed in range(20):
+# Makes many objects that are dead by the time of many failures, but that a fix will keep alive.
+def kept_by_fix(rng):
+    making, ending = rng.choice(
+        [
+            ("g = open a;g = handle g;use g", "keep n"),
+            ("g = open a;set g next list;list = copy g;k = handle g", "use k"),
+            ("g = open a;k = handle g;o = new;set o next list;set g all o;list = copy o", "use k"),
+        ]
+    )
+    failing = rng.choice(["use h", "call raw h", "f = open b;h = handle f;use h"])
+    return (
+        f"{making} ... {failing} ... {ending}",
+        f"n = copy {10 * many};label more;{making};n = sub n 1;if n more;f = open b;h = handle f;"
+        + f"{failing};" * many
+        + f"{ending};end;func raw h;use h",
+    )
+
+
+for shape, count in [(long_text, 20), (deep_walk, 20), (kept_by_fix, 6)]:
+    for seed in range(count):
         expect_quick(*shape(random.Random(seed)))
