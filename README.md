@@ -69,7 +69,7 @@ An input is run at most three times, however long the program is:
 2. Otherwise the second collects just before those uses, unless the resource is closed already, and
    records the failures. For each, it looks for a variable that still holds the wrapper or an object
    that leads to it, and proposes a `keep`. If there's none, it proposes a `pin`.
-3. The third repeats those collections on the fixed program.
+3. The third repeats the first on the fixed program, to check that no collection can break it.
 
 A program of 500,000 lines with 100,000 failures takes about half a second. Time is quadratic when
 thousands of things are live across thousands of failures or branches: 20,000 failures beside 20,000

@@ -34,9 +34,8 @@ pub data Findings {
 // callers, each of which needs a fix of its own.
 data Cause { used_at: Address, taken_at: Address, fix: KeepAlive }
 
-// An input that can fail, the length of its run, and the collections that demonstrated its
-// failures.
-data Demonstration { input: Input, steps: Step, collections: List<Int> }
+// An input that can fail, and the length of its run.
+data Demonstration { input: Input, steps: Step }
 
 // It's the record of an unsafe use on this input.
 pub spec fn Failure.is_on(self, timeline: Timeline) -> Bool {
@@ -184,7 +183,7 @@ fn demonstrate(
     has_added(found, old found, timeline) and cover(found.values(), timeline)
   }
 
-  var machine = Machine.new(program, liveness, input), collections = List<Int>()
+  var machine = Machine.new(program, liveness, input)
   while machine.run.is_running() {
     invariant machine.is_sound() and identical(machine.timeline, timeline)
     invariant has_added(found, old found, timeline)
@@ -195,10 +194,7 @@ fn demonstrate(
       fix = owners.keep_for(machine.run, handle.wrapper) else pin_for(program, handle.taken_at)
       cause = Cause { used_at: machine.run.at, taken_at: handle.taken_at, fix }
       if not found.has(cause) {
-        if machine.collector.cleaned_up_at(handle.wrapper) is none {
-          collections.push(machine.run.next_step())
-          machine.collect()
-        }
+        if machine.collector.cleaned_up_at(handle.wrapper) is none { machine.collect() }
 
         use = machine.step() else panic("a collection closes a dead wrapper's resource")
         wrapper_end = lifetimes.end_of(handle.wrapper)
@@ -211,7 +207,7 @@ fn demonstrate(
   }
 
   proof nothing_is_after_the_end(timeline, machine.run.now.step)
-  Demonstration { input, steps: machine.run.now.step, collections }
+  Demonstration { input, steps: machine.run.now.step }
 }
 
 // Drops each fix that another makes needless, and then the failures that have become alike.
@@ -259,9 +255,9 @@ spec fn Demonstration.passes_on(self, program: Program, liveness: Liveness) -> B
   timeline.is_safe() and timeline.ends_at(@steps)
 }
 
-// Repeats each demonstration on the text that the user will get. Beyond passing those, it mustn't
-// fail for a collection at any other moment. That covers each failure's own replay, without the
-// cost of a collection for each. It also has to take as many steps, or a replay's might not exist.
+// Runs each failing input on the text that the user will get. Its lifetimes show whether a
+// collection at any moment could break it, which covers each failure's own replay without the cost
+// of a collection for each. It also has to take as many steps, or a replay's might not exist.
 fn is_mended(fixed_source: Str, demonstrations: [Demonstration]) -> Bool {
   claim Machine.new.calls.size <= demonstrations.size
   claim if result { Machine.new.calls.size == demonstrations.size }
@@ -278,9 +274,8 @@ fn is_mended(fixed_source: Str, demonstrations: [Demonstration]) -> Bool {
   for done, each in demonstrations {
     invariant every earlier in demonstrations[..done] { earlier.passes_on(program, liveness) }
 
-    replayed = replay(program, liveness, each.input, each.collections) catch _ { return false }
-    if not replayed.closed_uses.is_empty() or replayed.lifetimes.has_late_use { return false }
-    if replayed.steps != each.steps { return false }
+    replayed = replay(program, liveness, each.input, []) catch _ { return false }
+    if replayed.lifetimes.has_late_use or replayed.steps != each.steps { return false }
   }
 
   true

@@ -147,15 +147,15 @@ test "a pin serves every use of the handles that are taken there" {
   expect is_proposed("f = open a;[pin f];h = handle f;use h;f = copy 0;use h")
 }
 
-test "a program isn't mended if a collection at another moment would still break it" {
-  demonstrations = [Demonstration { input: inputs_of([[]])[0], steps: 5, collections: [3] }]
+test "a program isn't mended if a collection at any moment would still break it" {
+  demonstrations = [Demonstration { input: inputs_of([[]])[0], steps: 5 }]
   expect not is_mended(source_of("f = open a;h = handle f;use h;use h"), demonstrations)
   expect not is_mended(source_of("f = open a;h = handle f;use h;keep f;use h"), demonstrations)
   expect is_mended(source_of("f = open a;h = handle f;use h;use h;keep f"), demonstrations)
 }
 
 test "a program isn't mended if it has a mistake or a fault, or takes other steps" {
-  demonstrations = [Demonstration { input: inputs_of([[]])[0], steps: 4, collections: [3] }]
+  demonstrations = [Demonstration { input: inputs_of([[]])[0], steps: 4 }]
   expect is_mended(source_of("f = open a;h = handle f;use h;keep f"), demonstrations)
   expect not is_mended(source_of("f = open a;h = handle f;use h;keep g"), demonstrations)
   expect not is_mended(source_of("f = open a;h = handle f;use f;keep f"), demonstrations)
