@@ -15,7 +15,7 @@ import ./program { Address, Input, Program }
 import ./replay { Replay, replay }
 import ./run { Instant, Run }
 import ./suspects { Suspect, find_suspects }
-import ./timeline { Timeline, nothing_is_after_the_end }
+import ./timeline { Timeline, fault_rules_out_an_end, nothing_is_after_the_end }
 
 // To see it again, replay the input with one collection, at `use.step`. The wrapper is dead by
 // then, and no earlier use can fail. The collection at `use.collected` may have been made for
@@ -71,6 +71,11 @@ pub fn investigate(source: Str, program: Program, inputs: [Input]) -> Findings {
   // A fault on any input stops it.
   claim if succeeds and Liveness.new(program) returns liveness {
     every input in inputs { Timeline { program, liveness, input }.finishes() }
+  }
+
+  // Nothing else does.
+  claim if fails and Liveness.new(program) returns liveness {
+    any input in inputs { not Timeline { program, liveness, input }.finishes() }
   }
 
   // Every failure is an unsafe use on one of the inputs, and none is left out.
@@ -178,6 +183,7 @@ fn demonstrate(
   spec timeline = Timeline { program, liveness, input }
   proved require lifetimes.shows_unsafe_uses(timeline) and is_filed_by_cause(found)
   claim Machine.new.calls.size == 1
+  claim if fails { not timeline.finishes() }
   claim if succeeds { result.input == input and timeline.ends_at(result.steps) }
   claim if succeeds {
     has_added(found, old found, timeline) and cover(found.values(), timeline)
@@ -189,6 +195,7 @@ fn demonstrate(
     invariant has_added(found, old found, timeline)
     invariant every step in 0..=machine.run.now.step { cover_step(found.values(), timeline, step) }
 
+    proof fault_rules_out_an_end(timeline, machine.run.now.step)
     if machine.run.handle_about_to_be_used() is some(handle)
         and lifetimes.is_dead_at(handle.wrapper, machine.run.next_step()) {
       fix = owners.keep_for(machine.run, handle.wrapper) else pin_for(program, handle.taken_at)
