@@ -213,6 +213,7 @@ fn demonstrate(
     _ = machine.step()
   }
 
+  // The loop has covered each step that was taken, and there are no others.
   proof nothing_is_after_the_end(timeline, machine.run.now.step)
   Demonstration { input, steps: machine.run.now.step }
 }
