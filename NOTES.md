@@ -1,7 +1,17 @@
 # Notes
 
 ## Open questions
-None.
+SPEC.md doesn't settle these. Each says what the program does today.
+1. Should a run have a limit on its steps? It has none, so an endless loop hangs the command, and an
+   endless recursion takes about 700 MB more each second. A limit would also refuse some long runs.
+2. Should failures be reported beside a fault? One fault on any input stops the command, and hides
+   even a closed use that came before it. The alternative is to report both, and still exit with 2.
+3. Should a `handle` with a confirmed failure also be listed for the paths that no input took? It
+   isn't, so `check` can say "0 unconfirmed", and then list that handle once the program is fixed.
+4. Should every resource be named when several fail at the same `use` and `handle` and share a fix?
+   Only the first is. The fix mends them all.
+5. Is a `pin` in a shared helper acceptable? If one caller needs it, it keeps every caller's resource
+   open until the program ends. The alternative is to pin in that caller, where one can be found.
 
 ## Rules that must always hold
 1. A problem is called confirmed only when a recorded run uses a closed resource.
@@ -25,8 +35,10 @@ None.
   changes which steps are taken.
 - A failure is reported once for each `use`, `handle` and fix, on the first input that shows it.
 - A `keep` names the wrapper itself if it can, in the innermost call that holds it, and otherwise an
-  object that leads to it. A fix that a pin or a later keep in straight code covers is left out, but
-  the fixes aren't always the fewest possible.
+  object that leads to it. That's the nearest within a search of 64 links, or else the one that stays
+  in a variable longest.
+- A keep is left out if its `handle` gets a pin, or if straight code leads to a later keep of the same
+  value. The fixes aren't always the fewest possible.
 - Only confirmed failures get fixes, and those are only known to be enough for the given inputs.
 - A `handle` that has a confirmed failure isn't also listed as unconfirmed. Unconfirmed suspects don't
   change the exit code.

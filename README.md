@@ -71,9 +71,15 @@ An input is run at most three times, however long the program is:
    that leads to it, and proposes a `keep`. If there's none, it proposes a `pin`.
 3. The third repeats the first on the fixed program, to check that no collection can break it.
 
-A program of 500,000 lines with 100,000 failures takes about half a second. Time is quadratic when
-thousands of things are live across thousands of failures or branches: 20,000 failures beside 20,000
-live objects take 3 seconds. A run's objects stay in memory until it ends, at about 250 bytes each.
+A program of 500,000 lines with 100,000 failures takes about half a second. A run's objects stay in
+memory until it ends, at about 250 bytes each. Costs are quadratic when thousands of things are live
+across thousands of failures or branches:
+
+| 20,000 of these, live at once | Across 20,000 of these | Cost |
+|-|-|-|
+| objects | failures | 1.5 seconds |
+| handles in variables | branches | 30 seconds |
+| variables | early returns | 6 seconds and 6 GB |
 
 ## What's proved, checked and tested
 The rules are numbered as in NOTES.md. A variable is *needed* if some path leads to a read of it with
@@ -89,7 +95,8 @@ in progress, or a pinned object holds it or leads to it through fields.
   the first to fail, at the same step, with a handle and a wrapper from the same lines (rules 1 and
   5, src/rules.stet).
 - If any collections make one of the inputs use a closed resource, a failure is confirmed for that
-  `use` and `handle` (rule 4), unless the command stops for a fault.
+  `use` and `handle` (rule 4), unless the command stops for a fault. It does that exactly when one
+  of the inputs has a fault.
 - Finding and fixing failures takes at most three runs for each input, and counts them correctly
   (rule 6).
 
@@ -107,14 +114,16 @@ in progress, or a pinned object holds it or leads to it through fields.
 - They take a run's steps as this interpreter carries them out. That each record does what the table
   above says, as in arithmetic, branches, fields, `pin` and faults, is only tested.
 - They're about calls that return, and don't rule out a panic.
-- They don't cover the unconfirmed suspects, which fix is chosen, or where a wrapper is said to be
-  last reachable. It's proved that no wrapper is thought to live too long, and only tested that none
-  is thought to die too soon.
+- A replay is proved to show a failure only when it has one collection, just before the use. That it
+  makes earlier or several collections as asked is only tested.
+- They don't cover the unconfirmed suspects, which fix is chosen, that `fix` only adds lines, or
+  where a wrapper is said to be last reachable. It's proved that no wrapper is thought to live too
+  long, and only tested that none is thought to die too soon.
 
 **Tested,** on random programs, against a plain interpreter that can collect before every step. They
 have every kind of record, fields on wrappers, comments and blank lines, and some have faults.
 - A replay has the same steps and closed uses, or the same fault.
-- `needs` lists the same places, and each object is last reachable at the same step.
+- `needs` lists the same places, and each object is last reachable at the same step and line.
 - The confirmed failures are exactly the ones that some collection can cause on the given inputs.
 - Each one's replay shows it, and the fixed program passes wherever collections fall.
 - The search of the program's text suspects every handle that fails.
@@ -126,4 +135,7 @@ have every kind of record, fields on wrappers, comments and blank lines, and som
   agree with the plain interpreter.
 - Following a report's advice by hand gives the program that `fix` prints.
 
-The line on which a wrapper is last reachable is only tested on examples.
+**Tested** in other ways
+- On random graphs of objects, a `keep` is found whenever a variable leads to the wrapper.
+- Long programs of random shapes are checked in seconds, if few things are live at once
+  (test/shapes.py).
