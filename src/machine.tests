@@ -49,7 +49,7 @@ test "input, arithmetic and branches decide what runs" {
   expect failing_lines(skips, [3]) == [] and failing_lines(skips, [4]) == [8]
 }
 
-test "recursion is limited only by memory" {
+test "recursion has no limit of its own" {
   down = "func down n;if n deeper;return;label deeper;n = sub n 1;call down n"
   expect failing_lines("call down 100000;end;{down}") == []
 }

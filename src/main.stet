@@ -5,7 +5,7 @@ import system
 import ./investigate { Findings, investigate }
 import ./liveness { Liveness }
 import ./parse { Mistake, parse_inputs, parse_program }
-import ./program { Input, Program }
+import ./program { Input, Positive, Program }
 import ./replay
 import ./report
 import ./run { Fault }
@@ -21,8 +21,6 @@ data Timing {
   input: Positive?,            // the input on this line of INPUTS, and not the first
   collect_at: List<Positive>,  // collect just before this step
 }
-
-type Positive = Int where it >= 1
 
 Command is cli.Cli
 Timing is cli.Cli { input as "--input LINE", collect_at as "--collect-at STEP" }

@@ -40,11 +40,17 @@ fn start(source: Str, numbers: [Int]) -> Model {
   model
 }
 
-pub fn run(source: Str, numbers: [Int], collects_at: fn(Int) -> Bool) -> Outcome {
+pub fn run(
+  source: Str,
+  numbers: [Int],
+  collects_at: fn(Int) -> Bool,
+  max_steps: Int = 10_000_000,
+) -> Outcome {
   var model = start(source, numbers)
   while model.calls.last() is some(top) {
     if model.code[top.at][0] is not "func" | "label" | "keep" | "pin" | "blank" {
       model.step += 1
+      if model.step > max_steps { fail model.stop("the run goes past step {max_steps}") }
       if collects_at(model.step) { model.collect() }
     }
 

@@ -61,8 +61,13 @@ pub data Program {
   },
     every instruction in instructions { (instruction.target else -1) < variable_names.size }
 
-// The numbers that one run reads. An input is known by its line in the file of inputs.
-pub data Input { line: Size, numbers: List<Int> }
+pub type Positive = Int where it >= 1
+
+pub const default_max_steps = 10_000_000
+
+// What one run is given: the numbers that it reads, and how many steps it may take. An input is
+// known by its line in the file of inputs.
+pub data Input { line: Size, numbers: List<Int>, max_steps: Positive = default_max_steps }
 
 pub fn Operation.gives_value(self) -> Bool {
   self is :call(_, _)

@@ -1,5 +1,6 @@
 import ./model
 import ./parse { parse_program }
+import ./program { Positive }
 import ./run { Fault }
 import ./samples { careless_sample, sample }
 
@@ -66,4 +67,51 @@ test "a replay ends as the model does, with the same fault or the same steps and
 
   // There are seven kinds of fault.
   expect faults.size == 7 and finished >= 100
+}
+
+// Returns the number of steps, or the fault.
+fn ending_of(source: Str, input: Input) -> Text {
+  program = parse_program(source)
+  replayed = replay(program, Liveness.new(program), input, []) catch fault {
+    return "line {fault.line}: {fault.message}"
+  }
+
+  "{replayed.steps} steps"
+}
+
+fn ending_in_model(source: Str, input: Input) -> Text {
+  outcome = model.run(source, input.numbers, _ => false, input.max_steps) catch stop {
+    return "line {stop.line}: {stop.message}"
+  }
+
+  "{outcome.steps} steps"
+}
+
+test "a run meets its limit just where the model does" {
+  var stopped = 0, exact = 0
+  for seed in 0..100 {
+    each_sample = careless_sample(seed)
+    unlimited = Input { line: 1, numbers: each_sample.inputs[1] }
+    length = ending_in_model(each_sample.source, unlimited).cut(' ').0.to_int() else 20
+    for limit in [1, 1 + seed, length - 1, length, length + 1] {
+      input = Input { ..unlimited, max_steps: Positive(limit) }
+      ending = ending_of(each_sample.source, input)
+      expect ending == ending_in_model(each_sample.source, input)
+      stopped += Int(ending.ends_with(": the run goes past step {limit}"))
+      exact += Int(ending == "{limit} steps")
+    }
+  }
+
+  expect stopped >= 100 and exact >= 25
+}
+
+test "only steps count toward the limit, and the one that's past it isn't carried out" {
+  source = "func main;f = open a;keep f;pin f;label next;n = input;keep f;end".replace(";", "\n")
+  expect ending_of(source, Input { line: 1, numbers: [7], max_steps: 3 }) == "3 steps"
+  expect ending_of(source, Input { line: 1, numbers: [7], max_steps: 2 })
+    == "line 8: the run goes past step 2"
+  expect ending_of(source, Input { line: 1, numbers: [], max_steps: 2 })
+    == "line 6: the input has no numbers left"
+  expect ending_of(source, Input { line: 1, numbers: [], max_steps: 1 })
+    == "line 6: the run goes past step 1"
 }

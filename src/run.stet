@@ -38,6 +38,8 @@ pub type Run {
   pub readonly at: Address,  // Between steps, this is the next step's instruction.
   pub readonly now: Instant,
 }
+  // No run takes more steps than its limit.
+  claim @now.step <= @input.max_steps
 
 // The variable may yet be read. In a caller, that's after the call that it's waiting for.
 spec fn Run.needs(self, depth: Int, variable: Int) -> Bool {
@@ -131,6 +133,7 @@ pub fn Run.step(edit self) -> Handle? {
     (result is not none) == ((old @program).instructions[old @at].operation is :use(_))
   }
 
+  if @now.step == @input.max_steps { fail @fault("the run goes past step {@input.max_steps}") }
   @now = Instant { step: @next_step(), at: @at }
   @drop(@liveness.dropped_by(@at))
   spec dropped = self

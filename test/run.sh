@@ -32,6 +32,18 @@ expect_exit 1 "$PROGRAM" replay files.prog files.inputs $timing
 "$PROGRAM" fix files.prog files.inputs > fixed.prog
 expect_exit 0 "$PROGRAM" replay fixed.prog files.inputs $timing
 
+# An endless loop and an endless recursion both stop at the default limit.
+printf 'func main\n  label again\n  jump again\nend\n' > spin.prog
+printf 'func main\n  n = copy 1\n  call main\nend\n' > dive.prog
+for command in check fix replay; do
+  expect_exit 2 "$PROGRAM" $command spin.prog
+  expect_text err 'spin.prog:3: on input 1, the run goes past step 10000000'
+  [ ! -s out ]
+done
+
+expect_exit 2 "$PROGRAM" check dive.prog
+expect_text err 'dive.prog:2: on input 1, the run goes past step 10000000'
+
 expect_exit 2 "$PROGRAM" needs missing
 expect_text err 'no such file or folder'
 
