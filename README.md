@@ -61,6 +61,9 @@ change a replay's timing. `--collect-at N` collects just before step N, and can 
 replay that `check` gives for a failure collects once, just before that failure's own use, so that
 failure is the first that it prints.
 
+A run may take 10000000 steps, or N if `check`, `fix` or `replay` is given `--max-steps N`. A run that
+needs another has a fault at that step's line. The replays in a report repeat the option.
+
 ## How it works
 An input is run at most three times, however long the program is:
 

@@ -5,16 +5,17 @@ import system
 import ./investigate { Findings, investigate }
 import ./liveness { Liveness }
 import ./parse { Mistake, parse_inputs, parse_program }
-import ./program { Input, Positive, Program }
+import ./program { Input, Positive, Program, default_max_steps }
 import ./replay
 import ./report
 import ./run { Fault }
 
 // Finds places where a wrapper's cleanup could close a resource that's still in use.
 type Command =
-  | check(program: cli.File, inputs: cli.File?)  // find failures, and demonstrate each
-  | fix(program: cli.File, inputs: cli.File?)  // print the program with keep-alives added
-  | replay(program: cli.File, inputs: cli.File?, Timing)  // run one input with chosen collections
+  | check(program: cli.File, inputs: cli.File?, Limit)  // find failures, and demonstrate each
+  | fix(program: cli.File, inputs: cli.File?, Limit)    // print the program with keep-alives added
+  // run one input with chosen collections
+  | replay(program: cli.File, inputs: cli.File?, Timing, Limit)
   | needs(program: cli.File)  // list where each variable is last needed
 
 data Timing {
@@ -22,7 +23,12 @@ data Timing {
   collect_at: List<Positive>,  // collect just before this step
 }
 
+data Limit {
+  max_steps: Positive?,  // let each run take this many steps, and not 10000000
+}
+
 Command is cli.Cli
+Limit is cli.Cli { max_steps as "--max-steps N" }
 Timing is cli.Cli { input as "--input LINE", collect_at as "--collect-at STEP" }
 
 // A reason why the command couldn't do its job.
@@ -56,19 +62,20 @@ fn read_subject(file: cli.File) -> Subject {
 }
 
 // With no file, there's one input, which has no numbers.
-fn read_inputs(named: cli.File?) -> List<Input> {
-  file = named else return [Input { line: 1, numbers: [] }]
-  parse_inputs(read_text(file)) catch Mistake(e) { fail mistake_in(file, e) }
+fn read_inputs(named: cli.File?, limit: Limit) -> List<Input> {
+  max_steps = limit.max_steps else default_max_steps
+  file = named else return [Input { line: 1, numbers: [], max_steps }]
+  parse_inputs(read_text(file), max_steps) catch Mistake(e) { fail mistake_in(file, e) }
 }
 
 fn findings_for(subject: Subject, inputs: [Input]) -> Findings {
   investigate(subject.source, subject.program, inputs) catch fault { fail fault_in(subject, fault) }
 }
 
-fn run_check(subject: Subject, inputs: [Input]) -> Outcome {
+fn run_check(subject: Subject, inputs: [Input], limit: Limit) -> Outcome {
   findings = findings_for(subject, inputs)
   Outcome {
-    output: report.checked(subject.program, findings),
+    output: report.checked(subject.program, findings, limit.max_steps),
     has_failures: not findings.failures.is_empty(),
   }
 }
@@ -104,9 +111,10 @@ fn run_needs(subject: Subject) -> Outcome {
 
 fn run(command: Command) -> u8 {
   outcome = match command {
-    :check(file, inputs) => run_check(read_subject(file), read_inputs(inputs))
-    :fix(file, inputs) => run_fix(read_subject(file), read_inputs(inputs))
-    :replay(file, inputs, timing) => run_replay(read_subject(file), read_inputs(inputs), timing)
+    :check(file, inputs, limit) => run_check(read_subject(file), read_inputs(inputs, limit), limit)
+    :fix(file, inputs, limit) => run_fix(read_subject(file), read_inputs(inputs, limit))
+    :replay(file, inputs, timing, limit) =>
+      run_replay(read_subject(file), read_inputs(inputs, limit), timing)
     :needs(file) => run_needs(read_subject(file))
   }
 

@@ -1,7 +1,7 @@
 // Reads a program, which has one instruction record on each line, and the inputs to run it on.
 import ./program {
-  Address, Field, Function, FunctionId, Input, Instruction, Operand, Operation, Operator, Program,
-  Variable,
+  Address, Field, Function, FunctionId, Input, Instruction, Operand, Operation, Operator, Positive,
+  Program, Variable,
 }
 
 // The line is none if the mistake is in the file as a whole.
@@ -209,10 +209,11 @@ fn Parser.field(edit self, name: Str) -> Field {
 fn Parser.mistake(self, take message: Text) -> Mistake { Mistake { line: @line, message } }
 
 // Reads one input from each line that isn't blank.
-pub fn parse_inputs(source: Str) -> List<Input> {
+pub fn parse_inputs(source: Str, max_steps: Positive) -> List<Input> {
   inputs = records_of(source).map(record => Input {
     line: record.line,
     numbers: record.text.words().map(word => parse_number(word, record.line)),
+    max_steps,
   })
 
   if inputs.is_empty() { fail Mistake { line: none, message: "there are no inputs" } }

@@ -64,8 +64,10 @@ test "damaged text is parsed or refused, and never panics" (position: u16, byte:
 }
 
 test "an input is known by its line" {
-  expect parse_inputs("# sizes\n1 -2\n\n3  # last\r\n")
-    == [Input { line: 2, numbers: [1, -2] }, Input { line: 4, numbers: [3] }]
-  expect parse_inputs("1\n2 x") fails Mistake { line: 2, .. }
-  expect parse_inputs("# nothing\n") fails Mistake { line: none, .. }
+  expect parse_inputs("# sizes\n1 -2\n\n3  # last\r\n", 9) == [
+    Input { line: 2, numbers: [1, -2], max_steps: 9 },
+    Input { line: 4, numbers: [3], max_steps: 9 },
+  ]
+  expect parse_inputs("1\n2 x", 9) fails Mistake { line: 2, .. }
+  expect parse_inputs("# nothing\n", 9) fails Mistake { line: none, .. }
 }

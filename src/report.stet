@@ -48,9 +48,11 @@ fn resource(program: Program, use: ClosedUse) -> Text {
   printf.replace_control_chars(name)
 }
 
-pub fn checked(program: Program, findings: Findings) -> Text {
+// If the user gave a limit, each replay repeats it.
+pub fn checked(program: Program, findings: Findings, max_steps: Int?) -> Text {
+  limit_option = if max_steps is some(given) { " --max-steps {given}" } else { "" }
   var out = ""
-  for failure in findings.failures { add_failure(edit out, program, failure) }
+  for failure in findings.failures { add_failure(edit out, program, failure, limit_option) }
   for suspect in findings.unconfirmed { add_suspect(edit out, program, suspect) }
   if not findings.fixes.is_empty() {
     added = findings.fixes.size.with_noun("keep-alive instruction", "keep-alive instructions")
@@ -62,14 +64,14 @@ pub fn checked(program: Program, findings: Findings) -> Text {
   out
 }
 
-fn add_failure(edit out: Text, program: Program, failure: Failure) {
+fn add_failure(edit out: Text, program: Program, failure: Failure, limit_option: Str) {
   use = failure.use
   end = failure.wrapper_end
   out.add("""
     confirmed: line {program.line(use.used_at)} uses {resource(program, use)} after its cleanup
       the wrapper is opened on line {program.line(use.opened_at)}, and its handle is taken on line {program.line(use.taken_at)}
       it's last reachable on line {program.line(end.at)} (step {end.step}), and the use is step {use.step}
-      replay: --input {failure.input_line} --collect-at {use.step}
+      replay: --input {failure.input_line} --collect-at {use.step}{limit_option}
       fix: {advice(program, failure.fix)}
 
 

@@ -44,6 +44,14 @@ done
 expect_exit 2 "$PROGRAM" check dive.prog
 expect_text err 'dive.prog:2: on input 1, the run goes past step 10000000'
 
+# A run that's longer than the default needs the option, and so does its replay.
+printf 'func main\nn = copy 5000000\nlabel again\nn = sub n 1\nif n again\n' > slow.prog
+printf 'f = open a\nh = handle f\nuse h\nend\n' >> slow.prog
+expect_exit 1 "$PROGRAM" check slow.prog --max-steps 10000005
+timing=$(sed -n 's/^  replay: //p' out)
+expect_exit 1 "$PROGRAM" replay slow.prog $timing
+expect_text out 'failed after 10,000,005 steps'
+
 expect_exit 2 "$PROGRAM" needs missing
 expect_text err 'no such file or folder'
 
