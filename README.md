@@ -29,7 +29,8 @@ Build it with `stet build -o tmp/toosoon`. Then:
     passed after 15 steps
 
 `toosoon needs PROGRAM` lists where each variable is last needed. `check` and `replay` exit with 1 if
-a run used a closed resource, and any command exits with 2 if it couldn't do its job.
+a run used a closed resource, and any command exits with 2 if it couldn't do its job, or left an
+input out.
 
 An *unconfirmed* handle looks unprotected in the program's text, but no input made it fail. Either
 none reaches it, or a caller or another object happens to keep its wrapper alive.
@@ -63,6 +64,13 @@ failure is the first that it prints.
 
 A run may take 10000000 steps, or N if `check`, `fix` or `replay` is given `--max-steps N`. A run that
 needs another has a fault at that step's line. The replays in a report repeat the option.
+
+A *fault* is the program's own mistake, such as a value of the wrong kind, an input that runs out or
+a run that's too long. It stops `replay`. In `check` and `fix`, an input with a fault is left out
+whole. That includes any closed use before its fault, since that replay could never pass. Each such
+fault goes to standard error, and the output is what the other inputs alone would give. The report's
+last line counts the inputs that were left out, and one run for each. If every input has a fault,
+nothing goes to standard output.
 
 ## How it works
 An input is run at most three times, however long the program is:

@@ -3,7 +3,7 @@
 // An input is run once to record how long each wrapper lives. If a handle is used after its
 // wrapper's end, the input is run again, with a collection just before each such use that hasn't
 // been demonstrated yet, and a third time with the keep-alive instructions added. So the number of
-// runs doesn't depend on the program.
+// runs doesn't depend on the program. If the first run has a fault, the input is left out.
 import ./keep_alive { KeepAlive, add_to_source, merge, pin_for }
 import ./lifetimes { Lifetimes }
 import ./liveness { Liveness }
@@ -13,7 +13,7 @@ import ./owners { Owners }
 import ./parse { parse_program }
 import ./program { Address, Input, Program }
 import ./replay { Replay, replay }
-import ./run { Instant, Run }
+import ./run { Fault, Instant, Run }
 import ./suspects { Suspect, find_suspects }
 import ./timeline { Timeline, fault_rules_out_an_end, nothing_is_after_the_end }
 
@@ -28,6 +28,7 @@ pub data Findings {
   fixes: List<KeepAlive>,
   fixed_source: Text,
   runs: Size,
+  faults: List<Fault>,  // There's one for each input that's left out.
 }
 
 // A failure is reported once, however often it happens. But a shared `use` can fail for several
@@ -37,9 +38,9 @@ data Cause { used_at: Address, taken_at: Address, fix: KeepAlive }
 // An input that can fail, and the length of its run.
 data Demonstration { input: Input, steps: Step }
 
-// It's the record of an unsafe use on this input.
+// It's the record of an unsafe use on this input, which has no fault.
 pub spec fn Failure.is_on(self, timeline: Timeline) -> Bool {
-  @input_line == timeline.input.line and @use.is_on(timeline)
+  @input_line == timeline.input.line and @use.is_on(timeline) and timeline.finishes()
 }
 
 // If the step is an unsafe use, there's a failure with the same `use` and `handle`.
@@ -51,8 +52,17 @@ spec fn cover_step(failures: [Failure], timeline: Timeline, step: Int) -> Bool {
   }
 }
 
+// Unless the input has a fault, they cover each of its steps.
 pub spec fn cover(failures: [Failure], timeline: Timeline) -> Bool {
-  every step: Step { cover_step(failures, timeline, step) }
+  not timeline.finishes() or every step: Step { cover_step(failures, timeline, step) }
+}
+
+// Returns the lines of the inputs whose runs have a fault, in order.
+spec fn faulty_lines(program: Program, liveness: Liveness, inputs: [Input]) -> [Int] {
+  input = inputs.last() else return []
+  earlier = faulty_lines(program, liveness, inputs[..inputs.size - 1])
+  timeline = Timeline { program, liveness, input }
+  if timeline.finishes() { earlier } else { earlier + [input.line] }
 }
 
 spec fn is_filed_by_cause(found: Map<Cause, Failure>) -> Bool {
@@ -66,20 +76,15 @@ pub fn investigate(source: Str, program: Program, inputs: [Input]) -> Findings {
   // However long the program is, there are at most three runs for each input.
   claim Machine.new.calls.size <= 3 * inputs.size
   claim never uses Run.new except [Machine.new]
-  claim if succeeds { result.runs == Machine.new.calls.size }
+  claim result.runs == Machine.new.calls.size
 
-  // A fault on any input stops it.
-  claim if succeeds and Liveness.new(program) returns liveness {
-    every input in inputs { Timeline { program, liveness, input }.finishes() }
+  // A fault is listed for each input that has one, in order, and for no other.
+  claim if Liveness.new(program) returns liveness {
+    result.faults.map(fault => fault.input_line) == faulty_lines(program, liveness, inputs)
   }
 
-  // Nothing else does.
-  claim if fails and Liveness.new(program) returns liveness {
-    any input in inputs { not Timeline { program, liveness, input }.finishes() }
-  }
-
-  // Every failure is an unsafe use on one of the inputs, and none is left out.
-  claim if succeeds and Liveness.new(program) returns liveness {
+  // Every failure is an unsafe use on one of the other inputs, and none of those is missed.
+  claim if Liveness.new(program) returns liveness {
     every failure in result.failures {
       any input in inputs { failure.is_on(Timeline { program, liveness, input }) }
     }
@@ -90,12 +95,9 @@ pub fn investigate(source: Str, program: Program, inputs: [Input]) -> Findings {
 
   // If there's a failure, the fixed text parses. On the failure's input it has as many steps as
   // before, and no unsafe use. This holds because is_mended checks it.
-  claim if succeeds and not result.failures.is_empty() {
-    parse_program(result.fixed_source) returns _
-  }
+  claim if not result.failures.is_empty() { parse_program(result.fixed_source) returns _ }
 
-  claim if succeeds
-      and Liveness.new(program) returns liveness
+  claim if Liveness.new(program) returns liveness
       and parse_program(result.fixed_source) returns fixed
       and Liveness.new(fixed) returns fixed_liveness {
     every failure in result.failures {
@@ -112,7 +114,7 @@ pub fn investigate(source: Str, program: Program, inputs: [Input]) -> Findings {
   }
 
   liveness = Liveness.new(program)
-  var found = Map<Cause, Failure>(), demonstrations = List<Demonstration>()
+  var found = Map<Cause, Failure>(), demonstrations = List<Demonstration>(), faults = List<Fault>()
   for done, input in inputs {
     invariant demonstrations.size <= done and Machine.new.calls.size == done + demonstrations.size
     invariant is_filed_by_cause(found)
@@ -129,18 +131,27 @@ pub fn investigate(source: Str, program: Program, inputs: [Input]) -> Findings {
     }
 
     invariant every each in inputs[..done] {
-      Timeline { program, liveness, input: each }.is_safe()
+      not Timeline { program, liveness, input: each }.finishes()
+        or Timeline { program, liveness, input: each }.is_safe()
         or any shown in demonstrations { shown.input == each }
     }
 
-    invariant every each in inputs[..done] {
-      Timeline { program, liveness, input: each }.finishes()
+    invariant faults.map(fault => fault.input_line)
+      == faulty_lines(program, liveness, inputs[..done])
+
+    first_run = replay(program, liveness, input, []) catch fault {
+      faults.push(fault)
+      continue
     }
 
-    Replay { lifetimes, objects, departures, .. } = replay(program, liveness, input, [])
+    Replay { lifetimes, objects, departures, .. } = first_run
     if lifetimes.has_late_use {
       owners = Owners.new(objects.all, departures)
-      demonstrations.push(demonstrate(program, liveness, input, lifetimes, owners, edit found))
+      demonstration = demonstrate(program, liveness, input, lifetimes, owners, edit found) catch _ {
+        panic("an input that has finished once has no fault")
+      }
+
+      demonstrations.push(demonstration)
     }
   }
 
@@ -157,6 +168,7 @@ pub fn investigate(source: Str, program: Program, inputs: [Input]) -> Findings {
     fixes,
     fixed_source,
     runs: inputs.size + 2 * demonstrations.size,
+    faults,
   }
 }
 
@@ -181,13 +193,11 @@ fn demonstrate(
 ) -> Demonstration {
   proved require liveness.is_right_for(program)
   spec timeline = Timeline { program, liveness, input }
+  proved require timeline.finishes()
   proved require lifetimes.shows_unsafe_uses(timeline) and is_filed_by_cause(found)
   claim Machine.new.calls.size == 1
-  claim if fails { not timeline.finishes() }
-  claim if succeeds { result.input == input and timeline.ends_at(result.steps) }
-  claim if succeeds {
-    has_added(found, old found, timeline) and cover(found.values(), timeline)
-  }
+  claim succeeds and result.input == input and timeline.ends_at(result.steps)
+  claim has_added(found, old found, timeline) and cover(found.values(), timeline)
 
   var machine = Machine.new(program, liveness, input)
   while machine.run.is_running() {

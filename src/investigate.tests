@@ -1,5 +1,4 @@
 import ./model
-import ./run { Fault }
 import ./samples { careless_sample, sample }
 
 const seeds = 300
@@ -57,7 +56,7 @@ test "once it's fixed, the model can collect at every step and nothing fails" {
   }
 }
 
-test "a fault on any input stops it all, and a close or a fault that's never run hides nothing" {
+test "an input with a fault is left out whole, and a close or a fault that's never run hides nothing" {
   for seed in 0..seeds {
     each_sample = careless_sample(seed)
     source = each_sample.source
@@ -71,12 +70,9 @@ test "a fault on any input stops it all, and a close or a fault that's never run
       })
     }
 
-    if faults.first() is some(fault) {
-      expect investigate(source, program, inputs) fails fault
-    } else {
-      findings = investigate(source, program, inputs)
-      expect Set.of(findings.failures.map(failure => lines_of(program, failure))) == expected
-    }
+    findings = investigate(source, program, inputs)
+    expect findings.faults == faults
+    expect Set.of(findings.failures.map(failure => lines_of(program, failure))) == expected
   }
 }
 

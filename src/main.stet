@@ -2,7 +2,7 @@
 import cli
 import io
 import system
-import ./investigate { Findings, investigate }
+import ./investigate { investigate }
 import ./liveness { Liveness }
 import ./parse { Mistake, parse_inputs, parse_program }
 import ./program { Input, Positive, Program, default_max_steps }
@@ -37,7 +37,7 @@ data Trouble { message: Text }
 // A program that has been read, and the name to give it in messages.
 data Subject { name: Text, source: Text, program: Program }
 
-data Outcome { output: Text, has_failures: Bool = false }
+data Outcome { output: Text, has_failures: Bool = false, left_out: List<Trouble> = [] }
 
 const exit_failures = 1
 const exit_trouble = 2
@@ -68,20 +68,22 @@ fn read_inputs(named: cli.File?, limit: Limit) -> List<Input> {
   parse_inputs(read_text(file), max_steps) catch Mistake(e) { fail mistake_in(file, e) }
 }
 
-fn findings_for(subject: Subject, inputs: [Input]) -> Findings {
-  investigate(subject.source, subject.program, inputs) catch fault { fail fault_in(subject, fault) }
-}
-
 fn run_check(subject: Subject, inputs: [Input], limit: Limit) -> Outcome {
-  findings = findings_for(subject, inputs)
+  findings = investigate(subject.source, subject.program, inputs)
+  left_out = findings.faults.map(fault => fault_in(subject, fault))
+  if left_out.size == inputs.size { return Outcome { output: "", left_out } }
   Outcome {
     output: report.checked(subject.program, findings, limit.max_steps),
     has_failures: not findings.failures.is_empty(),
+    left_out,
   }
 }
 
 fn run_fix(subject: Subject, inputs: [Input]) -> Outcome {
-  Outcome { output: findings_for(subject, inputs).fixed_source }
+  findings = investigate(subject.source, subject.program, inputs)
+  left_out = findings.faults.map(fault => fault_in(subject, fault))
+  if left_out.size == inputs.size { return Outcome { output: "", left_out } }
+  Outcome { output: findings.fixed_source, left_out }
 }
 
 fn run_replay(subject: Subject, inputs: [Input], timing: Timing) -> Outcome {
@@ -109,6 +111,8 @@ fn run_needs(subject: Subject) -> Outcome {
   Outcome { output: report.last_needs(subject.program, Liveness.new(subject.program)) }
 }
 
+fn tell(trouble: Trouble) { Log.line("toosoon: {system.unquoted_line(trouble.message)}") }
+
 fn run(command: Command) -> u8 {
   outcome = match command {
     :check(file, inputs, limit) => run_check(read_subject(file), read_inputs(inputs, limit), limit)
@@ -118,13 +122,17 @@ fn run(command: Command) -> u8 {
     :needs(file) => run_needs(read_subject(file))
   }
 
+  // These come first, so that they're told even if the output is lost.
+  for trouble in outcome.left_out { tell(trouble) }
   io.write_stdout(outcome.output) catch e { fail Trouble { message: "output was lost: {e}" } }
+  if not outcome.left_out.is_empty() { return exit_trouble }
   if outcome.has_failures { exit_failures } else { 0 }
 }
 
 fn main() -> u8 {
   command = cli.read<Command>("toosoon") catch e { return cli.report(e) }
   run(command) catch trouble {
-    io.report(exit_trouble, "toosoon: {system.unquoted_line(trouble.message)}")
+    tell(trouble)
+    exit_trouble
   }
 }

@@ -4,6 +4,7 @@ import ./liveness { Liveness }
 import ./machine { ClosedUse, Machine }
 import ./objects { ObjectId, Objects, Step }
 import ./program { Address, Input, Program }
+import ./run { Fault }
 import ./timeline { Timeline, end_shows_unsafe_uses, fault_rules_out_an_end }
 
 // It has the first closed use for each pair of a `use` and the `handle` that fed it.
@@ -28,6 +29,7 @@ pub fn replay(program: Program, liveness: Liveness, input: Input, collections: [
   // Collections don't change how many steps there are, or whether there's a fault.
   claim if succeeds { timeline.ends_at(result.steps) }
   claim if fails { not timeline.finishes() }
+  claim if fails Fault(fault) { fault.input_line == input.line }
 
   // Only an unsafe use can fail, and the lifetimes show them all, whichever were demonstrated.
   claim if succeeds {

@@ -60,7 +60,12 @@ pub fn checked(program: Program, findings: Findings, max_steps: Int?) -> Text {
   }
 
   out.add("{findings.failures.size} confirmed and {findings.unconfirmed.size} unconfirmed, ")
-  out.add("in {findings.runs.with_noun("run", "runs")}\n")
+  out.add("in {findings.runs.with_noun("run", "runs")}")
+  if not findings.faults.is_empty() {
+    out.add(", with {findings.faults.size.with_noun("input", "inputs")} left out")
+  }
+
+  out.add("\n")
   out
 }
 

@@ -35,7 +35,8 @@ pub proof fn each_failure_has_a_replay(
   input: Input,
   failure: Failure,
 ) {
-  require investigate(source, program, inputs) returns findings and findings.failures.has(failure)
+  require investigate(source, program, inputs) returns _
+  require investigate(source, program, inputs).failures.has(failure)
   require Liveness.new(program) returns _
 
   spec is_named = is_known_by_line(inputs, input) and input.line == failure.input_line
@@ -49,8 +50,8 @@ pub proof fn each_failure_has_a_replay(
   }
 }
 
-// Rule 4. If any collections make one of the inputs use a closed resource, a failure is confirmed
-// for that `use` and `handle`.
+// Rule 4. If any collections make an input with no fault use a closed resource, a failure is
+// confirmed for that `use` and `handle`, whatever faults the other inputs have.
 pub proof fn no_failure_is_missed(
   source: Str,
   program: Program,
@@ -82,9 +83,9 @@ pub proof fn each_replay_passes_once_fixed(
   fixed: Program,
   collections: [Int],
 ) {
-  require investigate(source, program, inputs) returns findings
-    and findings.failures.has(failure)
-    and parse_program(findings.fixed_source) returns parsed
+  require investigate(source, program, inputs) returns _
+  require investigate(source, program, inputs).failures.has(failure)
+  require parse_program(investigate(source, program, inputs).fixed_source) returns parsed
     and identical(parsed, fixed)
   require Liveness.new(program) returns _, Liveness.new(fixed) returns _
   require is_known_by_line(inputs, input) and input.line == failure.input_line

@@ -52,6 +52,17 @@ timing=$(sed -n 's/^  replay: //p' out)
 expect_exit 1 "$PROGRAM" replay slow.prog $timing
 expect_text out 'failed after 10,000,005 steps'
 
+# Every input that's left out is told, however many there are, and even if the report is lost.
+printf 'func main\nn = input\nn = input\nend\n' > pair.prog
+{ seq 100000; echo 1 2; } > pair.inputs
+seq 100000 | sed 's/.*/toosoon: pair.prog:3: on input &, the input has no numbers left/' > faults
+expect_exit 2 "$PROGRAM" check pair.prog pair.inputs
+expect_text out 'in 100,001 runs, with 100,000 inputs left out'
+cmp err faults
+expect_exit 2 sh -c '"$PROGRAM" check pair.prog pair.inputs > /dev/full'
+head -n 100000 err | cmp - faults
+expect_text err 'output was lost'
+
 expect_exit 2 "$PROGRAM" needs missing
 expect_text err 'no such file or folder'
 
