@@ -35,6 +35,13 @@ input out.
 An *unconfirmed* handle looks unprotected in the program's text, but no input made it fail. Either
 none reaches it, or a caller or another object happens to keep its wrapper alive.
 
+A handle with a confirmed failure is also listed as unconfirmed if `check` on the fixed program would
+list it, as when it's used again on a path that no input takes. The line numbers are still those of
+the program that you gave:
+
+    unconfirmed: the handle taken on line 3 may outlive f
+      it's used at line 9, which the fixes may not cover
+
 ## Programs and inputs
 A program has one record on each line, and `#` begins a comment. It starts in `main`. Below, A and B
 are variables or whole numbers. Variables belong to their function. They and fields start at 0.

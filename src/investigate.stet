@@ -14,7 +14,6 @@ import ./parse { parse_program }
 import ./program { Address, Input, Program }
 import ./replay { Replay, replay }
 import ./run { Fault, Instant, Run }
-import ./suspects { Suspect, find_suspects }
 import ./timeline { Timeline, fault_rules_out_an_end, nothing_is_after_the_end }
 
 // To see it again, replay the input with one collection, at `use.step`. The wrapper is dead by
@@ -24,12 +23,18 @@ pub data Failure { input_line: Size, use: ClosedUse, wrapper_end: Instant, fix: 
 
 pub data Findings {
   failures: List<Failure>,
-  unconfirmed: List<Suspect>,  // No input made these fail, so they get no fixes.
   fixes: List<KeepAlive>,
   fixed_source: Text,
   runs: Size,
   faults: List<Fault>,  // There's one for each input that's left out.
+
+  // The search for suspects reuses these. With no failures, there's nothing to mend.
+  liveness: Liveness,
+  mended: Mended?,
 }
+
+// The fixed program, once it has passed its check.
+pub data Mended { program: Program, liveness: Liveness }
 
 // A failure is reported once, however often it happens. But a shared `use` can fail for several
 // callers, each of which needs a fix of its own.
@@ -94,7 +99,7 @@ pub fn investigate(source: Str, program: Program, inputs: [Input]) -> Findings {
   }
 
   // If there's a failure, the fixed text parses. On the failure's input it has as many steps as
-  // before, and no unsafe use. This holds because is_mended checks it.
+  // before, and no unsafe use. This holds because check_mended checks it.
   claim if not result.failures.is_empty() { parse_program(result.fixed_source) returns _ }
 
   claim if Liveness.new(program) returns liveness
@@ -158,17 +163,20 @@ pub fn investigate(source: Str, program: Program, inputs: [Input]) -> Findings {
   failures = share_fixes(program, found.values())
   fixes = Set.of(failures.map(failure => failure.fix)).keys()
   fixed_source = add_to_source(source, program, fixes)
-  if not is_mended(fixed_source, demonstrations) { panic("the proposed instructions didn't work") }
+  var mended: Mended? = none
+  if not demonstrations.is_empty() {
+    mended = check_mended(fixed_source, demonstrations)
+    if mended is none { panic("the proposed instructions didn't work") }
+  }
 
-  confirmed = Set.of(failures.map(failure => failure.use.taken_at))
-  unconfirmed = find_suspects(program, liveness).filter(each => not confirmed.has(each.taken_at))
   Findings {
     failures,
-    unconfirmed,
     fixes,
     fixed_source,
     runs: inputs.size + 2 * demonstrations.size,
     faults,
+    liveness,
+    mended,
   }
 }
 
@@ -276,25 +284,25 @@ spec fn Demonstration.passes_on(self, program: Program, liveness: Liveness) -> B
 // Runs each failing input on the text that the user will get. Its lifetimes show whether a
 // collection at any moment could break it, which covers each failure's own replay without the cost
 // of a collection for each. It also has to take as many steps, or a replay's might not exist.
-fn is_mended(fixed_source: Str, demonstrations: [Demonstration]) -> Bool {
+// Returns none if it doesn't pass.
+fn check_mended(fixed_source: Str, demonstrations: [Demonstration]) -> Mended? {
   claim Machine.new.calls.size <= demonstrations.size
-  claim if result { Machine.new.calls.size == demonstrations.size }
-  claim if result and not demonstrations.is_empty() { parse_program(fixed_source) returns _ }
-  claim if result
+  claim if result is not none { Machine.new.calls.size == demonstrations.size }
+  claim if result is not none { parse_program(fixed_source) returns _ }
+  claim if result is not none
       and parse_program(fixed_source) returns program
       and Liveness.new(program) returns liveness {
     every each in demonstrations { each.passes_on(program, liveness) }
   }
 
-  if demonstrations.is_empty() { return true }
-  program = parse_program(fixed_source) catch _ { return false }
+  program = parse_program(fixed_source) catch _ { return none }
   liveness = Liveness.new(program)
   for done, each in demonstrations {
     invariant every earlier in demonstrations[..done] { earlier.passes_on(program, liveness) }
 
-    replayed = replay(program, liveness, each.input, []) catch _ { return false }
-    if replayed.lifetimes.has_late_use or replayed.steps != each.steps { return false }
+    replayed = replay(program, liveness, each.input, []) catch _ { return none }
+    if replayed.lifetimes.has_late_use or replayed.steps != each.steps { return none }
   }
 
-  true
+  Mended { program, liveness }
 }

@@ -143,6 +143,10 @@ test "a pin serves every use of the handles that are taken there" {
   expect is_proposed("f = open a;[pin f];h = handle f;use h;f = copy 0;use h")
 }
 
+fn is_mended(fixed_source: Str, demonstrations: [Demonstration]) -> Bool {
+  check_mended(fixed_source, demonstrations) is not none
+}
+
 test "a program isn't mended if a collection at any moment would still break it" {
   demonstrations = [Demonstration { input: inputs_of([[]])[0], steps: 5 }]
   expect not is_mended(source_of("f = open a;h = handle f;use h;use h"), demonstrations)

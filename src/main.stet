@@ -9,6 +9,7 @@ import ./program { Input, Positive, Program, default_max_steps }
 import ./replay
 import ./report
 import ./run { Fault }
+import ./unconfirmed { list_unconfirmed }
 
 // Finds places where a wrapper's cleanup could close a resource that's still in use.
 type Command =
@@ -72,8 +73,9 @@ fn run_check(subject: Subject, inputs: [Input], limit: Limit) -> Outcome {
   findings = investigate(subject.source, subject.program, inputs)
   left_out = findings.faults.map(fault => fault_in(subject, fault))
   if left_out.size == inputs.size { return Outcome { output: "", left_out } }
+  unconfirmed = list_unconfirmed(subject.program, findings)
   Outcome {
-    output: report.checked(subject.program, findings, limit.max_steps),
+    output: report.checked(subject.program, findings, unconfirmed, limit.max_steps),
     has_failures: not findings.failures.is_empty(),
     left_out,
   }

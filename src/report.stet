@@ -6,7 +6,7 @@ import ./liveness { Liveness }
 import ./machine { ClosedUse }
 import ./program { Program, Variable }
 import ./replay { Replay }
-import ./suspects { Suspect }
+import ./unconfirmed { Unconfirmed }
 
 // Lists each line where variables stop being needed.
 pub fn last_needs(program: Program, liveness: Liveness) -> Text {
@@ -49,17 +49,22 @@ fn resource(program: Program, use: ClosedUse) -> Text {
 }
 
 // If the user gave a limit, each replay repeats it.
-pub fn checked(program: Program, findings: Findings, max_steps: Int?) -> Text {
+pub fn checked(
+  program: Program,
+  findings: Findings,
+  unconfirmed: [Unconfirmed],
+  max_steps: Int?,
+) -> Text {
   limit_option = if max_steps is some(given) { " --max-steps {given}" } else { "" }
   var out = ""
   for failure in findings.failures { add_failure(edit out, program, failure, limit_option) }
-  for suspect in findings.unconfirmed { add_suspect(edit out, program, suspect) }
+  for each in unconfirmed { add_unconfirmed(edit out, program, each) }
   if not findings.fixes.is_empty() {
     added = findings.fixes.size.with_noun("keep-alive instruction", "keep-alive instructions")
     out.add("with {added} added, every replay passes\n")
   }
 
-  out.add("{findings.failures.size} confirmed and {findings.unconfirmed.size} unconfirmed, ")
+  out.add("{findings.failures.size} confirmed and {unconfirmed.size} unconfirmed, ")
   out.add("in {findings.runs.with_noun("run", "runs")}")
   if not findings.faults.is_empty() {
     out.add(", with {findings.faults.size.with_noun("input", "inputs")} left out")
@@ -90,7 +95,8 @@ fn advice(program: Program, fix: KeepAlive) -> Text {
   }
 }
 
-fn add_suspect(edit out: Text, program: Program, suspect: Suspect) {
+fn add_unconfirmed(edit out: Text, program: Program, unconfirmed: Unconfirmed) {
+  Unconfirmed { suspect, has_failure } = unconfirmed
   wrapper = program.variable_names[suspect.wrapper]
   exposure = match program.instructions[suspect.exposed_at].operation {
     :use(_) => "used"
@@ -100,9 +106,8 @@ fn add_suspect(edit out: Text, program: Program, suspect: Suspect) {
     else => panic("nothing else exposes a handle")
   }
 
+  ending = if has_failure { "which the fixes may not cover" } else { "but no input made it fail" }
   out.add("unconfirmed: the handle taken on line {program.line(suspect.taken_at)} ")
   out.add("may outlive {wrapper}\n")
-  out.add(
-    "  it's {exposure} at line {program.line(suspect.exposed_at)}, but no input made it fail\n\n"
-  )
+  out.add("  it's {exposure} at line {program.line(suspect.exposed_at)}, {ending}\n\n")
 }

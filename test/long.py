@@ -1,6 +1,6 @@
 #!/usr/bin/env python3
 # Runs the built program, $PROGRAM, on long programs and long runs. For each, it checks the counts
-# of failures and runs, and that the fixed program has no failures left.
+# of failures, suspects and runs, and that the fixed program has just those suspects left.
 import os
 import subprocess
 import time
@@ -20,7 +20,7 @@ def toosoon(command, path):
     return subprocess.run(arguments, capture_output=True, text=True, timeout=60)
 
 
-def expect_failures(name, count, body):
+def expect_failures(name, count, body, left_open=0):
     with open(name, "w") as file:
         file.write(f"func main;{body};end;".replace(";", "\n"))
 
@@ -29,11 +29,14 @@ def expect_failures(name, count, body):
     print(f"{name}: {time.monotonic() - start:.2f} s", flush=True)
     assert checked.returncode == 1, checked.stderr
     summary = checked.stdout.splitlines()[-1]
-    assert summary == f"{count} confirmed and 0 unconfirmed, in 3 runs", summary
+    assert summary == f"{count} confirmed and {left_open} unconfirmed, in 3 runs", summary
 
     with open("fixed", "w") as file:
         file.write(toosoon("fix", name).stdout)
-    assert toosoon("check", "fixed").returncode == 0
+    rechecked = toosoon("check", "fixed")
+    assert rechecked.returncode == 0, rechecked.stderr
+    summary = rechecked.stdout.splitlines()[-1]
+    assert summary == f"0 confirmed and {left_open} unconfirmed, in 1 run", summary
 
 
 many = 100_000
@@ -73,6 +76,14 @@ expect_failures(
     + ";keep f;g = open b;h = handle g;use h",
 )
 
+# Each handle is used again where no input goes, after the keep that mends its first use.
+expect_failures(
+    "untried-uses",
+    many,
+    repeat(many, "f = open a;h = handle f;use h;jump l{i};label u{i};use h;label l{i};if 0 u{i}"),
+    left_open=many,
+)
+
 expect_failures("long-run", 1, loop("again", 10 * many, "f = open a;h = handle f;use h"))
 
 # Only the head of a long list leads to the wrappers, and their handles are in a second list.
@@ -84,6 +95,7 @@ expect_failures(
     loop("build", many, f"f = open a;h = handle f;{link.format('fs', 'f')};{link.format('hs', 'h')}")
     + ";"
     + loop("drain", many, "h = get hs item;use h;hs = get hs next"),
+    left_open=1,  # The handle is stored.
 )
 
 expect_failures(
@@ -114,6 +126,7 @@ expect_failures(
     + ";return list;end;"
     "func walk node h;if node deeper;return;label deeper;"
     "rest = get node next;call walk rest h;rest = copy 0;use h",
+    left_open=1,  # The handle is returned.
 )
 
 # Nothing is live for long in this program, but the pin that mends its loop keeps every wrapper.

@@ -1,0 +1,51 @@
+// Chooses the suspects that a report lists.
+//
+// A handle with no confirmed failure is judged by the program as it was given, and one with a
+// failure by the fixed program. A fix only makes variables live longer, so it can't make a suspect
+// of any other handle.
+import ./investigate { Findings, Mended }
+import ./program { Address, Program }
+import ./suspects { Suspect, find_suspects }
+
+// Its addresses are in the program as it was given.
+pub data Unconfirmed { suspect: Suspect, has_failure: Bool }
+
+// Returns them in the order of their `handle` instructions.
+pub fn list_unconfirmed(program: Program, findings: Findings) -> List<Unconfirmed> {
+  confirmed = Set.of(findings.failures.map(failure => failure.use.taken_at))
+  var listed = List<Unconfirmed>()
+  for suspect in find_suspects(program, findings.liveness) {
+    if not confirmed.has(suspect.taken_at) {
+      listed.push(Unconfirmed { suspect, has_failure: false })
+    }
+  }
+
+  mended = findings.mended else return listed
+  for suspect in suspects_once_fixed(program, mended) {
+    if confirmed.has(suspect.taken_at) { listed.push(Unconfirmed { suspect, has_failure: true }) }
+  }
+
+  listed.sort_by_int(each => each.suspect.taken_at)
+  listed
+}
+
+// The fixes add only keeps and pins, so the two programs have the same variables, and the same
+// other instructions in the same order. No suspect names a keep or a pin.
+fn suspects_once_fixed(program: Program, mended: Mended) -> List<Suspect> {
+  given = all_but_keep_alives(program)
+  fixed = all_but_keep_alives(mended.program)
+  find_suspects(mended.program, mended.liveness).map(suspect => Suspect {
+    wrapper: suspect.wrapper,
+    taken_at: given[fixed.partition_point(at => at < suspect.taken_at)],
+    exposed_at: given[fixed.partition_point(at => at < suspect.exposed_at)],
+  })
+}
+
+fn all_but_keep_alives(program: Program) -> List<Address> {
+  var addresses = List<Address>()
+  for at, instruction in program.instructions {
+    if instruction.operation is not :keep(_) | :pin(_) { addresses.push(at) }
+  }
+
+  addresses
+}
