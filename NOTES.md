@@ -1,7 +1,9 @@
 # Notes
 
 ## Open questions
-None.
+1. Should a run's memory have a limit too? Only its steps have one. An endless recursion in a function
+   with 20 variables can take 9 GB before the default limit stops it, and more variables take more.
+   If memory runs out, every input's findings are lost. Today the remedy is a lower `--max-steps`.
 
 ## Rules that must always hold
 1. A problem is called confirmed only when a recorded run uses a closed resource.
@@ -25,11 +27,10 @@ None.
   keeps every caller's resource open.
 - A use after the program's own `close` is a fault in the program, with exit code 2, and not a
   confirmed failure. The collector didn't cause it, and no keep-alive would mend it.
-- In `check` and `fix`, an input with a fault is left out whole, and counts as one run. Its fault
-  goes to standard error, in the order of the inputs, and the exit code is 2. The output is what the
-  other inputs alone would give, or nothing if there are none. A fault stops `replay`.
-- A run may take `--max-steps` steps, or 10000000 by default. One that needs another has a fault at
-  that step's line, whatever else the step would have done.
+- The faults of the inputs that are left out are told in the order of the inputs, before the output.
+  The exit code is then 2, even if a failure is confirmed. Their count has commas from 1,000 up, as
+  the count of runs does.
+- The step that's past the limit isn't carried out, so the limit is its fault even if it has another.
 - A report's `replay:` lines repeat `--max-steps` whenever it's given, even with the default's value.
 - A run carries on after it uses a closed resource, and a `use` gives no value, so a collection never
   changes which steps are taken.
@@ -41,9 +42,8 @@ None.
 - A keep is left out if its `handle` gets a pin, or if straight code leads to a later keep of the same
   value. The fixes aren't always the fewest possible.
 - Only confirmed failures get fixes, and those are only known to be enough for the given inputs.
-- A `handle` that has a confirmed failure is also listed as unconfirmed exactly when `check` on the
-  fixed program would list it. It names the same place, by the given program's line numbers.
-  Unconfirmed suspects don't change the fixes, the exit code or the number of runs.
+- A confirmed `handle` that's also listed as unconfirmed names the place that `check` on the fixed
+  program would. Unconfirmed suspects don't change the fixes, the exit code or the number of runs.
 - `fix` prints the program, and never writes a file. It only adds lines.
 - `replay` lists only the first closed use for each `use` and `handle`, and refuses a step that the
   run never reaches.

@@ -83,21 +83,26 @@ nothing goes to standard output.
 An input is run at most three times, however long the program is:
 
 1. The first run records when each object becomes unreachable (src/lifetimes.stet). If no handle is
-   used after its wrapper's end, no collection can break this input.
+   used after its wrapper's end, no collection can break this input. If it has a fault, the input is
+   left out.
 2. Otherwise the second collects just before those uses, unless the resource is closed already, and
    records the failures. For each, it looks for a variable that still holds the wrapper or an object
    that leads to it, and proposes a `keep`. If there's none, it proposes a `pin`.
 3. The third repeats the first on the fixed program, to check that no collection can break it.
 
 A program of 500,000 lines with 100,000 failures takes about half a second. A run's objects stay in
-memory until it ends, at about 250 bytes each. Costs are quadratic when thousands of things are live
-across thousands of failures or branches:
+memory until it ends, at about 250 bytes each. A call in progress takes about 45 bytes for each of its
+function's variables, so a function of 20 that calls itself at once takes 9 GB to reach the default
+limit. Costs are quadratic when thousands of things are live across thousands of failures or branches:
 
 | 20,000 of these, live at once | Across 20,000 of these | Cost |
 |-|-|-|
 | objects | failures | 1.5 seconds |
 | handles in variables | branches | 30 seconds |
 | variables | early returns | 6 seconds and 6 GB |
+
+Only `check` pays for the handles. If there's a failure it searches the fixed program too, and takes
+two or three times as long.
 
 ## What's proved, checked and tested
 The rules are numbered as in NOTES.md. A variable is *needed* if some path leads to a read of it with
@@ -112,9 +117,11 @@ in progress, or a pinned object holds it or leads to it through fields.
 - If a confirmed failure's input is replayed with one collection, just before its use, that use is
   the first to fail, at the same step, with a handle and a wrapper from the same lines (rules 1 and
   5, src/rules.stet).
-- If any collections make one of the inputs use a closed resource, a failure is confirmed for that
-  `use` and `handle` (rule 4), unless the command stops for a fault. It does that exactly when one
-  of the inputs has a fault.
+- If any collections make an input with no fault use a closed resource, a failure is confirmed for
+  that `use` and `handle`, whatever faults the other inputs have (rules 4 and 8).
+- The findings list a fault for each input that has one, in order, and for no other. No confirmed
+  failure comes from such an input (rule 8, src/investigate.stet).
+- No run takes more steps than its limit (rule 7, src/run.stet).
 - Finding and fixing failures takes at most three runs for each input, and counts them correctly
   (rule 6).
 
@@ -130,17 +137,19 @@ in progress, or a pinned object holds it or leads to it through fields.
 - They begin at a parsed program and inputs that have different line numbers, and end at the
   findings. Parsing, the command line, the report's words and the exit codes are only tested.
 - They take a run's steps as this interpreter carries them out. That each record does what the table
-  above says, as in arithmetic, branches, fields, `pin` and faults, is only tested.
+  above says, as in arithmetic, branches, fields, `pin` and faults, is only tested. So is that a run
+  may use the whole of its limit, and the line and words of each fault.
+- That a faulty input leaves the rest of the report and the fixes unchanged is only tested.
 - They're about calls that return, and don't rule out a panic.
 - A replay is proved to show a failure only when it has one collection, just before the use. That it
   makes earlier or several collections as asked is only tested.
-- They don't cover the unconfirmed suspects, which fix is chosen, that `fix` only adds lines, or
-  where a wrapper is said to be last reachable. It's proved that no wrapper is thought to live too
-  long, and only tested that none is thought to die too soon.
+- They don't cover the unconfirmed suspects (rule 9), which fix is chosen, that `fix` only adds
+  lines, or where a wrapper is said to be last reachable. It's proved that no wrapper is thought to
+  live too long, and only tested that none is thought to die too soon.
 
 **Tested,** on random programs, against a plain interpreter that can collect before every step. They
 have every kind of record, fields on wrappers, comments and blank lines, and some have faults.
-- A replay has the same steps and closed uses, or the same fault.
+- A replay has the same steps and closed uses, or the same fault, and meets a limit at the same line.
 - `needs` lists the same places, and each object is last reachable at the same step and line.
 - The confirmed failures are exactly the ones that some collection can cause on the given inputs.
 - Each one's replay shows it, and the fixed program passes wherever collections fall.
@@ -152,6 +161,10 @@ have every kind of record, fields on wrappers, comments and blank lines, and som
 - A report's steps, its resources, its lines for the `open`, `handle` and `use`, and its exit code
   agree with the plain interpreter.
 - Following a report's advice by hand gives the program that `fix` prints.
+- Each faulty input is told as the plain interpreter has it, and the output is what the other inputs
+  give alone (rule 8).
+- A report lists every handle that checking the fixed program does (rule 9). It lists a confirmed one
+  only then, at the same place.
 
 **Tested** in other ways
 - On random graphs of objects, a `keep` is found whenever a variable leads to the wrapper.

@@ -1,5 +1,5 @@
 // Rules 1, 3, 4 and 5 of NOTES.md, in terms of just what `investigate` and `replay` return. Rule 2
-// is claimed on Machine.collect, and rule 6 on investigate.
+// is claimed on Machine.collect, rules 6 and 8 on investigate, and rule 7 on Run.
 import ./investigate { Failure, investigate }
 import ./liveness { Liveness }
 import ./machine { ClosedUse }
