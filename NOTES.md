@@ -1,9 +1,7 @@
 # Notes
 
 ## Open questions
-1. Should a run's memory have a limit too? Only its steps have one. An endless recursion in a function
-   with 20 variables can take 9 GB before the default limit stops it, and more variables take more.
-   If memory runs out, every input's findings are lost. Today the remedy is a lower `--max-steps`.
+None.
 
 ## Rules that must always hold
 1. A problem is called confirmed only when a recorded run uses a closed resource.
@@ -19,12 +17,16 @@
    left out.
 9. Checking the fixed program, on the same inputs, lists no handle as unconfirmed that the first
    report didn't.
+10. No collection closes a resource while a tied handle to it is reachable, and a tie keeps nothing
+    open once none is.
+11. `held` counts exactly the resources that a collection just before that step would leave open, and
+    no step of the run has more.
 
 ## Other rules
 - An instruction record is one line of text in the small assembly language that README.md describes.
 - Where no variable leads to the wrapper any more, as when a function returns a handle and forgets
-  its wrapper, the fix is a `pin`, which keeps it until the program ends. In a shared helper, that
-  keeps every caller's resource open.
+  its wrapper, the fix is a `tie` before the `handle`. A `pin` is never proposed. In a shared helper,
+  the tie marks every caller's wrapper, so handles that are taken from those later are tied too.
 - A use after the program's own `close` is a fault in the program, with exit code 2, and not a
   confirmed failure. The collector didn't cause it, and no keep-alive would mend it.
 - The faults of the inputs that are left out are told in the order of the inputs, before the output.
@@ -36,14 +38,16 @@
   changes which steps are taken.
 - A failure is reported once for each `use`, `handle` and fix, on the first input that shows it. If
   several resources share all three, only the first is named.
-- A `keep` names the wrapper itself if it can, in the innermost call that holds it, and otherwise an
-  object that leads to it. That's the nearest within a search of 64 links, or else the one that stays
-  in a variable longest.
-- A keep is left out if its `handle` gets a pin, or if straight code leads to a later keep of the same
+- A `keep` names the wrapper itself if it can, in the innermost call that holds it. Failing that it
+  names a tied handle to it, and otherwise an object that leads to it, or a tied handle to that. The
+  object is the nearest within a search of 64 links, or else the one that stays in a variable longest.
+- A keep is left out if its `handle` gets a tie, or if straight code leads to a later keep of the same
   value. The fixes aren't always the fewest possible.
 - Only confirmed failures get fixes, and those are only known to be enough for the given inputs.
 - A confirmed `handle` that's also listed as unconfirmed names the place that `check` on the fixed
   program would. Unconfirmed suspects don't change the fixes, the exit code or the number of runs.
+- A resource is still held at the step that first closes it, and isn't yet at the step that opens it.
+  `held` gives two `open` records a line each, even if they have the same name.
 - `fix` prints the program, and never writes a file. It only adds lines.
 - `replay` lists only the first closed use for each `use` and `handle`, and refuses a step that the
   run never reaches.
