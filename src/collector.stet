@@ -1,5 +1,5 @@
 // Finds the dead wrappers, whose cleanups close their resources.
-import ./objects { Object, ObjectId, Step, is_wrapper }
+import ./objects { Object, ObjectId, Step, is_wrapper, kept_by }
 import ./reach { is_reachable, leads_to_itself, refers_to, stays_inside }
 
 pub type Collector {
@@ -129,7 +129,7 @@ fn mark_fields(
   }
 
   for _, value in objects[owner].fields {
-    if value is :object(id) { mark(edit stamps, round, edit pending, id) }
+    if value.kept_object() is some(id) { mark(edit stamps, round, edit pending, id) }
   }
 }
 
@@ -149,6 +149,6 @@ spec fn is_closed(objects: [Object], stamps: [Size], round: Size) -> Bool {
 
 spec fn has_marked_fields(object: Object, stamps: [Size], round: Size) -> Bool {
   every _, value in object.fields {
-    if value is :object(id) { id < stamps.size and stamps[id] == round }
+    if kept_by(value) is some(id) { id < stamps.size and stamps[id] == round }
   }
 }

@@ -70,7 +70,7 @@ pub fn Lifetimes.new(finished: Run) -> Lifetimes {
         invariant ends_in_time(finished, ends)
         invariant every each in pending { may_end_at(finished, each, end) }
 
-        if value is :object(child) and ends[child].is_before(end) {
+        if value.kept_object() is some(child) and ends[child].is_before(end) {
           proof owner_is_dead_too(finished, id, child)
           ends[child] = end
           pending.push(child)

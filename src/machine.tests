@@ -69,3 +69,36 @@ test "a resource that the program closed isn't blamed on a later collection" {
   expect fault_in("f = open a;h = handle f;close f;n = copy 0;use h")
     == "6: the program has already closed this resource"
 }
+
+test "a tied handle keeps its wrapper alive, and one that was taken earlier doesn't" {
+  expect failing_lines("f = open a;tie f;h = handle f;use h;use h") == []
+  expect failing_lines("f = open a;h = handle f;tie f;use h") == [5]
+  expect failing_lines("f = open a;g = copy f;tie g;call read f;end;func read w;h = handle w;use h")
+    == []
+}
+
+// The untied handle h fails as soon as nothing reachable has the tied handle t.
+test "a tied handle keeps its wrapper wherever the wrapper itself would, and no longer" {
+  start = "f = open a;h = handle f;tie f;t = handle f"
+  expect failing_lines("{start};use h;keep t;use h") == [8]
+  expect failing_lines("{start};use h;tie t;use h") == [8]
+  expect failing_lines("{start};pin t;use h") == []
+  expect failing_lines("{start};o = new;set o fd t;use h;set o fd 0;use h;keep o") == [10]
+  expect failing_lines("{start};u = call same t;use h;keep u;use h;end;func same x;return x") == [9]
+  expect failing_lines("{start};set f own t;use h") == [7]
+}
+
+test "a tie of anything but a wrapper marks nothing, and has no fault" {
+  expect failing_lines("f = open a;h = handle f;tie h;h = handle f;use h") == [6]
+  expect failing_lines("f = open a;o = new;set o file f;tie o;h = handle f;use h") == [7]
+  expect fault_in("tie n;n = copy 1;tie n") == "none"
+}
+
+test "in every other way a tied handle is a handle" {
+  start = "f = open a;tie f;t = handle f"
+  expect fault_in("{start};x = get t size") == "5: t isn't an object"
+  expect fault_in("{start};set t size 1") == "5: t isn't an object"
+  expect fault_in("{start};h = handle t") == "5: t isn't a wrapper"
+  expect fault_in("{start};close t") == "5: t isn't a wrapper"
+  expect fault_in("{start};close f;use t") == "6: the program has already closed this resource"
+}

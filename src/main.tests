@@ -813,3 +813,90 @@ test "a report lists all that checking the fixed program does, and the other han
     expect Set.of(exposures) == Set.of(["used", "passed on", "stored", "returned"])
   })
 }
+
+test "a tied handle in a field keeps its wrapper, unless the field is the wrapper's own"
+    with scenarios {
+  source = """
+    func main
+      w = open log.txt
+      early = handle w
+      tie w
+      late = handle w
+      set w own late
+      box = new
+      set box h late
+      use early
+      set box h 0
+      use early
+      keep box
+    end
+
+    """
+  stdout = """
+    step 9: line 11 uses log.txt, which the collection at step 9 closed
+    failed after 10 steps
+
+    """
+  with_tool(() => {
+    write_file("box.prog", source)
+    expect run_command("replay box.prog --collect-at 7 --collect-at 9")
+      == CommandResult { exit_code: 1, stdout }
+  })
+}
+
+test "a tied handle can be kept or pinned, and a tie of a handle marks nothing" with scenarios {
+  source = """
+    func main
+      f = open a.txt
+      a = handle f
+      tie f
+      t = handle f
+      g = open b.txt
+      b = handle g
+      tie g
+      u = handle g
+      pin u
+      k = open c.txt
+      c = handle k
+      tie c
+      use a
+      keep t
+      use b
+      use c
+      use a
+    end
+
+    """
+  stdout = """
+    step 11: line 17 uses c.txt, which the collection at step 9 closed
+    step 12: line 18 uses a.txt, which the collection at step 10 closed
+    failed after 13 steps
+
+    """
+  with_tool(() => {
+    write_file("three.prog", source)
+    expect run_command("replay three.prog --collect-at 9 --collect-at 10")
+      == CommandResult { exit_code: 1, stdout }
+  })
+}
+
+test "tie needs its variable, and can still be a name" with scenarios {
+  source = """
+    func main
+      tie = open a.txt
+      h = handle tie
+      tie tie
+      use h
+    end
+
+    """
+  stdout = """
+    line 4: last needs tie
+    line 5: last needs h
+
+    """
+  with_tool(() => {
+    write_file("name.prog", source)
+    expect run_command("needs name.prog") == CommandResult { stdout }
+  })
+}

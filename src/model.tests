@@ -1,7 +1,7 @@
 // A slow and obvious interpreter, for tests to compare with. It works on a program's text, and
 // shares no code with the real one.
 
-type Thing = number(Int) | object(Int) | handle(wrapper: Int, line: Int)
+type Thing = number(Int) | object(Int) | handle(wrapper: Int, line: Int, is_tied: Bool)
 
 // In a caller, `at` is the call that it's waiting for.
 data Activation { at: Int, variables: Map<Text, Thing> = Map() }
@@ -20,6 +20,7 @@ type Model {
   calls: List<Activation> = [],
   objects: List<Map<Text, Thing>> = [],
   pinned: List<Thing> = [],
+  marked: Set<Int> = Set(),
   opened_on: Map<Int, Int> = Map(),
   deaths: Map<Int, Int> = Map(),
   closed: Set<Int> = Set(),  // The program closed these itself.
@@ -48,7 +49,7 @@ pub fn run(
 ) -> Outcome {
   var model = start(source, numbers)
   while model.calls.last() is some(top) {
-    if model.code[top.at][0] is not "func" | "label" | "keep" | "pin" | "blank" {
+    if model.code[top.at][0] is not "func" | "label" | "keep" | "pin" | "tie" | "blank" {
       model.step += 1
       if model.step > max_steps { fail model.stop("the run goes past step {max_steps}") }
       if collects_at(model.step) { model.collect() }
@@ -150,12 +151,14 @@ fn Model.reachable(self) -> Set<Int> {
   for depth, call in @calls {
     is_waiting = depth < @calls.size - 1
     for name, thing in call.variables {
-      if thing is not :object(_) or (is_waiting and target_of(@code[call.at]) == name) { continue }
+      if thing is :number(_) | :handle(_, _, false) { continue }
+      if is_waiting and target_of(@code[call.at]) == name { continue }
       if @is_needed(name, call.at + Int(is_waiting)) { pending.push(thing) }
     }
   }
 
   while pending.pop() is some(thing) {
+    if thing is :handle(wrapper, _, true) { pending.push(:object(wrapper)) }
     if thing is :object(id) and reached.add(id) { pending.append(@objects[id].values()) }
   }
 
@@ -195,7 +198,7 @@ fn Model.wrapper(self, word: Str) -> Int {
 }
 
 fn Model.use(edit self, word: Str, line: Int) {
-  :handle(wrapper, taken_on) = @value(word) else fail @stop("{word} isn't a handle")
+  :handle(wrapper, taken_on, _) = @value(word) else fail @stop("{word} isn't a handle")
   if @closed.has(wrapper) { fail @stop("the program has already closed this resource") }
   if @deaths.get(wrapper) is some(collected) {
     @uses.push(Use { step: @step, line, taken_on, opened_on: @opened_on[wrapper], collected })
@@ -223,10 +226,11 @@ fn Model.execute(edit self) {
     }
     "get" => answer = @objects[@object(words[1])].get(words[2]) else :number(0)
     "set" => @objects[@object(words[1])][words[2]] = @value(words[3])
-    "handle" => answer = :handle(@wrapper(words[1]), at + 1)
+    "handle" => answer = :handle(@wrapper(words[1]), at + 1, @marked.has(@wrapper(words[1])))
     "use" => @use(words[1], at + 1)
     "close" => @closed.add(@wrapper(words[1]))
     "pin" => @pinned.push(@value(words[1]))
+    "tie" => if @value(words[1]) is :object(id) and @opened_on.has(id) { @marked.add(id) }
     "jump" | "if" => if words[0] == "jump" or @value(words[1]) != :number(0) {
       @calls[@calls.size - 1].at = @find("label", words[words.size - 1])
     }

@@ -14,7 +14,7 @@ pub spec fn is_read(program: Program, variable: Int, at: Int) -> Bool {
     :compute(_, left, right) => is_variable(left, variable) or is_variable(right, variable)
     :set(object, _, value) => object == variable or is_variable(value, variable)
     :get(named, _) | :handle(named) | :use(named) | :close(named) => named == variable
-    :keep(named) | :pin(named) => named == variable
+    :keep(named) | :pin(named) | :tie(named) => named == variable
   }
 }
 

@@ -8,10 +8,30 @@ pub type ObjectId = Size
 // A run's first step is 1. A collection "at" a step happens just before it.
 pub type Step = Size
 
-// A handle knows its wrapper only so that we can report on it. The collector never follows one.
+// Unless it's tied, a handle knows its wrapper only so that we can report on it.
 pub data Handle { wrapper: ObjectId, taken_at: Address }
 
-pub type Value = number(Int) | object(ObjectId) | handle(Handle)
+pub type Value = number(Int) | object(ObjectId) | handle(Handle) | tied(Handle)
+
+// Says which object a value keeps alive. A tied handle does that just as its wrapper would.
+pub spec fn kept_by(value: Value) -> ObjectId? {
+  if value is :object(id) { return id }
+  if value is :tied(handle) { handle.wrapper } else { none }
+}
+
+pub fn Value.kept_object(self) -> ObjectId? {
+  claim result == kept_by(self)
+
+  match self {
+    :object(id) => id
+    :tied(handle) => handle.wrapper
+    :number(_) | :handle(_) => none
+  }
+}
+
+pub fn Value.as_handle(self) -> Handle? {
+  if self is :handle(handle) | :tied(handle) { handle } else { none }
+}
 
 // Only the program's own `close` shows here. The collector keeps track of its cleanups.
 pub data Resource { opened_at: Address, is_closed: Bool = false }

@@ -171,6 +171,7 @@ fn Parser.statement(edit self, words: [Str]) -> Operation {
     ["close", wrapper] => :close(@variable(wrapper))
     ["keep", name] => :keep(@variable(name))
     ["pin", name] => :pin(@variable(name))
+    ["tie", name] => :tie(@variable(name))
     ["func", ..] => fail @mistake("expected `end` before the next function")
     else => fail @mistake("`{words.join(" ")}` isn't an instruction")
   }

@@ -35,6 +35,7 @@ pub type Operation =
   | close(wrapper: Variable)
   | keep(Variable)
   | pin(Variable)
+  | tie(Variable)
 
 pub data Instruction { line: Size, target: Variable?, operation: Operation }
   where target is none or operation.gives_value()
@@ -106,7 +107,7 @@ pub fn Program.list_reads(self, at: Address, edit reads: List<(Variable, Address
     }
     :get(variable, _) | :handle(variable) | :use(variable) | :close(variable) =>
       reads.push((variable, at))
-    :keep(variable) | :pin(variable) => reads.push((variable, at))
+    :keep(variable) | :pin(variable) | :tie(variable) => reads.push((variable, at))
   }
 }
 

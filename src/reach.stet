@@ -1,10 +1,10 @@
 // Says what it means for one object to lead to another. This is only for claims and their proofs.
-import ./objects { Object, ObjectId }
+import ./objects { Object, ObjectId, kept_by }
 
-// A handle in a field doesn't count.
+// A handle in a field counts only if it's tied.
 pub spec fn refers_to(objects: [Object], from: Int, to: Int) -> Bool {
   0 <= from < objects.size
-    and any _, value in objects[from].fields { value is :object(id) and id == to }
+    and any _, value in objects[from].fields { kept_by(value) is some(id) and id == to }
 }
 
 spec data Chain { ids: List<Int> }

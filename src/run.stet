@@ -5,7 +5,7 @@ part proofs/run
 import ./keep_alive { KeepAlive }
 import ./liveness { Liveness }
 import ./need { is_assigned, is_left_behind, is_needed, is_passed_on, is_read, survives }
-import ./objects { Handle, ObjectId, Objects, Step, Value, is_wrapper }
+import ./objects { Handle, ObjectId, Objects, Step, Value, is_wrapper, kept_by }
 import ./program {
   Address, Function, Input, Instruction, Operand, Operation, Operator, Program, Variable,
 }
@@ -15,12 +15,16 @@ import ./stack { Stack }
 // A mistake of the program's own, which ends the run.
 pub data Fault { line: Size, input_line: Size, message: Text }
 
-// A moment of a run: how many steps have begun, how many keeps have been passed since the last of
-// them, and the latest of those instructions.
+// A moment of a run: how many steps have begun, how many keeps and ties have been passed since the
+// last of them, and the latest of those instructions.
 pub data Instant { step: Step, keeps: Size = 0, at: Address }
 
 pub fn Instant.is_before(self, other: Instant) -> Bool {
   @step < other.step or (@step == other.step and @keeps < other.keeps)
+}
+
+fn Instant.then_keep(self, at: Address) -> Instant {
+  Instant { step: @step, keeps: @keeps + 1, at }
 }
 
 // When a variable or a field last let go of an object, and when its handle was last used, or 0.
@@ -35,7 +39,8 @@ pub type Run {
   stack: Stack = Stack.new(),
   pub readonly histories: List<History> = [],  // There's one for each object.
   pub readonly pinned: Set<ObjectId> = Set(),
-  pub readonly at: Address,  // Between steps, this is the next step's instruction.
+  tied: Set<ObjectId> = Set(),  // A `tie` has marked these, which in itself keeps nothing alive.
+  pub readonly at: Address,     // Between steps, this is the next step's instruction.
   pub readonly now: Instant,
 }
   // No run takes more steps than its limit.
@@ -47,7 +52,7 @@ spec fn Run.needs(self, depth: Int, variable: Int) -> Bool {
   @stack.called_at(depth + 1) is some(call) and survives(@program, variable, call)
 }
 
-// The object is pinned, or it's in a variable that's still needed.
+// The object is pinned, or a variable that's still needed has it or a tied handle to it.
 pub spec fn Run.holds(self, id: ObjectId) -> Bool {
   @pinned.has(id) or any depth: Int {
     any variable: Int {
@@ -97,7 +102,7 @@ pub fn Run.next_step(self) -> Step { @now.step + 1 }
 
 pub fn Run.handle_about_to_be_used(self) -> Handle? {
   :use(variable) = @program.instructions[@at].operation else return none
-  if @stack.read(variable) is :handle(handle) { handle } else { none }
+  @stack.read(variable).as_handle()
 }
 
 // Returns a keep that would have held this object through the next step, if a variable still has
@@ -160,7 +165,8 @@ fn Run.execute(edit self) -> Address? {
   program = @program
   instruction = program.instructions[@at]
   match instruction.operation {
-    :enter | :label | :keep(_) | :pin(_) => panic("a run never stops at what isn't a step")
+    :enter | :label | :keep(_) | :pin(_) | :tie(_) =>
+      panic("a run never stops at what isn't a step")
     :jump(to) => return to
     :branch(condition, to) => if @value(condition) != :number(0) { return to }
     :call(function, arguments) => return @call(function, arguments)
@@ -204,7 +210,7 @@ fn Run.evaluate(edit self, operation: Operation) -> Value {
   proved require identical(operation, @program.instructions[@at].operation)
   claim @objects.has_grown_from(old @objects)
   claim if succeeds { @has_only_touched(old self, id => (old self).is_at_hand(id)) }
-  claim if succeeds and result is :object(id) { (old self).is_at_hand(id) }
+  claim if succeeds and kept_by(result) is some(id) { (old self).is_at_hand(id) }
 
   match operation {
     :move(operand) => return @value(operand)
@@ -213,10 +219,13 @@ fn Run.evaluate(edit self, operation: Operation) -> Value {
     :create => return @start_history(@objects.create())
     :open(_) => return @start_history(@objects.open(@at))
     :get(object, field) => return @objects.get(@object(object), field)
-    :handle(wrapper) => return :handle(Handle { wrapper: @wrapper(wrapper), taken_at: @at })
+    :handle(wrapper) => {
+      handle = Handle { wrapper: @wrapper(wrapper), taken_at: @at }
+      return if @tied.has(handle.wrapper) { :tied(handle) } else { :handle(handle) }
+    }
     :set(object, field, operand) => {
       replaced = @objects.set(@object(object), field, @value(operand))
-      if replaced is :object(id) { @histories[id].last_held = @now }
+      if replaced.kept_object() is some(id) { @histories[id].last_held = @now }
     }
     :close(wrapper) => @objects.close(@wrapper(wrapper))
     else => panic("execute carries out the others")
@@ -234,8 +243,8 @@ fn Run.use(edit self, variable: Variable) {
   @histories[handle.wrapper].last_used = @now.step
 }
 
-// Moves on to the next instruction that's a step. `keep` and `pin` aren't steps, so that adding
-// them to a program leaves the timing of its replays as it was.
+// Moves on to the next instruction that's a step. `keep`, `pin` and `tie` aren't steps, so that
+// adding them to a program leaves the timing of its replays as it was.
 fn Run.go_to(edit self, to: Address) {
   claim if (old self).is_arriving(to) { @is_sound() and @has_only_let_go(old self) }
   claim @now.step == old @now.step
@@ -248,8 +257,12 @@ fn Run.go_to(edit self, to: Address) {
     @drop(@liveness.dropped_before(@at))
     match @program.instructions[@at].operation {
       :label => {}
-      :keep(_) => @now = Instant { step: @now.step, keeps: @now.keeps + 1, at: @at }
-      :pin(variable) => if @stack.read(variable) is :object(id) { @pinned.add(id) }
+      :keep(_) => @now = @now.then_keep(@at)
+      :pin(variable) => if @stack.read(variable).kept_object() is some(id) { @pinned.add(id) }
+      :tie(variable) => {
+        @now = @now.then_keep(@at)
+        if @stack.read(variable) is :object(id) { @tied.add(id) }
+      }
       else => return
     }
 
@@ -294,7 +307,9 @@ fn Run.call(edit self, id: Size, arguments: [Operand]) -> Address {
   for index, value in values {
     invariant @has_entered(cleared, function)
     invariant every variable: Int {
-      if @stack.object_in(@stack.top(), variable) is some(object) { values.has(:object(object)) }
+      if @stack.object_in(@stack.top(), variable) is some(object) {
+        any each in values { kept_by(each) == object }
+      }
     }
 
     @stack.assign(function.first_variable + index, value)
@@ -341,8 +356,7 @@ fn Run.wrapper(self, variable: Variable) -> ObjectId {
 }
 
 fn Run.handle(self, variable: Variable) -> Handle {
-  :handle(handle) = @stack.read(variable) else fail @wrong_kind(variable, "a handle")
-  handle
+  @stack.read(variable).as_handle() else fail @wrong_kind(variable, "a handle")
 }
 
 fn Run.wrong_kind(self, variable: Variable, expected: Str) -> Fault {

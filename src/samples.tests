@@ -24,7 +24,7 @@ pub fn careless_sample(seed: Int) -> Sample {
 }
 
 // It links some objects at random, and then lets go of them in a random order. That's mostly by
-// keeps, so that many end between the same two steps.
+// keeps and ties, so that many end between the same two steps.
 pub fn tangle(seed: Int) -> Text {
   var rng = random.new(seed), records: List<Text> = ["func main"]
   count = 2 + rng.below(5)
@@ -39,6 +39,7 @@ pub fn tangle(seed: Int) -> Text {
       0 => "set {object} x{rng.below(2)} 0"
       1 => "call hold {object} o{rng.below(count)}"
       2 => "jump b{i};label a{i};keep {object};jump c{i};label b{i};if o0 a{i};label c{i}"
+      3 => "tie {object}"
       else => "keep {object}"
     })
   }
@@ -106,7 +107,7 @@ fn Writer.statement(edit self, function: Int) {
   if @is_careless and @rng.below(25) == 0 { @risky_record() }
   kind = kinds[@rng.below(3)]
   label = "l{function}_{@rng.below(labels_per_function)}"
-  match @rng.below(32) {
+  match @rng.below(35) {
     0 | 1 => @add("{@any("w")} = open b")
     2 | 3 => @add("w1 = open c;{@any("h")} = handle w1")
     4 | 5 => @add("{@any("h")} = handle {@any("w")}")
@@ -125,6 +126,9 @@ fn Writer.statement(edit self, function: Int) {
     24 => @open_and_close()
     25 => @repeat(function)
     26 => @add(if @rng.below(2) == 0 { "call bare" } else { "call raw {@any("h")}" })
+    27 => @add("tie {@any(kind)}")
+    28 => @add("w1 = open f;tie w1;{@any("h")} = handle w1")
+    29 => @add("w1 = open g;h0 = handle w1;tie w1;h1 = handle w1;w1 = copy w0")
     else => if function + 1 < function_count {
       @add(@call(@rng.between(function + 1, function_count - 1)))
     }
@@ -184,8 +188,7 @@ fn Writer.sometimes(edit self, record: Str) {
 
 test "the samples have every kind of record, and lines that aren't records" {
   all = List.filled_by(20, seed => sample(seed).source).join("")
-  records =
-    "call return jump if copy input add sub less equal new get set open handle use close keep pin"
+  records = "call return jump if copy input add sub less equal new get set open handle use close keep pin tie"
   for word in records.words() { expect all.contains("\n{word} ") or all.contains("= {word}") }
   for part in ["\nset w0 ", "\n\n", "\n  #", "\r\n"] { expect all.contains(part) }
 }

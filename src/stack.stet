@@ -1,5 +1,5 @@
 // The variables of the calls in progress, and which of them a collector can see.
-import ./objects { ObjectId, Value }
+import ./objects { ObjectId, Value, kept_by }
 import ./program { Address, Function, Variable }
 
 // A position in Stack.slots.
@@ -39,7 +39,7 @@ pub type Stack {
   claim every index, root in @roots {
     @slots.get(root.slot) is some(slot)
       and slot.root_index == index
-      and slot.value == :object(root.object)
+      and kept_by(slot.value) == root.object
   }
   claim every id, slot in @slots {
     if slot.root_index is some(index) { index < @roots.size and @roots[index].slot == id }
@@ -60,8 +60,9 @@ spec fn Stack.slot_in(self, depth: Int, variable: Int) -> Slot {
   if frame.first_slot <= id < end { @slots[id] } else { Slot {} }
 }
 
+// The variable has the object itself, or a tied handle to it.
 pub spec fn Stack.object_in(self, depth: Int, variable: Int) -> ObjectId? {
-  if @slot_in(depth, variable).value is :object(id) { id } else { none }
+  kept_by(@slot_in(depth, variable).value)
 }
 
 pub spec fn Stack.is_root(self, depth: Int, variable: Int) -> Bool {
@@ -149,7 +150,7 @@ fn Stack.slot_of(self, variable: Variable) -> SlotId {
 }
 
 pub fn Stack.read(self, variable: Variable) -> Value {
-  claim @object_in(@top(), variable) == if result is :object(id) { id } else { none }
+  claim @object_in(@top(), variable) == kept_by(result)
 
   @slots[@slot_of(variable)].value
 }
@@ -157,8 +158,8 @@ pub fn Stack.read(self, variable: Variable) -> Value {
 // The old value has been dropped by now, since nothing can read it again.
 pub fn Stack.assign(edit self, variable: Variable, value: Value) {
   claim @top() == (old self).top() and @top() >= 0 and @has_same_callers(old self)
-  claim @object_in(@top(), variable) == if value is :object(id) { id } else { none }
-  claim @is_root(@top(), variable) == (value is :object(_))
+  claim @object_in(@top(), variable) == kept_by(value)
+  claim @is_root(@top(), variable) == (kept_by(value) is not none)
   claim every depth: Int {
     every other: Int {
       (depth == @top() and other == variable) or @agrees(old self, depth, other)
@@ -169,10 +170,10 @@ pub fn Stack.assign(edit self, variable: Variable, value: Value) {
   if @slots[slot].root_index is not none { panic("a variable is dropped before it's overwritten") }
   @unlink(slot)
   @slots[slot] = Slot { value }
-  if value is :object(object) {
+  if value.kept_object() is some(object) {
     @slots[slot].root_index = @roots.size
     @roots.push(Root { slot, object })
-    @link(slot, object)
+    if value is :object(_) { @link(slot, object) }
   }
 }
 
