@@ -121,6 +121,21 @@ test "a near owner is kept in preference to one that's held for longer" {
   expect is_proposed("{build};call read app;end;{read};end;{fd}")
 }
 
+test "a tied handle is kept if no variable has the wrapper itself" {
+  start = "f = open a;h = handle f;tie f;t = handle f"
+  expect is_proposed("{start};use h;[keep f]")
+  expect is_proposed("{start};call raw h t;[keep f];end;func raw h t;use h")
+  expect is_proposed("{start};f = copy 0;use h;[keep t]")
+  expect is_proposed("{start};f = copy 0;call raw h t;end;func raw h u;use h;[keep u]")
+  expect is_proposed("{start};o = new;set o file f;f = copy 0;use h;[keep t]")
+}
+
+test "a variable may lead to the wrapper through a tied handle" {
+  start = "f = open a;h = handle f;tie f;t = handle f;f = copy 0"
+  expect is_proposed("{start};o = new;set o fd t;t = copy 0;use h;[keep o]")
+  expect is_proposed("{start};g = open b;set g fd t;t = copy 0;tie g;g = handle g;use h;[keep g]")
+}
+
 test "a wrapper that no variable holds any more is pinned" {
   expect is_proposed("h = call fd;use h;end;func fd;f = open a;[pin f];h = handle f;return h")
   expect is_proposed("f = open a;[pin f];f = handle f;use f")

@@ -1,5 +1,5 @@
 // Finds a variable that could keep a dead wrapper alive, by holding it or an object that leads to
-// it.
+// it. A tied handle counts as its wrapper, in a variable or in a field.
 //
 // Nothing can change a dead object, so the fields that lead to one are the same at a late use as at
 // the end of the run, and it never gains a variable. So if a variable still holds any object that
@@ -23,7 +23,7 @@ pub fn Owners.new(objects: [Object], departures: [Size]) -> Owners {
   for id, object in objects {
     if not object.fields.is_empty() { owners.push(id) }
     for _, value in object.fields {
-      if value is :object(child) { links.push((child, id)) }
+      if value.kept_object() is some(child) { links.push((child, id)) }
     }
   }
 
@@ -35,7 +35,8 @@ pub fn Owners.new(objects: [Object], departures: [Size]) -> Owners {
     if last_to_leave[owner] == owner { pending.push(owner) }
     while pending.pop() is some(id) {
       for _, value in objects[id].fields {
-        if value is :object(child) and departures[last_to_leave[child]] < departures[owner] {
+        if value.kept_object() is some(child)
+            and departures[last_to_leave[child]] < departures[owner] {
           last_to_leave[child] = owner
           pending.push(child)
         }

@@ -6,19 +6,30 @@ import ./program { Input }
 import ./replay { replay }
 
 // Links the wrapper o0 and some objects at random. Then it takes them out of their variables in a
-// random order, and uses the handle after each.
+// random order, and uses the handle after each. For some seeds, tied handles stand in for objects.
 fn dwindling(seed: Int) -> Text {
   var rng = random.new(seed), records: List<Text> = ["func main;o0 = open a;h = handle o0"]
   count = if seed % 2 == 0 { 100 + rng.below(100) } else { 2 + rng.below(8) }
-  for i in 1..count { records.push("o{i} = new") }
-  for _ in 0..2 * count {
-    records.push("set o{rng.below(count)} x{rng.below(3)} o{rng.below(count)}")
+  has_ties = seed >= 300
+  var names = List.filled_by(count, i => "o{i}")
+  for i in 1..count {
+    records.push(if has_ties { "o{i} = open b" } else { "o{i} = new" })
   }
 
-  var order = List.filled_by(count, i => i)
-  rng.shuffle(edit order)
-  for i in order {
-    records.push(if rng.below(2) == 0 { "o{i} = copy 0;use h" } else { "o{i} = call raw h" })
+  for i in 0..count {
+    if has_ties and rng.below(2) == 0 {
+      records.push("tie o{i};t{i} = handle o{i}")
+      names.push("t{i}")
+    }
+  }
+
+  for _ in 0..2 * count {
+    records.push("set o{rng.below(count)} x{rng.below(3)} {names[rng.below(names.size)]}")
+  }
+
+  rng.shuffle(edit names)
+  for name in names {
+    records.push(if rng.below(2) == 0 { "{name} = copy 0;use h" } else { "{name} = call raw h" })
   }
 
   "{records.join(";")};end;func raw h;use h;end".replace(";", "\n")
@@ -30,8 +41,9 @@ fn leading_to(objects: [Object], wrapper: ObjectId) -> Set<ObjectId> {
   loop {
     count = found.size
     for id, object in objects {
-      if object.fields.any((_, value) => value is :object(child) and found.has(child)) {
-        found.add(id)
+      for _, value in object.fields {
+        if value is :object(child) and found.has(child) { found.add(id) }
+        if value is :tied(handle) and found.has(handle.wrapper) { found.add(id) }
       }
     }
 
@@ -41,7 +53,7 @@ fn leading_to(objects: [Object], wrapper: ObjectId) -> Set<ObjectId> {
 
 test "a keep is found whenever a variable leads to the wrapper, and it's one that does" {
   var distant_keeps = 0
-  for seed in 0..300 {
+  for seed in 0..450 {
     program = parse_program(dwindling(seed))
     liveness = Liveness.new(program)
     input = Input { line: 1, numbers: [] }

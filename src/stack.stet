@@ -7,6 +7,7 @@ pub type SlotId = Size
 
 // A dropped variable keeps its value, as a stack slot does in compiled code, but isn't a root.
 // Dropped or not, the slots that hold the same object are linked in the order they were assigned.
+// Those that hold tied handles to it have a second list.
 data Slot {
   value: Value = :number(0),
   root_index: Size? = none,
@@ -18,8 +19,13 @@ data Frame { first_slot: SlotId, first_variable: Variable, called_at: Address? }
 
 data Root { slot: SlotId, object: ObjectId }
 
-// The last slot in an object's list, and when one last left that list.
-data Holding { newest: SlotId? = none, departure: Size = 0 }
+// The last slot in each of an object's lists, and when one last left either.
+data Holding { newest: SlotId? = none, newest_tied: SlotId? = none, departure: Size = 0 }
+
+// Changes the end of the list that this value belongs in, and returns the old one.
+fn Holding.set_newest(edit self, value: Value, slot: SlotId?) -> ignorable SlotId? {
+  if value is :tied(_) { replace(edit @newest_tied, slot) } else { replace(edit @newest, slot) }
+}
 
 // The roots are listed apart, so that a collection needn't look at every variable.
 pub type Stack {
@@ -45,7 +51,8 @@ pub type Stack {
     if slot.root_index is some(index) { index < @roots.size and @roots[index].slot == id }
   }
 
-// A variable that holds an object. Unless its function is running, that's waiting for a call.
+// A variable that holds an object, or a tied handle to it. Unless its function is running, that's
+// waiting for a call.
 pub data Holder { variable: Variable, waiting_at: Address? }
 
 // Claims know a call by its depth, which is 0 for main.
@@ -173,29 +180,37 @@ pub fn Stack.assign(edit self, variable: Variable, value: Value) {
   if value.kept_object() is some(object) {
     @slots[slot].root_index = @roots.size
     @roots.push(Root { slot, object })
-    if value is :object(_) { @link(slot, object) }
+    @link(slot, object)
   }
 }
 
 fn Stack.link(edit self, slot: SlotId, object: ObjectId) {
   @holdings.grow_to(object + 1, Holding {})
-  older = replace(edit @holdings[object].newest, slot)
+  older = @holdings[object].set_newest(@slots[slot].value, slot)
   @slots[slot].older = older
   if older is some(other) { @slots[other].newer = slot }
 }
 
 fn Stack.unlink(edit self, slot: SlotId) {
-  Slot { value: :object(object), older, newer, .. } = @slots[slot] else return
+  Slot { value, older, newer, .. } = @slots[slot]
+  object = value.kept_object() else return
   if older is some(other) { @slots[other].newer = newer }
-  if newer is some(other) { @slots[other].older = older } else { @holdings[object].newest = older }
+  if newer is some(other) {
+    @slots[other].older = older
+  } else {
+    @holdings[object].set_newest(value, older)
+  }
+
   @departure_count += 1
   @holdings[object].departure = @departure_count
 }
 
 // Returns the variable that was most recently given this object and still holds it, even if it has
-// been dropped. That's one in the innermost call that has any.
+// been dropped. That's one in the innermost call that has any. If there's none, a tied handle will
+// do.
 pub fn Stack.find_holder(self, object: ObjectId) -> Holder? {
-  slot = try @holdings[object].newest
+  holding = @holdings[object]
+  slot = try (holding.newest else holding.newest_tied)
   depth = @frames.partition_point(frame => frame.first_slot <= slot) - 1
   frame = @frames[depth]
   Holder {
