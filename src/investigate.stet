@@ -4,7 +4,7 @@
 // wrapper's end, the input is run again, with a collection just before each such use that hasn't
 // been demonstrated yet, and a third time with the keep-alive instructions added. So the number of
 // runs doesn't depend on the program. If the first run has a fault, the input is left out.
-import ./keep_alive { KeepAlive, add_to_source, merge, pin_for }
+import ./keep_alive { KeepAlive, add_to_source, merge, tie_for }
 import ./lifetimes { Lifetimes }
 import ./liveness { Liveness }
 import ./machine { ClosedUse, Machine }
@@ -216,7 +216,7 @@ fn demonstrate(
     proof fault_rules_out_an_end(timeline, machine.run.now.step)
     if machine.run.handle_about_to_be_used() is some(handle)
         and lifetimes.is_dead_at(handle.wrapper, machine.run.next_step()) {
-      fix = owners.keep_for(machine.run, handle.wrapper) else pin_for(program, handle.taken_at)
+      fix = owners.keep_for(machine.run, handle.wrapper) else tie_for(program, handle.taken_at)
       cause = Cause { used_at: machine.run.at, taken_at: handle.taken_at, fix }
       if not found.has(cause) {
         if machine.collector.cleaned_up_at(handle.wrapper) is none { machine.collect() }
@@ -252,8 +252,8 @@ fn share_fixes(program: Program, take failures: List<Failure>) -> List<Failure> 
 
   proposed = Set.of(failures.map(failure => failure.fix))
   for edit failure in failures {
-    pin = pin_for(program, failure.use.taken_at)
-    if proposed.has(pin) { failure.fix = pin }
+    tie = tie_for(program, failure.use.taken_at)
+    if proposed.has(tie) { failure.fix = tie }
   }
 
   merged = merge(program, failures.map(failure => failure.fix))

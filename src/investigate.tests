@@ -109,9 +109,9 @@ test "keeping an object that leads to the wrapper will do" {
   expect is_proposed("{build};h = call fd o;use h;[keep o];{fd}")
 
   // Once the link is cut, or the variable is reused, it won't.
-  pinned_fd = fd.replace("h = handle", "[pin f];h = handle")
-  expect is_proposed("{build};h = call fd o;set o next 0;use h;{pinned_fd}")
-  expect is_proposed("{build};h = call fd o;o = new;use h;{pinned_fd}")
+  tied_fd = fd.replace("h = handle", "[tie f];h = handle")
+  expect is_proposed("{build};h = call fd o;set o next 0;use h;{tied_fd}")
+  expect is_proposed("{build};h = call fd o;o = new;use h;{tied_fd}")
 }
 
 test "a near owner is kept in preference to one that's held for longer" {
@@ -136,10 +136,10 @@ test "a variable may lead to the wrapper through a tied handle" {
   expect is_proposed("{start};g = open b;set g fd t;t = copy 0;tie g;g = handle g;use h;[keep g]")
 }
 
-test "a wrapper that no variable holds any more is pinned" {
-  expect is_proposed("h = call fd;use h;end;func fd;f = open a;[pin f];h = handle f;return h")
-  expect is_proposed("f = open a;[pin f];f = handle f;use f")
-  expect is_proposed("f = open a;[pin f];h = handle f;f = call raw h;end;func raw h;use h")
+test "a wrapper that no variable holds any more is tied" {
+  expect is_proposed("h = call fd;use h;end;func fd;f = open a;[tie f];h = handle f;return h")
+  expect is_proposed("f = open a;[tie f];f = handle f;use f")
+  expect is_proposed("f = open a;[tie f];h = handle f;f = call raw h;end;func raw h;use h")
 }
 
 test "one keep after the last use serves the earlier ones" {
@@ -154,8 +154,8 @@ test "one keep after the last use serves the earlier ones" {
   expect is_proposed("f = open a;h = handle f;jump early;{late};{early}")
 }
 
-test "a pin serves every use of the handles that are taken there" {
-  expect is_proposed("f = open a;[pin f];h = handle f;use h;f = copy 0;use h")
+test "a tie serves every use of the handles that are taken there" {
+  expect is_proposed("f = open a;[tie f];h = handle f;use h;f = copy 0;use h")
 }
 
 fn is_mended(fixed_source: Str, demonstrations: [Demonstration]) -> Bool {

@@ -2,14 +2,14 @@
 import ./program { Address, Program, Variable }
 import ./rows { Rows }
 
-// A keep goes after the `use`, or the call that leads to it. A pin goes before the `handle`, and
+// A keep goes after the `use`, or the call that leads to it. A tie goes before the `handle`, and
 // mends every handle that's taken there.
-pub type KeepAlive = keep(Variable, after: Address) | pin(Variable, before: Address)
+pub type KeepAlive = keep(Variable, after: Address) | tie(Variable, before: Address)
 
-pub fn pin_for(program: Program, taken_at: Address) -> KeepAlive {
+pub fn tie_for(program: Program, taken_at: Address) -> KeepAlive {
   :handle(wrapper) =
     program.instructions[taken_at].operation else panic("only `handle` makes a handle")
-  :pin(wrapper, taken_at)
+  :tie(wrapper, taken_at)
 }
 
 // Maps each proposal to the one that does its job, which is itself unless it's a keep and the code
@@ -19,7 +19,7 @@ pub fn merge(program: Program, proposals: [KeepAlive]) -> Map<KeepAlive, KeepAli
   for proposal in proposals {
     match proposal {
       :keep(variable, at) => keeps.push((at, variable))
-      :pin(_, _) => merged[proposal] = proposal
+      :tie(_, _) => merged[proposal] = proposal
     }
   }
 
@@ -40,7 +40,7 @@ pub fn merge(program: Program, proposals: [KeepAlive]) -> Map<KeepAlive, KeepAli
 pub fn KeepAlive.record(self, program: Program) -> Text {
   match self {
     :keep(variable, _) => "keep {program.variable_names[variable]}"
-    :pin(variable, _) => "pin {program.variable_names[variable]}"
+    :tie(variable, _) => "tie {program.variable_names[variable]}"
   }
 }
 
@@ -51,7 +51,7 @@ pub fn add_to_source(source: Str, program: Program, additions: [KeepAlive]) -> T
   for addition in additions {
     match addition {
       :keep(_, at) => after.get_or_insert(program.line(at), []).push(addition.record(program))
-      :pin(_, at) => before.get_or_insert(program.line(at), []).push(addition.record(program))
+      :tie(_, at) => before.get_or_insert(program.line(at), []).push(addition.record(program))
     }
   }
 

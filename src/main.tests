@@ -448,7 +448,7 @@ fn follow_advice(source: Str, report: Str) -> List<Text> {
 test "following a report's advice gives the program that fix prints, and the model can't break it"
     with scenarios {
   with_tool(() => {
-    var pins = 0, keeps = 0
+    var ties = 0, keeps = 0
     for seed in 160..260 {
       each_sample = sample(seed)
       write_sample(each_sample)
@@ -462,11 +462,12 @@ test "following a report's advice gives the program that fix prints, and the mod
         expect outcome.steps == model.run(each_sample.source, numbers, _ => false).steps
       }
 
-      pins += report.count("`pin ")
+      expect not report.contains("`pin ")
+      ties += report.count("`tie ")
       keeps += report.count("`keep ")
     }
 
-    expect pins >= 20 and keeps >= 20
+    expect ties >= 20 and keeps >= 20
   })
 }
 
@@ -725,7 +726,7 @@ test "what the fixes leave open takes its place among the other suspects" with s
       the wrapper is opened on line 2, and its handle is taken on line 3
       it's last reachable on line 3 (step 3), and the use is step 5
       replay: --input 1 --collect-at 5
-      fix: add `pin w` before line 3, which leaves it open until the program ends
+      fix: add `tie w` before line 3
 
     confirmed: line 13 uses a.txt after its cleanup
       the wrapper is opened on line 9, and its handle is taken on line 11
@@ -898,5 +899,83 @@ test "tie needs its variable, and can still be a name" with scenarios {
   with_tool(() => {
     write_file("name.prog", source)
     expect run_command("needs name.prog") == CommandResult { stdout }
+  })
+}
+
+test "only a tie just before a handle clears it, and any other counts as a keep" with scenarios {
+  source = """
+    func connect
+      w = open a.txt
+      tie w
+      # The caller only gets the handle.
+      h = handle w
+      return h
+    end
+    func raw w
+      h = handle w
+      return h
+    end
+    func main
+      a = call connect
+      use a
+      f = open b.txt
+      tie f
+      b = call raw f
+      use b
+      g = open c.txt
+      c = handle g
+      tie g
+      use c
+    end
+
+    """
+  stdout = """
+    confirmed: line 22 uses c.txt after its cleanup
+      the wrapper is opened on line 19, and its handle is taken on line 20
+      it's last reachable on line 21 (step 12), and the use is step 13
+      replay: --input 1 --collect-at 13
+      fix: add `keep g` after line 22
+
+    unconfirmed: the handle taken on line 9 may outlive w
+      it's returned at line 10, but no input made it fail
+
+    with 1 keep-alive instruction added, every replay passes
+    1 confirmed and 1 unconfirmed, in 3 runs
+
+    """
+  with_tool(() => {
+    write_file("where.prog", source)
+    expect run_command("check where.prog") == CommandResult { exit_code: 1, stdout }
+  })
+}
+
+const serve = """
+  func connect
+    w = open sock
+    h = handle w
+    s = new
+    set s fd h
+    return s
+  end
+  func main
+    n = input
+    label next
+    s = call connect
+    h = get s fd
+    use h
+    n = sub n 1
+    if n next
+  end
+
+  """
+
+fn serve_with(record: Str) -> Text { serve.replace("  h = handle", "  {record}\n  h = handle") }
+
+test "a helper that forgets its wrapper is fixed by a tie" with scenarios {
+  with_tool(() => {
+    write_file("serve.prog", serve)
+    write_file("serve.inputs", "1200\n1\n")
+    expect run_command("fix serve.prog serve.inputs")
+      == CommandResult { stdout: serve_with("tie w") }
   })
 }

@@ -91,7 +91,7 @@ fn add_failure(edit out: Text, program: Program, failure: Failure, limit_option:
 fn advice(program: Program, fix: KeepAlive) -> Text {
   match fix {
     :keep(_, at) => "add `{fix.record(program)}` after line {program.line(at)}"
-    :pin(_, at) => "add `{fix.record(program)}` before line {program.line(at)}, which leaves it open until the program ends"
+    :tie(_, at) => "add `{fix.record(program)}` before line {program.line(at)}"
   }
 }
 

@@ -44,7 +44,8 @@ pub fn find_suspects(program: Program, liveness: Liveness) -> List<Suspect> {
   var takings = List<Taking>()
   for at, instruction in program.instructions {
     (:handle(wrapper), some(handle)) = (instruction.operation, instruction.target) else continue
-    if program.instructions[at - 1].operation != :pin(wrapper) {
+    previous = program.instructions[at - 1].operation
+    if previous != :pin(wrapper) and previous != :tie(wrapper) {
       takings.push(Taking { at, wrapper, handle })
     }
   }

@@ -51,6 +51,21 @@ test "a handle from a wrapper that was just pinned isn't suspect" {
   expect suspects_in("func main\nf = open a\npin f\nh = handle f\nuse h\nend") == []
 }
 
+test "a tie clears a handle only if it's the record just before, and names the same variable" {
+  with_ties = [
+    "tie f", "tie f;# Why.;", "tie f;label l", "tie f;keep f", "tie g", "pin f;tie f",
+    "pin f;tie g",
+  ]
+  counts = with_ties.map(records => {
+    source = "func main;f = open a;g = copy f;{records};h = handle f;use h;end"
+    suspects_in(source.replace(";", "\n")).size
+  })
+
+  expect counts == [0, 0, 1, 1, 1, 0, 1]
+  expect exposed_line("use h;tie f") is none
+  expect exposed_line("use h;tie f;use h") == 6
+}
+
 test "every handle that fails in the model is a suspect" {
   for seed in 0..500 {
     each_sample = sample(seed)

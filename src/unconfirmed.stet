@@ -29,8 +29,8 @@ pub fn list_unconfirmed(program: Program, findings: Findings) -> List<Unconfirme
   listed
 }
 
-// The fixes add only keeps and pins, so the two programs have the same variables, and the same
-// other instructions in the same order. No suspect names a keep or a pin.
+// The fixes add only keeps and ties, so the two programs have the same variables, and the same
+// other instructions in the same order. No suspect names a keep or a tie.
 fn suspects_once_fixed(program: Program, mended: Mended) -> List<Suspect> {
   given = all_but_keep_alives(program)
   fixed = all_but_keep_alives(mended.program)
@@ -44,7 +44,7 @@ fn suspects_once_fixed(program: Program, mended: Mended) -> List<Suspect> {
 fn all_but_keep_alives(program: Program) -> List<Address> {
   var addresses = List<Address>()
   for at, instruction in program.instructions {
-    if instruction.operation is not :keep(_) | :pin(_) { addresses.push(at) }
+    if instruction.operation is not :keep(_) | :tie(_) { addresses.push(at) }
   }
 
   addresses

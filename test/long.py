@@ -129,11 +129,20 @@ expect_failures(
     left_open=1,  # The handle is returned.
 )
 
-# Nothing is live for long in this program, but the pin that mends its loop keeps every wrapper.
 expect_failures(
-    "many-pinned",
+    "many-tied",
     1 + many // 2,
     loop("again", 10 * many, "f = open a;f = handle f;use f")
     + ";"
     + repeat(many // 2, "f = open b;h = handle f;use h"),
+)
+
+# Each wrapper holds the last one's handle. Nothing is live for long, until the tie keeps them all.
+expect_failures(
+    "many-kept-by-ties",
+    1 + many // 2,
+    loop("again", 10 * many, "f = open a;set f next last;last = handle f;f = copy 0")
+    + ";"
+    + repeat(many // 2, "f = open b;h = handle f;use h")
+    + ";use last",
 )
