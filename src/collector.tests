@@ -4,7 +4,7 @@ test "a wrapper lives as long as an object that leads to it" {
   var objects = Objects.new(), collector = Collector {}
   pool = objects.create()
   connection = objects.create()
-  socket = objects.open(0)
+  socket = objects.open(0, 1)
   objects.set(pool, 0, :object(connection))
   objects.set(connection, 0, :object(socket))
   collector.collect(objects.all, [pool], 1)
@@ -19,7 +19,7 @@ test "a wrapper lives as long as an object that leads to it" {
 test "neither a handle nor a dead cycle keeps a wrapper alive" {
   var objects = Objects.new(), collector = Collector {}
   holder = objects.create()
-  wrapper = objects.open(0)
+  wrapper = objects.open(0, 1)
   objects.set(holder, 0, :handle(Handle { wrapper, taken_at: 0 }))
   objects.set(wrapper, 0, :object(wrapper))
   collector.collect(objects.all, [holder], 1)
@@ -33,7 +33,7 @@ test "exactly the unreachable wrappers are cleaned up" (
   roots: List<Small>,
 ) {
   var objects = Objects.new(), collector = Collector {}
-  for _ in 0..6 { _ = objects.open(0) }
+  for _ in 0..6 { _ = objects.open(0, 1) }
   for field, (from, to) in links { objects.set(from, field, :object(to)) }
 
   var reached = Set.of(roots)

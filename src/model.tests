@@ -15,6 +15,9 @@ pub data Stop { line: Int, message: Text }
 // For each object that a collection found dead, `deaths` has the step of the first that did.
 pub data Outcome { steps: Int, uses: List<Use>, deaths: Map<Int, Int> }
 
+// What a collection just before a step leaves open, in the order that it was opened.
+pub data Held { step: Int, line: Int, opened_on: List<Int> }
+
 type Model {
   code: List<List<Text>>,
   calls: List<Activation> = [],
@@ -49,7 +52,7 @@ pub fn run(
 ) -> Outcome {
   var model = start(source, numbers)
   while model.calls.last() is some(top) {
-    if model.code[top.at][0] is not "func" | "label" | "keep" | "pin" | "tie" | "blank" {
+    if is_step(model.code[top.at]) {
       model.step += 1
       if model.step > max_steps { fail model.stop("the run goes past step {max_steps}") }
       if collects_at(model.step) { model.collect() }
@@ -73,6 +76,31 @@ pub fn last_lines(source: Str, numbers: [Int]) -> List<Int> {
   }
 
   lines
+}
+
+// Collects before every step, and returns the first at which the most are left open, if any are.
+pub fn most_held(source: Str, numbers: [Int]) -> Held? {
+  var model = start(source, numbers), most: Held? = none
+  while model.calls.last() is some(top) {
+    line = top.at + 1
+    if is_step(model.code[top.at]) {
+      model.step += 1
+      model.collect()
+      open =
+        model.opened_on.filter((id, _) => not model.closed.has(id) and not model.deaths.has(id))
+      if open.size > (most?.opened_on.size else 0) {
+        most = Held { step: model.step, line, opened_on: open.values() }
+      }
+    }
+
+    model.execute()
+  }
+
+  most
+}
+
+fn is_step(words: [Text]) -> Bool {
+  words[0] is not "func" | "label" | "keep" | "pin" | "tie" | "blank"
 }
 
 fn words_of(line: Str) -> List<Text> {

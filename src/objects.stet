@@ -33,8 +33,8 @@ pub fn Value.as_handle(self) -> Handle? {
   if self is :handle(handle) | :tied(handle) { handle } else { none }
 }
 
-// Only the program's own `close` shows here. The collector keeps track of its cleanups.
-pub data Resource { opened_at: Address, is_closed: Bool = false }
+// Only the program's own first `close` shows here. The collector keeps track of its cleanups.
+pub data Resource { opened_at: Address, opened: Step, closed: Step? = none }
 
 // An object that has a resource is a wrapper.
 pub data Object { fields: Map<Field, Value>, resource: Resource? }
@@ -58,8 +58,8 @@ pub fn Objects.create(edit self) -> ObjectId {
   @all.size - 1
 }
 
-pub fn Objects.open(edit self, opened_at: Address) -> ObjectId {
-  @all.push(Object { fields: Map(), resource: Resource { opened_at } })
+pub fn Objects.open(edit self, opened_at: Address, step: Step) -> ObjectId {
+  @all.push(Object { fields: Map(), resource: Resource { opened_at, opened: step } })
   @all.size - 1
 }
 
@@ -78,6 +78,8 @@ pub fn Objects.resource(self, wrapper: ObjectId) -> Resource {
 }
 
 // Closing a resource that's already closed does nothing.
-pub fn Objects.close(edit self, wrapper: ObjectId) {
-  if edit @all[wrapper].resource is some(resource) { resource.is_closed = true }
+pub fn Objects.close(edit self, wrapper: ObjectId, step: Step) {
+  if edit @all[wrapper].resource is some(resource) and resource.closed is none {
+    resource.closed = step
+  }
 }

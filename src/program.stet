@@ -83,6 +83,13 @@ pub fn Operation.gives_value(self) -> Bool {
 
 pub fn Program.line(self, at: Address) -> Size { @instructions[at].line }
 
+// Returns the instruction that a run stops at, once it has passed those that aren't steps.
+pub fn Program.first_step_from(self, start: Address) -> Address {
+  var at = start
+  while @instructions[at].operation is :label | :keep(_) | :pin(_) | :tie(_) { at += 1 }
+  at
+}
+
 pub fn Program.function_of(self, at: Address) -> FunctionId {
   @functions.partition_point(function => function.entry <= at) - 1
 }

@@ -217,7 +217,7 @@ fn Run.evaluate(edit self, operation: Operation) -> Value {
     :input => return :number(@read_input())
     :compute(operator, left, right) => return :number(@compute(operator, left, right))
     :create => return @start_history(@objects.create())
-    :open(_) => return @start_history(@objects.open(@at))
+    :open(_) => return @start_history(@objects.open(@at, @now.step))
     :get(object, field) => return @objects.get(@object(object), field)
     :handle(wrapper) => {
       handle = Handle { wrapper: @wrapper(wrapper), taken_at: @at }
@@ -227,7 +227,7 @@ fn Run.evaluate(edit self, operation: Operation) -> Value {
       replaced = @objects.set(@object(object), field, @value(operand))
       if replaced.kept_object() is some(id) { @histories[id].last_held = @now }
     }
-    :close(wrapper) => @objects.close(@wrapper(wrapper))
+    :close(wrapper) => @objects.close(@wrapper(wrapper), @now.step)
     else => panic("execute carries out the others")
   }
 
@@ -236,7 +236,7 @@ fn Run.evaluate(edit self, operation: Operation) -> Value {
 
 fn Run.use(edit self, variable: Variable) {
   handle = @handle(variable)
-  if @objects.resource(handle.wrapper).is_closed {
+  if @objects.resource(handle.wrapper).closed is not none {
     fail @fault("the program has already closed this resource")
   }
 
