@@ -2,6 +2,7 @@
 import cli
 import io
 import system
+import ./held { find_peak }
 import ./investigate { investigate }
 import ./liveness { Liveness }
 import ./parse { Mistake, parse_inputs, parse_program }
@@ -17,7 +18,8 @@ type Command =
   | fix(program: cli.File, inputs: cli.File?, Limit)    // print the program with keep-alives added
   // run one input with chosen collections
   | replay(program: cli.File, inputs: cli.File?, Timing, Limit)
-  | needs(program: cli.File)  // list where each variable is last needed
+  | held(program: cli.File, inputs: cli.File?, Limit)  // show the most resources held at once
+  | needs(program: cli.File)                           // list where each variable is last needed
 
 data Timing {
   input: Positive?,            // the input on this line of INPUTS, and not the first
@@ -109,6 +111,22 @@ fn run_replay(subject: Subject, inputs: [Input], timing: Timing) -> Outcome {
   }
 }
 
+fn run_held(subject: Subject, inputs: [Input]) -> Outcome {
+  program = subject.program
+  liveness = Liveness.new(program)
+  var output = "", left_out = List<Trouble>()
+  for input in inputs {
+    peak = find_peak(program, liveness, input) catch fault {
+      left_out.push(fault_in(subject, fault))
+      continue
+    }
+
+    output.add(report.most_held(program, input, peak))
+  }
+
+  Outcome { output, left_out }
+}
+
 fn run_needs(subject: Subject) -> Outcome {
   Outcome { output: report.last_needs(subject.program, Liveness.new(subject.program)) }
 }
@@ -121,6 +139,7 @@ fn run(command: Command) -> u8 {
     :fix(file, inputs, limit) => run_fix(read_subject(file), read_inputs(inputs, limit))
     :replay(file, inputs, timing, limit) =>
       run_replay(read_subject(file), read_inputs(inputs, limit), timing)
+    :held(file, inputs, limit) => run_held(read_subject(file), read_inputs(inputs, limit))
     :needs(file) => run_needs(read_subject(file))
   }
 

@@ -1,10 +1,10 @@
 // Puts results into words.
 import printf
+import ./held { Peak }
 import ./investigate { Failure, Findings }
 import ./keep_alive { KeepAlive }
 import ./liveness { Liveness }
-import ./machine { ClosedUse }
-import ./program { Program, Variable }
+import ./program { Address, Input, Program, Variable }
 import ./replay { Replay }
 import ./unconfirmed { Unconfirmed }
 
@@ -33,7 +33,9 @@ fn names(program: Program, variables: [Variable]) -> Text {
 pub fn replayed(program: Program, replay: Replay) -> Text {
   var out = ""
   for use in replay.closed_uses {
-    out.add("step {use.step}: line {program.line(use.used_at)} uses {resource(program, use)}, ")
+    out.add(
+      "step {use.step}: line {program.line(use.used_at)} uses {resource(program, use.opened_at)}, "
+    )
     out.add("which the collection at step {use.collected} closed\n")
   }
 
@@ -42,9 +44,23 @@ pub fn replayed(program: Program, replay: Replay) -> Text {
   out
 }
 
-fn resource(program: Program, use: ClosedUse) -> Text {
-  :open(name) =
-    program.instructions[use.opened_at].operation else panic("only open makes a wrapper")
+pub fn most_held(program: Program, input: Input, found: Peak?) -> Text {
+  peak = found else return "input {input.line}: none held\n"
+  var counts = Map<Address, Int>()
+  for at in peak.openings { counts.increment(at) }
+
+  var out = "input {input.line}: {peak.openings.size} held "
+  out.add("at step {peak.step} (line {program.line(peak.at)})\n")
+  for entry in counts.entry_list().sorted_by(each => (-each.value, program.line(each.key))) {
+    at = entry.key
+    out.add("  {entry.value} of {resource(program, at)}, opened on line {program.line(at)}\n")
+  }
+
+  out
+}
+
+fn resource(program: Program, opened_at: Address) -> Text {
+  :open(name) = program.instructions[opened_at].operation else panic("only open makes a wrapper")
   printf.replace_control_chars(name)
 }
 
@@ -78,7 +94,7 @@ fn add_failure(edit out: Text, program: Program, failure: Failure, limit_option:
   use = failure.use
   end = failure.wrapper_end
   out.add("""
-    confirmed: line {program.line(use.used_at)} uses {resource(program, use)} after its cleanup
+    confirmed: line {program.line(use.used_at)} uses {resource(program, use.opened_at)} after its cleanup
       the wrapper is opened on line {program.line(use.opened_at)}, and its handle is taken on line {program.line(use.taken_at)}
       it's last reachable on line {program.line(end.at)} (step {end.step}), and the use is step {use.step}
       replay: --input {failure.input_line} --collect-at {use.step}{limit_option}

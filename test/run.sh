@@ -35,7 +35,7 @@ expect_exit 0 "$PROGRAM" replay fixed.prog files.inputs $timing
 # An endless loop and an endless recursion both stop at the default limit.
 printf 'func main\n  label again\n  jump again\nend\n' > spin.prog
 printf 'func main\n  n = copy 1\n  call main\nend\n' > dive.prog
-for command in check fix replay; do
+for command in check fix replay held; do
   expect_exit 2 "$PROGRAM" $command spin.prog
   expect_text err 'spin.prog:3: on input 1, the run goes past step 10000000'
   [ ! -s out ]
