@@ -5,7 +5,7 @@ import ./collector { Collector }
 import ./liveness { Liveness }
 import ./objects { ObjectId, Step, is_wrapper }
 import ./program { Address, Input, Program }
-import ./run { Run, unreachable_stays_unreachable }
+import ./run { Run, tied_handle_in_use_is_reachable, unreachable_stays_unreachable }
 import ./timeline { Timeline, UnsafeUse }
 
 // The record of a run's use of a resource that a collection had closed. Only a machine can make
@@ -60,14 +60,15 @@ pub fn Machine.collect(edit self) {
   proved require @is_sound()
   claim @is_sound()
 
-  // It never cleans up a wrapper that a needed variable or a pinned object leads to.
+  // It never cleans up a wrapper that a needed variable or a pinned object leads to, even if
+  // that's only through tied handles.
   claim every id: ObjectId {
     if @run.can_reach(id) {
       @collector.cleaned_up_at(id) == (old @collector).cleaned_up_at(id)
     }
   }
 
-  // It cleans up all the others that are left.
+  // It cleans up all the others that are left, whether or not a `tie` has marked them.
   claim every id: ObjectId {
     if is_wrapper(@run.objects.all, id) and not @run.can_reach(id) {
       @collector.cleaned_up_at(id) == ((old @collector).cleaned_up_at(id) else @run.next_step())
@@ -90,6 +91,9 @@ pub fn Machine.step(edit self) -> ClosedUse? {
         and (old @collector).cleaned_up_at(handle.wrapper) is not none)
   }
 
+  // A tied handle's resource is never found closed, whatever collections there have been.
+  claim if succeeds and (old @run).is_about_to_use_tied_handle() { result is none }
+
   // The record describes this step, and the wrapper was unreachable.
   claim if succeeds and result is some(use) {
     use.step == @run.now.step
@@ -110,6 +114,7 @@ pub fn Machine.step(edit self) -> ClosedUse? {
   proof unreachable_stays_unreachable(old @run, @run)
 
   handle = try used
+  proof tied_handle_in_use_is_reachable(old @run, handle)
   collected = try @collector.cleaned_up_at(handle.wrapper)
   ClosedUse {
     step: @run.now.step,

@@ -105,6 +105,11 @@ pub fn Run.handle_about_to_be_used(self) -> Handle? {
   @stack.read(variable).as_handle()
 }
 
+pub spec fn Run.is_about_to_use_tied_handle(self) -> Bool {
+  @program.instructions.get(@at)?.operation is some(:use(variable))
+    and @stack.value_in(@stack.top(), variable) is :tied(_)
+}
+
 // Returns a keep that would have held this object through the next step, if a variable still has
 // it.
 pub fn Run.keep_for(self, object: ObjectId) -> KeepAlive? {
@@ -303,12 +308,16 @@ fn Run.call(edit self, id: Size, arguments: [Operand]) -> Address {
   program = @program
   @assign(program.instructions[@at], :number(0))
   spec cleared = self
+  prove every value in values {
+    if kept_by(value) is some(object) { (old self).reads_object(object) }
+  }
+
   @stack.enter(function, @at)
   for index, value in values {
     invariant @has_entered(cleared, function)
     invariant every variable: Int {
       if @stack.object_in(@stack.top(), variable) is some(object) {
-        any each in values { kept_by(each) == object }
+        (old self).reads_object(object)
       }
     }
 

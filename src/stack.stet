@@ -67,9 +67,13 @@ spec fn Stack.slot_in(self, depth: Int, variable: Int) -> Slot {
   if frame.first_slot <= id < end { @slots[id] } else { Slot {} }
 }
 
+pub spec fn Stack.value_in(self, depth: Int, variable: Int) -> Value {
+  @slot_in(depth, variable).value
+}
+
 // The variable has the object itself, or a tied handle to it.
 pub spec fn Stack.object_in(self, depth: Int, variable: Int) -> ObjectId? {
-  kept_by(@slot_in(depth, variable).value)
+  kept_by(@value_in(depth, variable))
 }
 
 pub spec fn Stack.is_root(self, depth: Int, variable: Int) -> Bool {
@@ -157,7 +161,7 @@ fn Stack.slot_of(self, variable: Variable) -> SlotId {
 }
 
 pub fn Stack.read(self, variable: Variable) -> Value {
-  claim @object_in(@top(), variable) == kept_by(result)
+  claim result == @value_in(@top(), variable)
 
   @slots[@slot_of(variable)].value
 }

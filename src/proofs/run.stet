@@ -252,3 +252,12 @@ pub proof fn owner_is_dead_too(run: Run, owner: Int, id: Int) {
     if run.is_dead_since(id, step) { run.is_dead_since(owner, step) }
   }
 }
+
+pub proof fn tied_handle_in_use_is_reachable(run: Run, handle: Handle) {
+  require run.is_sound()
+  claim if run.is_about_to_use_tied_handle() and run.handle_about_to_be_used() == handle {
+    run.can_reach(handle.wrapper)
+  }
+
+  leads_to_itself(run.objects.all, handle.wrapper)
+}
