@@ -1,5 +1,5 @@
 // Runs one input with collections at chosen steps.
-import ./lifetimes { Lifetimes }
+import ./lifetimes { Lifetimes, agreeing_lifetimes_are_exact }
 import ./liveness { Liveness }
 import ./machine { ClosedUse, Machine }
 import ./objects { ObjectId, Objects, Step }
@@ -37,6 +37,7 @@ pub fn replay(program: Program, liveness: Liveness, input: Input, collections: [
   }
 
   claim if succeeds { result.lifetimes.shows_unsafe_uses(timeline) }
+  claim if succeeds { result.lifetimes.are_exact(timeline) }
 
   // One collection just before an unsafe use makes that the first to fail.
   claim if succeeds and collections is [step] and timeline.unsafe_use(step) is not none {
@@ -75,6 +76,7 @@ pub fn replay(program: Program, liveness: Liveness, input: Input, collections: [
   run = machine.into_run()
   proof end_shows_unsafe_uses(timeline, run)
   lifetimes = Lifetimes.new(run)
+  proof agreeing_lifetimes_are_exact(lifetimes, timeline, run)
   departures = run.departures()
   Replay { steps: run.now.step, closed_uses, lifetimes, departures, objects: run.into_objects() }
 }

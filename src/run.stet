@@ -74,6 +74,13 @@ pub spec fn Run.is_dead_since(self, id: Int, step: Int) -> Bool {
   }
 }
 
+// The histories show that something which leads to the object has been held at this step, or since.
+pub spec fn Run.is_alive_at(self, id: Int, step: Int) -> Bool {
+  any owner: ObjectId {
+    @is_held_since(owner, step) and leads_to(@objects.all, owner, id)
+  }
+}
+
 pub fn Run.new(program: Program, liveness: Liveness, input: Input) -> Run {
   claim if liveness.is_right_for(program) { result.is_sound() }
   claim result.now.step == 0
@@ -131,6 +138,7 @@ pub fn Run.roots(self) -> List<ObjectId> {
 pub fn Run.step(edit self) -> Handle? {
   claim if (old self).is_sound() and succeeds { @is_sound() and @has_kept_within_reach(old self) }
   claim if succeeds { @now.step == old @now.step + 1 }
+  claim if succeeds { @has_noted_losses(old self) }
   claim if succeeds and result is some(handle) {
     identical(@objects, old @objects)
       and is_wrapper(old @objects.all, handle.wrapper)
@@ -160,6 +168,7 @@ pub fn Run.step(edit self) -> Handle? {
 // Carries out the step's instruction, and returns where to go next, unless main has returned.
 fn Run.execute(edit self) -> Address? {
   claim if succeeds and (old self).is_midway() { @has_executed(old self, result) }
+  claim if succeeds { @has_noted_losses(old self) }
   claim @objects.has_grown_from(old @objects)
   claim if succeeds and (old self).handle_about_to_be_used() is some(handle) {
     identical(@objects, old @objects)
@@ -194,6 +203,7 @@ fn Run.execute(edit self) -> Address? {
 fn Run.perform(edit self, instruction: Instruction) {
   proved require identical(instruction, @program.instructions[@at])
   claim if succeeds and (old self).is_midway() { @has_executed(old self, @at + 1) }
+  claim if succeeds { @has_noted_losses(old self) }
   claim @objects.has_grown_from(old @objects)
 
   @assign(instruction, @evaluate(instruction.operation))
@@ -201,6 +211,7 @@ fn Run.perform(edit self, instruction: Instruction) {
 
 fn Run.leave(edit self, operand: Operand) -> Address? {
   proved require @program.instructions[@at].operation == :leave(operand)
+  claim @has_noted_losses(old self)
   claim if (old self).is_midway() { @has_executed(old self, result) }
 
   program = @program
@@ -214,6 +225,7 @@ fn Run.leave(edit self, operand: Operand) -> Address? {
 fn Run.evaluate(edit self, operation: Operation) -> Value {
   proved require identical(operation, @program.instructions[@at].operation)
   claim @objects.has_grown_from(old @objects)
+  claim if succeeds { @has_noted_losses(old self) }
   claim if succeeds { @has_only_touched(old self, id => (old self).is_at_hand(id)) }
   claim if succeeds and kept_by(result) is some(id) { (old self).is_at_hand(id) }
 
@@ -252,12 +264,12 @@ fn Run.use(edit self, variable: Variable) {
 // adding them to a program leaves the timing of its replays as it was.
 fn Run.go_to(edit self, to: Address) {
   claim if (old self).is_arriving(to) { @is_sound() and @has_only_let_go(old self) }
-  claim @now.step == old @now.step
+  claim @now.step == old @now.step and @has_noted_losses(old self)
 
   @at = to
   loop {
     invariant if (old self).is_arriving(to) { @is_arriving(@at) and @has_only_let_go(old self) }
-    invariant @now.step == old @now.step
+    invariant @now.step == old @now.step and @has_noted_losses(old self)
 
     @drop(@liveness.dropped_before(@at))
     match @program.instructions[@at].operation {
@@ -278,9 +290,11 @@ fn Run.go_to(edit self, to: Address) {
 
 inline fn Run.drop(edit self, variables: [Variable]) {
   claim @has_dropped(old self, variables) and @has_only_let_go(old self)
+  claim @has_noted_losses(old self)
 
   for done, variable in variables {
     invariant @has_dropped(old self, variables[..done]) and @has_only_let_go(old self)
+    invariant @has_noted_losses(old self)
 
     if @stack.drop(variable) is some(id) { @histories[id].last_held = @now }
   }
@@ -299,6 +313,7 @@ fn Run.start_history(edit self, id: ObjectId) -> Value {
 fn Run.call(edit self, id: Size, arguments: [Operand]) -> Address {
   require arguments.size == @program.functions[id].parameter_count
   proved require @program.instructions[@at].operation is :call(_, given) and given == arguments
+  claim @has_noted_losses(old self)
   claim if (old self).is_midway() { @has_executed(old self, result) }
 
   function = @program.functions[id]
@@ -314,7 +329,7 @@ fn Run.call(edit self, id: Size, arguments: [Operand]) -> Address {
 
   @stack.enter(function, @at)
   for index, value in values {
-    invariant @has_entered(cleared, function)
+    invariant @has_entered(cleared, function) and @has_noted_losses(old self)
     invariant every variable: Int {
       if @stack.object_in(@stack.top(), variable) is some(object) {
         (old self).reads_object(object)

@@ -137,6 +137,7 @@ pub fn Stack.enter(edit self, function: Function, called_at: Address?) {
 pub fn Stack.leave(edit self) -> Address? {
   claim @top() == (old self).top() - 1 and @has_same_callers(old self)
   claim result == (old self).called_at((old self).top())
+  claim every variable: Int { not (old self).is_root((old self).top(), variable) }
   claim every depth in 0..=@top() {
     every variable: Int { @agrees(old self, depth, variable) }
   }
@@ -170,6 +171,7 @@ pub fn Stack.read(self, variable: Variable) -> Value {
 pub fn Stack.assign(edit self, variable: Variable, value: Value) {
   claim @top() == (old self).top() and @top() >= 0 and @has_same_callers(old self)
   claim @object_in(@top(), variable) == kept_by(value)
+  claim not (old self).is_root(@top(), variable)
   claim @is_root(@top(), variable) == (kept_by(value) is not none)
   claim every depth: Int {
     every other: Int {

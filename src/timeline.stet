@@ -3,7 +3,7 @@
 import ./liveness { Liveness }
 import ./objects { Handle, Step }
 import ./program { Address, Input, Program }
-import ./run { Run, dead_stays_dead }
+import ./run { Run, alive_stays_alive, dead_stays_dead, reachable_is_alive }
 
 pub spec data Timeline { program: Program, liveness: Liveness, input: Input }
 
@@ -134,5 +134,32 @@ pub proof fn end_shows_unsafe_uses(timeline: Timeline, run: Run) {
   } by {
     nothing_is_after_the_end(timeline, run.now.step)
     if step <= run.now.step { unsafe_use_leaves_a_trace(timeline, step, run.now.step) }
+  }
+}
+
+// Whether an object was reachable just before a step can be seen in the histories from then on.
+pub proof fn reach_leaves_a_trace(timeline: Timeline, id: Int, step: Int, later: Int) {
+  require timeline.liveness.is_right_for(timeline.program) and step <= later
+  decreases later - step
+  claim if timeline.after(step - 1) is some(then)
+      and 0 <= id < then.objects.all.size
+      and timeline.after(later) is some(run) {
+    if then.can_reach(id) { run.is_alive_at(id, step) } else { run.is_dead_since(id, step) }
+  }
+
+  runs_are_sound(timeline, step - 1)
+  runs_are_sound(timeline, later - 1)
+  if timeline.after(step - 1) is some(then)
+      and 0 <= id < then.objects.all.size
+      and timeline.after(later - 1) is some(before)
+      and timeline.after(later) is some(run) {
+    if step < later { reach_leaves_a_trace(timeline, id, step, later - 1) }
+
+    if then.can_reach(id) {
+      reachable_is_alive(then, id, step)
+      alive_stays_alive(before, run, id, step)
+    } else {
+      dead_stays_dead(before, run, id, step)
+    }
   }
 }

@@ -177,6 +177,32 @@ pub spec fn Run.has_kept_within_reach(self, before: Run) -> Bool {
     }
 }
 
+spec fn Run.has_just_let_go(self, id: Int) -> Bool {
+  @histories.get(id) is some(history) and history.last_held.step == @now.step
+}
+
+// Since `before`, the histories have noted each object that has left the roots or a field.
+pub spec fn Run.has_noted_losses(self, before: Run) -> Bool {
+  @histories.size >= before.histories.size
+    and every id, history in before.histories {
+      @histories[id].last_held == history.last_held or @has_just_let_go(id)
+    }
+    and every id: ObjectId {
+      if before.has_root(id) { @has_root(id) or @has_just_let_go(id) }
+    }
+    and every from: Int {
+      every to: Int {
+        if refers_to(before.objects.all, from, to) {
+          refers_to(@objects.all, from, to) or @has_just_let_go(to)
+        }
+      }
+    }
+}
+
+spec fn Run.is_held_since(self, id: Int, step: Int) -> Bool {
+  @has_root(id) or (@histories.get(id) is some(history) and history.last_held.step >= step)
+}
+
 // What a step reads is needed, and so it was a root when the step began.
 proof fn step_keeps_within_reach(before: Run, dropped: Run, executed: Run, after: Run) {
   require before.is_sound()
@@ -260,4 +286,47 @@ pub proof fn tied_handle_in_use_is_reachable(run: Run, handle: Handle) {
   }
 
   leads_to_itself(run.objects.all, handle.wrapper)
+}
+
+pub proof fn reachable_is_alive(run: Run, id: Int, step: Int) {
+  require run.is_sound() and run.can_reach(id)
+  claim run.is_alive_at(id, step)
+
+  roots_are_held(run)
+}
+
+// If a step cuts the path to an object, it notes the object after the cut, which still leads there.
+pub proof fn alive_stays_alive(before: Run, after: Run, id: Int, step: Int) {
+  require after.has_noted_losses(before) and step <= after.now.step
+  require before.is_alive_at(id, step)
+  claim after.is_alive_at(id, step)
+
+  prove every owner: ObjectId {
+    if after.is_held_since(owner, step) { after.is_alive_at(owner, step) }
+  } by {
+    leads_to_itself(after.objects.all, owner)
+  }
+
+  stays_inside(before.objects.all, each => after.is_alive_at(each, step))
+}
+
+// At the end of a run, only pins and fields still hold anything.
+pub proof fn alive_is_noted(run: Run, step: Int, lasts: fn(Int) -> Bool) {
+  require not run.is_running()
+  require every id in run.pinned { lasts(id) }
+  require every id, history in run.histories {
+    if history.last_held.step >= step { lasts(id) }
+  }
+
+  require every from: Int {
+    every to: Int {
+      if lasts(from) and refers_to(run.objects.all, from, to) { lasts(to) }
+    }
+  }
+
+  claim every id: Int {
+    if run.is_alive_at(id, step) { lasts(id) }
+  }
+
+  stays_inside(run.objects.all, lasts)
 }
