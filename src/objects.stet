@@ -43,12 +43,41 @@ pub spec fn is_wrapper(objects: [Object], id: Int) -> Bool {
   0 <= id < objects.size and objects[id].resource is not none
 }
 
+// Returns where the object's resource was opened, if it has one that the program hasn't closed.
+pub spec fn open_now(objects: [Object], id: Int) -> Address? {
+  resource = try objects.get(id)?.resource
+  if resource.closed is none { resource.opened_at } else { none }
+}
+
+// Says the same of a moment in the past, from the steps that the resource has noted.
+pub spec fn open_before(objects: [Object], id: Int, step: Int) -> Address? {
+  resource = try objects.get(id)?.resource
+  if resource.opened < step <= (resource.closed else step) { resource.opened_at } else { none }
+}
+
 pub type Objects { pub readonly all: List<Object> = [] }
 
 // No object has gone, and none has become a wrapper or stopped being one.
 pub spec fn Objects.has_grown_from(self, before: Objects) -> Bool {
   @all.size >= before.all.size
     and every id in 0..before.all.size { is_wrapper(@all, id) == is_wrapper(before.all, id) }
+}
+
+// Each resource that has been opened or closed since `before` has noted this step.
+pub spec fn Objects.has_dated_changes(self, before: Objects, step: Int) -> Bool {
+  @all.size >= before.all.size and every id, object in @all {
+    if before.all.get(id)?.resource is some(was) {
+      object.resource is some(resource)
+        and resource.opened_at == was.opened_at
+        and resource.opened == was.opened
+        and (resource.closed == was.closed or (was.closed is none and resource.closed == step))
+    } else {
+      object.resource is none
+        or (object.resource is some(resource)
+          and resource.opened == step
+          and resource.closed is none)
+    }
+  }
 }
 
 pub fn Objects.new() -> Objects { Objects {} }

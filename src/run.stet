@@ -146,6 +146,7 @@ pub fn Run.step(edit self) -> Handle? {
   }
 
   claim @objects.has_grown_from(old @objects)
+  claim if succeeds { @objects.has_dated_changes(old @objects, @now.step) }
   claim if succeeds { result == (old self).handle_about_to_be_used() }
   claim if succeeds {
     (result is not none) == ((old @program).instructions[old @at].operation is :use(_))
@@ -170,6 +171,7 @@ fn Run.execute(edit self) -> Address? {
   claim if succeeds and (old self).is_midway() { @has_executed(old self, result) }
   claim if succeeds { @has_noted_losses(old self) }
   claim @objects.has_grown_from(old @objects)
+  claim if succeeds { @objects.has_dated_changes(old @objects, @now.step) }
   claim if succeeds and (old self).handle_about_to_be_used() is some(handle) {
     identical(@objects, old @objects)
       and is_wrapper(old @objects.all, handle.wrapper)
@@ -205,6 +207,7 @@ fn Run.perform(edit self, instruction: Instruction) {
   claim if succeeds and (old self).is_midway() { @has_executed(old self, @at + 1) }
   claim if succeeds { @has_noted_losses(old self) }
   claim @objects.has_grown_from(old @objects)
+  claim if succeeds { @objects.has_dated_changes(old @objects, @now.step) }
 
   @assign(instruction, @evaluate(instruction.operation))
 }
@@ -225,6 +228,7 @@ fn Run.leave(edit self, operand: Operand) -> Address? {
 fn Run.evaluate(edit self, operation: Operation) -> Value {
   proved require identical(operation, @program.instructions[@at].operation)
   claim @objects.has_grown_from(old @objects)
+  claim if succeeds { @objects.has_dated_changes(old @objects, @now.step) }
   claim if succeeds { @has_noted_losses(old self) }
   claim if succeeds { @has_only_touched(old self, id => (old self).is_at_hand(id)) }
   claim if succeeds and kept_by(result) is some(id) { (old self).is_at_hand(id) }

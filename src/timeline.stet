@@ -1,7 +1,7 @@
 // Says what a program does on an input, whatever collections there are. This is only for claims and
 // their proofs. It lets one run's findings be applied to every other run of the same input.
 import ./liveness { Liveness }
-import ./objects { Handle, Step }
+import ./objects { Handle, Step, open_before, open_now }
 import ./program { Address, Input, Program }
 import ./run { Run, alive_stays_alive, dead_stays_dead, reachable_is_alive }
 
@@ -162,4 +162,31 @@ pub proof fn reach_leaves_a_trace(timeline: Timeline, id: Int, step: Int, later:
       dead_stays_dead(before, run, id, step)
     }
   }
+}
+
+// The steps that resources have noted show which were open just before each earlier step.
+pub proof fn resources_keep_their_past(timeline: Timeline, id: Int, step: Int, later: Int) {
+  require timeline.liveness.is_right_for(timeline.program) and step - 1 <= later
+  decreases later - step + 1
+  claim if timeline.after(step - 1) is some(then) and timeline.after(later) is some(run) {
+    open_before(run.objects.all, id, step) == open_now(then.objects.all, id)
+  }
+
+  runs_are_sound(timeline, later - 1)
+  if step <= later {
+    resources_keep_their_past(timeline, id, step, later - 1)
+  } else {
+    resources_note_no_future(timeline, id, later)
+  }
+}
+
+proof fn resources_note_no_future(timeline: Timeline, id: Int, steps: Int) {
+  require timeline.liveness.is_right_for(timeline.program)
+  claim if timeline.after(steps) is some(run)
+      and run.objects.all.get(id)?.resource is some(resource) {
+    resource.opened <= steps and (resource.closed else 0) <= steps
+  }
+
+  runs_are_sound(timeline, steps - 1)
+  if steps > 0 { resources_note_no_future(timeline, id, steps - 1) }
 }
