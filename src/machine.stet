@@ -3,7 +3,7 @@
 // A collection only reads the run, and the run carries on after it has used a closed resource.
 import ./collector { Collector }
 import ./liveness { Liveness }
-import ./objects { ObjectId, Step, is_wrapper }
+import ./objects { ObjectId, Step, is_wrapper, open_now }
 import ./program { Address, Input, Program }
 import ./run { Run, tied_handle_in_use_is_reachable, unreachable_stays_unreachable }
 import ./timeline { Timeline, UnsafeUse }
@@ -72,6 +72,14 @@ pub fn Machine.collect(edit self) {
   claim every id: ObjectId {
     if is_wrapper(@run.objects.all, id) and not @run.can_reach(id) {
       @collector.cleaned_up_at(id) == ((old @collector).cleaned_up_at(id) else @run.next_step())
+    }
+  }
+
+  // So what it leaves open is exactly what's held at the next step.
+  claim every id: ObjectId {
+    if @run.is_running() {
+      @timeline.held_resource(id, @run.now.step + 1)
+        == if @collector.cleaned_up_at(id) is none { open_now(@run.objects.all, id) } else { none }
     }
   }
 

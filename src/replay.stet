@@ -2,10 +2,13 @@
 import ./lifetimes { Lifetimes, agreeing_lifetimes_are_exact }
 import ./liveness { Liveness }
 import ./machine { ClosedUse, Machine }
-import ./objects { ObjectId, Objects, Step }
+import ./objects { Object, ObjectId, Objects, Step, open_before }
 import ./program { Address, Input, Program }
-import ./run { Fault }
-import ./timeline { Timeline, end_shows_unsafe_uses, fault_rules_out_an_end }
+import ./run { Fault, Run }
+import ./timeline {
+  Timeline, end_shows_unsafe_uses, fault_rules_out_an_end, resources_keep_their_past,
+  reaches_each_step, nothing_is_after_the_end,
+}
 
 // It has the first closed use for each pair of a `use` and the `handle` that fed it.
 pub data Replay {
@@ -19,6 +22,16 @@ pub data Replay {
 // The first use is at that step, and so is the collection that broke it.
 pub spec fn begins_at(uses: [ClosedUse], step: Int) -> Bool {
   uses.first() is some(use) and use.step == step and use.collected == step
+}
+
+// The lifetimes, and the steps that the resources have noted, show what's held at every step.
+pub spec fn shows_held(objects: [Object], lifetimes: Lifetimes, timeline: Timeline) -> Bool {
+  every step: Step {
+    every id: ObjectId {
+      timeline.held_resource(id, step)
+        == if lifetimes.lasts_until(id, step) { open_before(objects, id, step) } else { none }
+    }
+  }
 }
 
 pub fn replay(program: Program, liveness: Liveness, input: Input, collections: [Int]) -> Replay {
@@ -38,6 +51,7 @@ pub fn replay(program: Program, liveness: Liveness, input: Input, collections: [
 
   claim if succeeds { result.lifetimes.shows_unsafe_uses(timeline) }
   claim if succeeds { result.lifetimes.are_exact(timeline) }
+  claim if succeeds { shows_held(result.objects.all, result.lifetimes, timeline) }
 
   // One collection just before an unsafe use makes that the first to fail.
   claim if succeeds and collections is [step] and timeline.unsafe_use(step) is not none {
@@ -77,6 +91,31 @@ pub fn replay(program: Program, liveness: Liveness, input: Input, collections: [
   proof end_shows_unsafe_uses(timeline, run)
   lifetimes = Lifetimes.new(run)
   proof agreeing_lifetimes_are_exact(lifetimes, timeline, run)
+  proof finished_run_shows_held(timeline, run, lifetimes)
   departures = run.departures()
   Replay { steps: run.now.step, closed_uses, lifetimes, departures, objects: run.into_objects() }
+}
+
+proof fn finished_run_shows_held(timeline: Timeline, finished: Run, lifetimes: Lifetimes) {
+  require timeline.liveness.is_right_for(timeline.program) and timeline.has(finished)
+  require lifetimes.agree_with(finished) and lifetimes.are_exact(timeline)
+  require timeline.ends_at(finished.now.step)
+  claim shows_held(finished.objects.all, lifetimes, timeline)
+
+  nothing_is_after_the_end(timeline, finished.now.step)
+  prove every step: Step {
+    every id: ObjectId {
+      timeline.held_resource(id, step)
+        == if lifetimes.lasts_until(id, step) {
+          open_before(finished.objects.all, id, step)
+        } else {
+          none
+        }
+    }
+  } by {
+    if 1 <= step <= finished.now.step {
+      reaches_each_step(timeline, step - 1, finished.now.step)
+      resources_keep_their_past(timeline, id, step, finished.now.step)
+    }
+  }
 }

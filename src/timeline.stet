@@ -58,6 +58,12 @@ pub spec fn Timeline.is_safe(self) -> Bool {
   every step: Step { @unsafe_use(step) is none }
 }
 
+// If the object's resource is held at this step, returns where it was opened.
+pub spec fn Timeline.held_resource(self, id: Int, step: Int) -> Address? {
+  run = try @after(step - 1)
+  if run.is_running() and run.can_reach(id) { open_now(run.objects.all, id) } else { none }
+}
+
 // It has no unsafe use, and finishes in as many steps as the other.
 pub spec fn Timeline.mends(self, original: Timeline) -> Bool {
   @is_safe() and any last: Step { original.ends_at(last) and @ends_at(last) }
@@ -69,6 +75,13 @@ proof fn nothing_follows(timeline: Timeline, step: Int, later: Int) {
   claim timeline.after(later) is none
 
   if step + 1 < later { nothing_follows(timeline, step, later - 1) }
+}
+
+pub proof fn reaches_each_step(timeline: Timeline, step: Int, end: Int) {
+  require 0 <= step < end and timeline.ends_at(end)
+  claim timeline.after(step) is not none
+
+  if timeline.after(step) is none { nothing_follows(timeline, step, end) }
 }
 
 proof fn runs_are_sound(timeline: Timeline, steps: Int) {
