@@ -102,7 +102,6 @@ proof fn finished_run_shows_held(timeline: Timeline, finished: Run, lifetimes: L
   require timeline.ends_at(finished.now.step)
   claim shows_held(finished.objects.all, lifetimes, timeline)
 
-  nothing_is_after_the_end(timeline, finished.now.step)
   prove every step: Step {
     every id: ObjectId {
       timeline.held_resource(id, step)

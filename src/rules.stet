@@ -99,6 +99,9 @@ pub proof fn each_replay_passes_once_fixed(
   original = Timeline { program, liveness, input }
   mended = Timeline { program: fixed, liveness: Liveness.new(fixed), input }
   prove failure.is_on(original) and mended.mends(original)
+
+  // Only an unsafe use can fail, and the fixed program has none.
+  prove every use: ClosedUse { not use.is_on(mended) }
   prove every last: Step {
     if original.ends_at(last) { failure.use.step <= last }
   } by {

@@ -287,6 +287,8 @@ fn Run.go_to(edit self, to: Address) {
       else => return
     }
 
+    // What's pinned here was a root already.
+    prove if (old self).is_arriving(to) { @has_only_let_go(old self) }
     @drop(@liveness.dropped_by(@at))
     @at += 1
   }

@@ -66,7 +66,6 @@ proof fn count_only_rises_at_a_first(spans: [Span], step: Int) {
   }
 
   if step > 0 and every span in spans { span.first != step } {
-    prove count_at(spans, step) <= count_at(spans, step - 1)
     count_only_rises_at_a_first(spans, step - 1)
   }
 }

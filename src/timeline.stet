@@ -3,7 +3,7 @@
 import ./liveness { Liveness }
 import ./objects { Handle, Step, open_before, open_now }
 import ./program { Address, Input, Program }
-import ./run { Run, alive_stays_alive, dead_stays_dead, reachable_is_alive }
+import ./run { Run, alive_stays_alive, dead_stays_dead }
 
 pub spec data Timeline { program: Program, liveness: Liveness, input: Input }
 
@@ -80,8 +80,6 @@ proof fn nothing_follows(timeline: Timeline, step: Int, later: Int) {
 pub proof fn reaches_each_step(timeline: Timeline, step: Int, end: Int) {
   require 0 <= step < end and timeline.ends_at(end)
   claim timeline.after(step) is not none
-
-  if timeline.after(step) is none { nothing_follows(timeline, step, end) }
 }
 
 proof fn runs_are_sound(timeline: Timeline, steps: Int) {
@@ -161,7 +159,6 @@ pub proof fn reach_leaves_a_trace(timeline: Timeline, id: Int, step: Int, later:
   }
 
   runs_are_sound(timeline, step - 1)
-  runs_are_sound(timeline, later - 1)
   if timeline.after(step - 1) is some(then)
       and 0 <= id < then.objects.all.size
       and timeline.after(later - 1) is some(before)
@@ -169,7 +166,6 @@ pub proof fn reach_leaves_a_trace(timeline: Timeline, id: Int, step: Int, later:
     if step < later { reach_leaves_a_trace(timeline, id, step, later - 1) }
 
     if then.can_reach(id) {
-      reachable_is_alive(then, id, step)
       alive_stays_alive(before, run, id, step)
     } else {
       dead_stays_dead(before, run, id, step)

@@ -288,13 +288,6 @@ pub proof fn tied_handle_in_use_is_reachable(run: Run, handle: Handle) {
   leads_to_itself(run.objects.all, handle.wrapper)
 }
 
-pub proof fn reachable_is_alive(run: Run, id: Int, step: Int) {
-  require run.is_sound() and run.can_reach(id)
-  claim run.is_alive_at(id, step)
-
-  roots_are_held(run)
-}
-
 // If a step cuts the path to an object, it notes the object after the cut, which still leads there.
 pub proof fn alive_stays_alive(before: Run, after: Run, id: Int, step: Int) {
   require after.has_noted_losses(before) and step <= after.now.step
