@@ -42,6 +42,34 @@ the program that you gave:
     unconfirmed: the handle taken on line 3 may outlive f
       it's used at line 9, which the fixes may not cover
 
+## Ties, and what stays open
+If no variable leads to the wrapper, as when a helper returns only a handle, the fix is a `tie`. Each
+handle that's taken afterwards then keeps the wrapper alive, for as long as it's reachable itself. A
+`pin` in the same place would also stop the failure, but it leaks. `held` shows the difference:
+
+    $ tmp/toosoon fix examples/serve.prog examples/serve.inputs > tmp/tied.prog
+    $ diff examples/serve.prog tmp/tied.prog
+    4a5
+    >   tie w
+
+    $ tmp/toosoon held tmp/tied.prog examples/serve.inputs
+    input 2: 1 held at step 4 (line 6)
+      1 of sock, opened on line 4
+
+    $ sed 's/tie w/pin w/' tmp/tied.prog > tmp/pinned.prog
+    $ tmp/toosoon held tmp/pinned.prog examples/serve.inputs
+    input 2: 5000 held at step 34997 (line 6)
+      5000 of sock, opened on line 4
+
+A resource is *held* at a step if, just before it, the resource has been opened, the program hasn't
+closed it, and its wrapper is reachable. No collection could free it then. For each input, `held`
+prints the most that are held at once and the first step with that many, or `none held`. Below that is
+a line for each `open` with something held at that step, the largest count first, and then by line.
+It exits with 0 even if a collection could break the program.
+
+A `handle` is never unconfirmed if the record just before it ties or pins the same variable. For that
+list, any other `tie` counts as a `keep`.
+
 ## Programs and inputs
 A program has one record on each line, and `#` begins a comment. It starts in `main`. Below, A and B
 are variables or whole numbers. Variables belong to their function. They and fields start at 0.
@@ -56,25 +84,31 @@ are variables or whole numbers. Variables belong to their function. They and fie
 | `x = add A B`, and `sub`, `less`, `equal` | Arithmetic on numbers. A comparison gives 1 or 0 |
 | `o = new`, `x = get o FIELD`, `set o FIELD A` | Objects. A field keeps the object in it alive |
 | `w = open NAME` | Make a wrapper: an object whose cleanup closes the resource NAME. No real file is opened |
-| `h = handle w`, `use h` | Take and use its raw handle, which doesn't keep it alive |
+| `h = handle w`, `use h` | Take and use its raw handle, which doesn't keep it alive unless it's tied |
 | `close w` | Close the resource now |
 | `keep x` | Keep x's object alive up to here |
 | `pin x` | Keep it alive until the program ends |
+| `tie w` | Mark the wrapper, so that every handle taken from it afterwards, anywhere, is *tied* |
+
+A tied handle and its copies keep the wrapper alive just as the wrapper itself would in their place:
+in a variable, in a field, or under `keep` or `pin`. In every other way it's a handle. The mark alone
+keeps nothing alive. Like `keep`, a `tie` needs its variable up to its own line and never has a fault.
+It marks nothing if the value isn't a wrapper.
 
 Each line of the inputs file has the numbers for one run, and is known by its line number. With no
 file, the program is run once, with no numbers.
 
-Every record that's run is a *step*, except `func`, `label`, `keep` and `pin`, so a fix doesn't
-change a replay's timing. `--collect-at N` collects just before step N, and can be repeated. The
-replay that `check` gives for a failure collects once, just before that failure's own use, so that
+Every record that's run is a *step*, except `func`, `label`, `keep`, `pin` and `tie`, so a fix
+doesn't change a replay's timing. `--collect-at N` collects just before step N, and can be repeated.
+The replay that `check` gives for a failure collects once, just before that failure's own use, so that
 failure is the first that it prints.
 
-A run may take 10000000 steps, or N if `check`, `fix` or `replay` is given `--max-steps N`. A run that
-needs another has a fault at that step's line. The replays in a report repeat the option.
+A run may take 10000000 steps, or N if `check`, `fix`, `replay` or `held` is given `--max-steps N`. A
+run that needs another has a fault at that step's line. The replays in a report repeat the option.
 
 A *fault* is the program's own mistake, such as a value of the wrong kind, an input that runs out or
-a run that's too long. It stops `replay`. In `check` and `fix`, an input with a fault is left out
-whole. That includes any closed use before its fault, since that replay could never pass. Each such
+a run that's too long. It stops `replay`. In `check`, `fix` and `held`, an input with a fault is left
+out whole. That includes any closed use before its fault, since that replay could never pass. Each such
 fault goes to standard error, and the output is what the other inputs alone would give. The report's
 last line counts the inputs that were left out, and one run for each. If every input has a fault,
 nothing goes to standard output.
@@ -86,12 +120,15 @@ An input is run at most three times, however long the program is:
    used after its wrapper's end, no collection can break this input. If it has a fault, the input is
    left out.
 2. Otherwise the second collects just before those uses, unless the resource is closed already, and
-   records the failures. For each, it looks for a variable that still holds the wrapper or an object
-   that leads to it, and proposes a `keep`. If there's none, it proposes a `pin`.
+   records the failures. For each, it looks for a variable that still holds the wrapper, or a tied
+   handle or an object that leads to it, and proposes a `keep`. If there's none, it proposes a `tie`.
 3. The third repeats the first on the fixed program, to check that no collection can break it.
 
+`held` makes only the first run, which gives the span of steps for which each resource is held
+(src/held.stet). A million held at once take about half a second.
+
 A program of 500,000 lines with 100,000 failures takes about half a second. A run's objects stay in
-memory until it ends, at about 250 bytes each. A call in progress takes about 45 bytes for each of its
+memory until it ends, at about 280 bytes each. A call in progress takes about 45 bytes for each of its
 function's variables, so a function of 20 that calls itself at once takes 9 GB to reach the default
 limit. Costs are quadratic when thousands of things are live across thousands of failures or branches:
 
@@ -107,11 +144,13 @@ two or three times as long.
 ## What's proved, checked and tested
 The rules are numbered as in NOTES.md. A variable is *needed* if some path leads to a read of it with
 no assignment on the way (src/need.stet). A wrapper is *reachable* if a needed variable, in any call
-in progress, or a pinned object holds it or leads to it through fields.
+in progress, or a pinned object holds it or leads to it through fields. A tied handle counts as its
+wrapper in each of those places, and the mark that a `tie` leaves doesn't count.
 
 **Proved,** for every program, input and choice of collections
 - A collection cleans up no wrapper that's reachable, and every one that isn't. One that has been
-  cleaned up never becomes reachable again (rule 2, src/machine.stet).
+  cleaned up never becomes reachable again (rules 2 and 10, src/machine.stet).
+- A `use` of a tied handle never finds that a collection has closed its resource (rule 10).
 - A `use` is recorded as a failure exactly when a collection has cleaned up its wrapper. Each
   confirmed problem holds such a record, which no other module can make (rule 1).
 - If a confirmed failure's input is replayed with one collection, just before its use, that use is
@@ -124,6 +163,9 @@ in progress, or a pinned object holds it or leads to it through fields.
 - No run takes more steps than its limit (rule 7, src/run.stet).
 - Finding and fixing failures takes at most three runs for each input, and counts them correctly
   (rule 6).
+- On an input with no fault, `held` finds exactly the resources that a collection just before its
+  step would leave open. No step has more, and no earlier one has as many. If it finds none, no step
+  has any. That takes one run (rule 11, src/held.stet).
 
 **Checked on every call**
 - Before anything is printed, each failing input is run on the fixed text, and the command panics
@@ -137,15 +179,16 @@ in progress, or a pinned object holds it or leads to it through fields.
 - They begin at a parsed program and inputs that have different line numbers, and end at the
   findings. Parsing, the command line, the report's words and the exit codes are only tested.
 - They take a run's steps as this interpreter carries them out. That each record does what the table
-  above says, as in arithmetic, branches, fields, `pin` and faults, is only tested. So is that a run
-  may use the whole of its limit, and the line and words of each fault.
+  above says, as in arithmetic, branches, fields, `pin`, which handles a `tie` makes tied, and faults,
+  is only tested. So is that a run may use the whole of its limit, and the line and words of each fault.
+- The line of `held`'s step, its totals for each `open` and their order are only tested.
 - That a faulty input leaves the rest of the report and the fixes unchanged is only tested.
 - They're about calls that return, and don't rule out a panic.
 - A replay is proved to show a failure only when it has one collection, just before the use. That it
   makes earlier or several collections as asked is only tested.
 - They don't cover the unconfirmed suspects (rule 9), which fix is chosen, that `fix` only adds
-  lines, or where a wrapper is said to be last reachable. It's proved that no wrapper is thought to
-  live too long, and only tested that none is thought to die too soon.
+  lines, or the line where a wrapper is said to be last reachable. The step that a run works out for
+  that is proved exact, and that the report gives it is only tested.
 
 **Tested,** on random programs, against a plain interpreter that can collect before every step. They
 have every kind of record, fields on wrappers, comments and blank lines, and some have faults.
@@ -153,6 +196,7 @@ have every kind of record, fields on wrappers, comments and blank lines, and som
 - `needs` lists the same places, and each object is last reachable at the same step and line.
 - The confirmed failures are exactly the ones that some collection can cause on the given inputs.
 - Each one's replay shows it, and the fixed program passes wherever collections fall.
+- The most held, and its step, line and resources, are what collecting before every step shows.
 - The search of the program's text suspects every handle that fails.
 
 **Tested,** on random programs, through the command itself
@@ -165,8 +209,11 @@ have every kind of record, fields on wrappers, comments and blank lines, and som
   give alone (rule 8).
 - A report lists every handle that checking the fixed program does (rule 9). It lists a confirmed one
   only then, at the same place.
+- `held` prints what the plain interpreter finds, and tells the same faults as `check`.
 
 **Tested** in other ways
-- On random graphs of objects, a `keep` is found whenever a variable leads to the wrapper.
+- On random graphs of objects and tied handles, a `keep` is found whenever a variable leads to the wrapper.
 - Long programs of random shapes are checked in seconds, if few things are live at once
   (test/shapes.py).
+- `held` counts a million resources that are pinned, in a list of tied handles, or in calls in
+  progress (test/held.py).

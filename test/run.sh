@@ -18,7 +18,7 @@ expect_text() {
   grep -qF -- "$2" "$1" || { echo "expected '$2' in $1, but got: $(cat "$1")"; exit 1; }
 }
 
-cp "$(dirname "$0")"/../examples/files.* .
+cp "$(dirname "$0")"/../examples/* .
 expect_exit 0 "$PROGRAM" needs files.prog
 expect_text out 'line 4: last needs file'
 
@@ -31,6 +31,15 @@ timing=$(sed -n 's/^  replay: //p' out)
 expect_exit 1 "$PROGRAM" replay files.prog files.inputs $timing
 "$PROGRAM" fix files.prog files.inputs > fixed.prog
 expect_exit 0 "$PROGRAM" replay fixed.prog files.inputs $timing
+
+# A tie holds one of the server's sockets at a time, and a pin holds them all.
+"$PROGRAM" fix serve.prog serve.inputs > tied.prog
+expect_exit 0 "$PROGRAM" held tied.prog serve.inputs
+expect_text out 'input 2: 1 held at step 4 (line 6)'
+sed 's/tie w/pin w/' tied.prog > pinned.prog
+expect_exit 0 "$PROGRAM" held pinned.prog serve.inputs
+expect_text out 'input 2: 5000 held at step 34997 (line 6)'
+expect_text out '  5000 of sock, opened on line 4'
 
 # An endless loop and an endless recursion both stop at the default limit.
 printf 'func main\n  label again\n  jump again\nend\n' > spin.prog

@@ -1,0 +1,2 @@
+# How many times to connect.
+5000
