@@ -1,5 +1,6 @@
-// Rules 1, 3, 4 and 5 of NOTES.md, in terms of just what `investigate` and `replay` return. Rule 2
-// is claimed on Machine.collect, rules 6 and 8 on investigate, and rule 7 on Run.
+// Rules 1, 3, 4 and 5 of NOTES.md, in terms of just what `investigate` and `replay` return. Rules 2
+// and 10 are claimed on Machine, rules 6 and 8 on investigate, rule 7 on Run, and rule 11 on
+// find_peak.
 import ./investigate { Failure, investigate }
 import ./liveness { Liveness }
 import ./machine { ClosedUse }
