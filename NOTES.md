@@ -1,7 +1,10 @@
 # Notes
 
 ## Open questions
-None.
+- Should a handle be listed if the line that its entry would name is marked safe, but it's also
+  unprotected on a line that isn't? For now it is: its entry names that other line, and counts as
+  unconfirmed and not as marked safe. A mark covers only its own line, and dropping the entry would
+  hide a line that nobody has checked. It would also break rule 9 whenever a fix covers the marked line.
 
 ## Rules that must always hold
 1. A problem is called confirmed only when a recorded run uses a closed resource.
@@ -21,6 +24,8 @@ None.
     open once none is.
 11. `held` counts exactly the resources that a collection just before that step would leave open, and
     no step of the run has more.
+12. A line that I've marked safe raises no more false alarms.
+13. Marking a line safe never changes how a program runs, or the number of runs.
 
 ## Other rules
 - An instruction record is one line of text in the small assembly language that README.md describes.
@@ -46,6 +51,9 @@ None.
 - Only confirmed failures get fixes, and those are only known to be enough for the given inputs.
 - A confirmed `handle` that's also listed as unconfirmed names the place that `check` on the fixed
   program would. Unconfirmed suspects don't change the fixes, the exit code or the number of runs.
+- A confirmed failure isn't a false alarm, so it's reported and fixed even on a marked line (rule 4).
+- The white space around a comment is what can separate a record's words: spaces, tabs, carriage
+  returns and form feeds. So `safe` with a no-break space beside it isn't a mark.
 - A resource is still held at the step that first closes it, and isn't yet at the step that opens it.
   `held` gives two `open` records a line each, even if they have the same name.
 - `fix` prints the program, and never writes a file. It only adds lines.
