@@ -8,7 +8,7 @@ import ./program {
 pub data Mistake { line: Size?, message: Text }
 
 // A line that isn't blank, without its comment.
-data Record { line: Size, text: Str }
+data Record { line: Size, text: Str, is_marked_safe: Bool }
 
 // What can be known of a function before any instruction is read.
 data Outline { entry: Address, end: Address, parameters: List<Str> }
@@ -59,12 +59,18 @@ pub fn parse_program(source: Str) -> Program {
 fn records_of(source: Str) -> List<Record> {
   var records = List<Record>()
   for index, line in source.lines() {
-    text = line.cut('#').0.trim()
-    if not text.is_empty() { records.push(Record { line: index + 1, text }) }
+    (code, comment) = line.cut('#')
+    text = code.trim()
+    is_marked_safe = comment is some(remark) and says_safe(remark.trim())
+    if not text.is_empty() {
+      records.push(Record { line: index + 1, text, is_marked_safe })
+    }
   }
 
   records
 }
+
+fn says_safe(comment: Str) -> Bool { comment == "safe" or comment.starts_with("safe:") }
 
 fn outline_functions(records: [Record]) -> Map<Str, (FunctionId, Outline)> {
   var outlines = Map<Str, (FunctionId, Outline)>(), entry = 0
@@ -134,12 +140,13 @@ fn Parser.declare_variable(edit self, name: Str) {
 fn Parser.instruction(edit self, record: Record) -> Instruction {
   @line = record.line
   words = record.text.words().list()
+  is_marked_safe = record.is_marked_safe
   if words is [name, "=", ..] {
     operation = @expression(words[2..])
-    return Instruction { line: @line, target: @variable(name), operation }
+    return Instruction { line: @line, target: @variable(name), operation, is_marked_safe }
   }
 
-  Instruction { line: record.line, target: none, operation: @statement(words) }
+  Instruction { line: record.line, target: none, operation: @statement(words), is_marked_safe }
 }
 
 // Reads what follows an `=`.

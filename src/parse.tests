@@ -33,6 +33,40 @@ test "no word is reserved" {
   expect mistake_in("func main;end = new;func = copy end;set end end func;end") == "none"
 }
 
+fn is_marked_by(ending: Str) -> Bool {
+  parse_program("func main\nh = new\nuse h{ending}\nend").instructions[2].is_marked_safe
+}
+
+test "a line is marked if its comment is `safe`, or begins with `safe:`" {
+  for ending in [
+    "#safe", "  # safe", " #\t safe \t\r", " # safe:", " # safe:why", " # safe: see #3",
+  ] {
+    expect is_marked_by(ending)
+  }
+
+  others = [
+    "",
+    " #",
+    " # Safe",
+    " # not safe",
+    " # safe to call twice",
+    " # safer",
+    " # safe : why",
+    " # unsafe: why",
+    " ## safe",
+    " # why # safe",
+    " # safe # why",
+    " # safe\u{a0}",
+    "\n# safe",
+  ]
+  for ending in others { expect not is_marked_by(ending) }
+}
+
+test "an assignment can be marked, and a mark doesn't reach the next record" {
+  program = parse_program("func main\n# safe\nx = call main # safe\nx = call main\nend")
+  expect program.instructions.map(each => each.is_marked_safe) == [false, true, false, false]
+}
+
 test "a mistake is reported with its line" {
   expect mistake_in("") == "0: there's no function called main"
   expect mistake_in("use h") == "1: expected `func NAME`"

@@ -37,8 +37,12 @@ pub type Operation =
   | pin(Variable)
   | tie(Variable)
 
-pub data Instruction { line: Size, target: Variable?, operation: Operation }
-  where target is none or operation.gives_value()
+pub data Instruction {
+  line: Size,
+  target: Variable?,
+  operation: Operation,
+  is_marked_safe: Bool = false,  // Its comment says so. No run looks at this.
+} where target is none or operation.gives_value()
 
 // Its variables are numbered in a row, and begin with its parameters.
 pub data Function {
