@@ -87,6 +87,8 @@ pub fn Operation.gives_value(self) -> Bool {
 
 pub fn Program.line(self, at: Address) -> Size { @instructions[at].line }
 
+pub fn Program.is_marked_safe(self, at: Address) -> Bool { @instructions[at].is_marked_safe }
+
 // Returns the instruction that a run stops at, once it has passed those that aren't steps.
 pub fn Program.first_step_from(self, start: Address) -> Address {
   var at = start

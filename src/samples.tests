@@ -23,6 +23,16 @@ pub fn careless_sample(seed: Int) -> Sample {
   made
 }
 
+// Marks a quarter, a half or three quarters of the lines as safe, in place of any comment.
+pub fn with_marks(source: Str, seed: Int) -> Text {
+  var rng = random.new(seed), marked = ""
+  for line in source.lines() {
+    marked.add(if rng.below(4) <= seed % 3 { "{line.cut('#').0} # safe\n" } else { "{line}\n" })
+  }
+
+  marked
+}
+
 // It links some objects at random, and then lets go of them in a random order. That's mostly by
 // keeps and ties, so that many end between the same two steps.
 pub fn tangle(seed: Int) -> Text {

@@ -20,7 +20,11 @@ data Taking { at: Address, wrapper: Variable, handle: Variable }
 data Trail { at: Address, variable: Variable, guard: Variable? }
 
 // The trails that have been followed are numbered, and each leads to an exposure or to none.
-type Followed { ids: Map<Trail, Size> = Map(), exposures: List<Address?> = [] }
+type Followed {
+  ids: Map<Trail, Size> = Map(),
+  exposures: List<Address?> = [],
+  passes_marks: Bool = false,  // These trails go on through the lines that are marked safe.
+}
 
 // Memory would be quadratic if all were kept when thousands of handles are live at once.
 const trails_kept_per_instruction = 4
@@ -38,7 +42,8 @@ type Tracker {
   turns: List<Address>,  // These are the jumps, branches and returns.
 }
 
-// Returns at most one suspect for each `handle` instruction, in the program's order.
+// Returns at most one suspect for each `handle` instruction, in the program's order. It names a
+// line that's marked safe only if the handle is exposed on no other kind.
 pub fn find_suspects(program: Program, liveness: Liveness) -> List<Suspect> {
   tracker = Tracker.new(program, liveness)
   var takings = List<Taking>()
@@ -50,21 +55,32 @@ pub fn find_suspects(program: Program, liveness: Liveness) -> List<Suspect> {
     }
   }
 
-  var suspects = List<Suspect>(), followed = Followed {}
+  // Going past marks is a second search, so that a mark can't change what's named for other
+  // handles.
+  var suspects = List<Suspect>()
+  var followed = Followed {}
+  var past_marks = Followed { passes_marks: true }
   for _, alike in takings.group_by(taking => (taking.wrapper, taking.handle)) {
-    if followed.ids.size > trails_kept_per_instruction * program.instructions.size {
-      followed = Followed {}
-    }
-
+    followed.forget_if_full(program)
+    past_marks.forget_if_full(program)
     for taking in alike {
-      if tracker.find_exposure(taking, edit followed) is some(exposed_at) {
-        suspects.push(Suspect { wrapper: taking.wrapper, taken_at: taking.at, exposed_at })
+      var exposed_at = tracker.find_exposure(taking, edit followed) else continue
+      if program.is_marked_safe(exposed_at) {
+        exposed_at = tracker.find_exposure(taking, edit past_marks) else exposed_at
       }
+
+      suspects.push(Suspect { wrapper: taking.wrapper, taken_at: taking.at, exposed_at })
     }
   }
 
   suspects.sort_by_int(suspect => suspect.taken_at)
   suspects
+}
+
+fn Followed.forget_if_full(edit self, program: Program) {
+  if @ids.size > trails_kept_per_instruction * program.instructions.size {
+    self = Followed { passes_marks: @passes_marks }
+  }
 }
 
 fn Tracker.new(program: Program, liveness: Liveness) -> Tracker {
@@ -97,7 +113,8 @@ fn Tracker.find_exposure(self, taking: Taking, edit followed: Followed) -> Addre
     id = followed.ids.get_or_insert(here, count)
     is_new = id == count
     if is_new {
-      followed.exposures.push(if @is_exposed(here) { here.at } else { none })
+      is_excused = followed.passes_marks and @program.is_marked_safe(here.at)
+      followed.exposures.push(if @is_exposed(here) and not is_excused { here.at } else { none })
     }
 
     if followed.exposures[id] is some(exposed_at) {

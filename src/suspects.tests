@@ -1,6 +1,7 @@
 import ./model
 import ./parse { parse_program }
-import ./samples { sample }
+import ./program { Instruction }
+import ./samples { sample, with_marks }
 
 // Returns the lines where each suspect handle is taken and exposed.
 fn suspects_in(source: Str) -> List<(Int, Int)> {
@@ -99,4 +100,69 @@ test "the trails of earlier handles don't change which are suspect" {
         == (tracker.find_exposure(taking, edit nothing) is none)
     }
   }
+}
+
+test "a marked line is named only if the handle is exposed on no other kind" {
+  expect exposed_line("use h # safe") == 4
+  expect exposed_line("use h # safe;use h # safe") == 4
+  expect exposed_line("use h # safe;use h") == 5
+  expect exposed_line("use h;use h # safe") == 4
+  expect exposed_line("g = copy h # safe;use h # safe;use g") == 6
+  expect exposed_line("if 1 other;use h;return;label other;use h # safe") == 5
+  expect exposed_line("if 1 other;use h # safe;return;label other;use h") == 8
+  expect exposed_line("o = new;set o fd h # safe;g = get o fd;use g;use h") == 8
+  expect exposed_line("call raw h # safe;use h;end;func raw x;use x") == 5
+  expect exposed_line("call raw h;end;func raw x;use x # safe") == 4
+}
+
+test "marks are still passed once the earlier trails have been forgotten" {
+  names = List.filled_by(20, i => "h{i}")
+  takings = names.map(name => "{name} = handle f").join(";")
+  branches = List.filled_by(20, i => "if 0 l{i};label l{i}").join(";")
+  marked = names.map(name => "use {name} # safe").join(";")
+  others = names.map(name => "use {name}").join(";")
+  source = "func main;f = open a;{takings};{marked};{branches};{others};end".replace(";", "\n")
+  expect suspects_in(source) == List.filled_by(20, i => (3 + i, 83 + i))
+}
+
+// Follows one handle everywhere, and takes no notice of marks or of other handles' trails.
+fn Tracker.all_exposures(self, taken_at: Address) -> Set<Address> {
+  Instruction { operation, target, .. } = @program.instructions[taken_at]
+  (:handle(wrapper), some(variable)) = (operation, target) else panic("a suspect is a `handle`")
+  guard = @guard_through(wrapper, point_within(taken_at), point_within(taken_at))
+  var pending: List<Trail> = [Trail { at: taken_at + 1, variable, guard }], seen = Set<Trail>()
+  while pending.pop() is some(trail) {
+    here = @skip_ahead(trail) else continue
+    if seen.has(here) { continue }
+    seen.add(here)
+    @each_onward(here, next => pending.push(next))
+  }
+
+  Set.of(seen.filter(trail => @is_exposed(trail)).map(trail => trail.at))
+}
+
+test "a mark hides no other line, and changes no suspect that doesn't name it" {
+  var moved = 0, covered = 0
+  for seed in 0..500 {
+    plain = parse_program(sample(seed).source)
+    program = parse_program(with_marks(sample(seed).source, seed))
+    liveness = Liveness.new(program)
+    tracker = Tracker.new(program, liveness)
+    (before, after) = (find_suspects(plain, liveness), find_suspects(program, liveness))
+    expect after.map(each => each.taken_at) == before.map(each => each.taken_at)
+    for index, suspect in after {
+      unmarked =
+        tracker.all_exposures(suspect.taken_at).filter(at => not program.is_marked_safe(at))
+      if unmarked.is_empty() or not program.is_marked_safe(before[index].exposed_at) {
+        expect suspect == before[index]
+        covered += Int(unmarked.is_empty())
+      } else {
+        expect unmarked.has(suspect.exposed_at)
+        moved += 1
+      }
+    }
+  }
+
+  // The samples are worth little unless marks often cover all of a handle's lines, or only some.
+  expect moved >= 100 and covered >= 100
 }
