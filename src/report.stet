@@ -6,7 +6,7 @@ import ./keep_alive { KeepAlive }
 import ./liveness { Liveness }
 import ./program { Address, Input, Program, Variable }
 import ./replay { Replay }
-import ./unconfirmed { Unconfirmed }
+import ./unconfirmed { Unconfirmed, Warnings }
 
 // Lists each line where variables stop being needed.
 pub fn last_needs(program: Program, liveness: Liveness) -> Text {
@@ -68,20 +68,21 @@ fn resource(program: Program, opened_at: Address) -> Text {
 pub fn checked(
   program: Program,
   findings: Findings,
-  unconfirmed: [Unconfirmed],
+  unconfirmed: Warnings,
   max_steps: Int?,
 ) -> Text {
   limit_option = if max_steps is some(given) { " --max-steps {given}" } else { "" }
   var out = ""
   for failure in findings.failures { add_failure(edit out, program, failure, limit_option) }
-  for each in unconfirmed { add_unconfirmed(edit out, program, each) }
+  for each in unconfirmed.listed { add_unconfirmed(edit out, program, each) }
   if not findings.fixes.is_empty() {
     added = findings.fixes.size.with_noun("keep-alive instruction", "keep-alive instructions")
     out.add("with {added} added, every replay passes\n")
   }
 
-  out.add("{findings.failures.size} confirmed and {unconfirmed.size} unconfirmed, ")
-  out.add("in {findings.runs.with_noun("run", "runs")}")
+  out.add("{findings.failures.size} confirmed and {unconfirmed.listed.size} unconfirmed")
+  if unconfirmed.marked_safe > 0 { out.add(" ({unconfirmed.marked_safe} marked safe)") }
+  out.add(", in {findings.runs.with_noun("run", "runs")}")
   if not findings.faults.is_empty() {
     out.add(", with {findings.faults.size.with_noun("input", "inputs")} left out")
   }

@@ -10,8 +10,19 @@ import ./suspects { Suspect, find_suspects }
 // Its addresses are in the program as it was given.
 pub data Unconfirmed { suspect: Suspect, has_failure: Bool }
 
+// The entries that would name a marked line are only counted.
+pub data Warnings { listed: List<Unconfirmed>, marked_safe: Size }
+
+pub fn list_unconfirmed(program: Program, findings: Findings) -> Warnings {
+  claim every each in result.listed { not program.is_marked_safe(each.suspect.exposed_at) }
+
+  entries = all_entries(program, findings)
+  listed = entries.filter(each => not program.is_marked_safe(each.suspect.exposed_at))
+  Warnings { listed, marked_safe: entries.size - listed.size }
+}
+
 // Returns them in the order of their `handle` instructions.
-pub fn list_unconfirmed(program: Program, findings: Findings) -> List<Unconfirmed> {
+fn all_entries(program: Program, findings: Findings) -> List<Unconfirmed> {
   confirmed = Set.of(findings.failures.map(failure => failure.use.taken_at))
   var listed = List<Unconfirmed>()
   for suspect in find_suspects(program, findings.liveness) {
