@@ -1,7 +1,7 @@
 // These tests run the real main on a simulated machine.
 import server/scenarios { CommandResult, run_command, write_file }
 import ./model
-import ./samples { Sample, careless_sample, sample }
+import ./samples { Sample, careless_sample, sample, with_marks }
 
 const library = """
   func read file
@@ -775,10 +775,12 @@ fn line_before_fixes(report: Str, fixed_line: Int) -> Int {
 
 test "a report lists all that checking the fixed program does, and the other handles as before"
     with scenarios {
+  has_marks = each(false, true)
   with_tool(() => {
     var cleared = 0, exposures = List<Text>()
     for seed in 260..460 {
-      each_sample = sample(seed)
+      var each_sample = sample(seed)
+      if has_marks { each_sample.source = with_marks(each_sample.source, seed) }
       write_sample(each_sample)
       write_file("fixed", run_command("fix sample numbers").stdout)
       report = run_command("check sample numbers").stdout
@@ -1334,5 +1336,51 @@ test "the count of marked entries has no commas" with scenarios {
     write_file("many", "func main;end;func idle f;{uses}end".replace(";", "\n"))
     expect run_command("check many")
       == CommandResult { stdout: "0 confirmed and 0 unconfirmed (1200 marked safe), in 1 run\n" }
+  })
+}
+
+fn records_in(source: Str) -> List<Text> { source.lines().map(line => "{line.cut('#').0.trim()}") }
+
+test "marks change nothing but the entries that name them, and the report's counts" with scenarios {
+  with_tool(() => {
+    var left_out = 0, failures_on_marks = 0
+    for seed in 460..540 {
+      plain = if seed % 4 == 0 { careless_sample(seed) } else { sample(seed) }
+      source = with_marks(plain.source, seed)
+      lines = source.lines()
+      commands = ["needs sample", "held sample numbers", "replay sample numbers --collect-at 9"]
+      write_sample(plain)
+      others = commands.map(command => run_command(command))
+      (before, fixed) = (run_command("check sample numbers"), run_command("fix sample numbers"))
+
+      write_file("sample", source)
+      expect commands.map(command => run_command(command)) == others
+      expect records_in(run_command("fix sample numbers").stdout) == records_in(fixed.stdout)
+      after = run_command("check sample numbers")
+      expect after.exit_code == before.exit_code and after.stderr == before.stderr
+      failures = failures_in(after.stdout)
+      expect failures == failures_in(before.stdout)
+
+      (all, listed) = (listings_in(before.stdout), listings_in(after.stdout))
+      expect not listed.any(entry => lines[entry.exposed_on - 1].ends_with("# safe"))
+      for entry in all {
+        expect listed.has(entry) or lines[entry.exposed_on - 1].ends_with("# safe")
+      }
+
+      count = all.size - listed.size
+      aside = if count == 0 { "" } else { " ({count} marked safe)" }
+      expect after.stdout.lines().last()
+        == before.stdout.replace("{all.size} unconfirmed,", "{listed.size} unconfirmed{aside},")
+          .lines()
+          .last()
+
+      left_out += count
+      failures_on_marks += failures.count(
+        failure => lines[number_in(failure, "confirmed: line ") - 1].ends_with("# safe")
+      )
+    }
+
+    // The samples are worth little unless marks often fall on entries, and on failures.
+    expect left_out >= 50 and failures_on_marks >= 20
   })
 }

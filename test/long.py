@@ -20,7 +20,7 @@ def toosoon(command, path):
     return subprocess.run(arguments, capture_output=True, text=True, timeout=60)
 
 
-def expect_failures(name, count, body, left_open=0):
+def expect_failures(name, count, body, left_open=0, marked=0):
     with open(name, "w") as file:
         file.write(f"func main;{body};end;".replace(";", "\n"))
 
@@ -28,15 +28,16 @@ def expect_failures(name, count, body, left_open=0):
     checked = toosoon("check", name)
     print(f"{name}: {time.monotonic() - start:.2f} s", flush=True)
     assert checked.returncode == 1, checked.stderr
+    suspects = f"{left_open} unconfirmed" + (f" ({marked} marked safe)" if marked else "")
     summary = checked.stdout.splitlines()[-1]
-    assert summary == f"{count} confirmed and {left_open} unconfirmed, in 3 runs", summary
+    assert summary == f"{count} confirmed and {suspects}, in 3 runs", summary
 
     with open("fixed", "w") as file:
         file.write(toosoon("fix", name).stdout)
     rechecked = toosoon("check", "fixed")
     assert rechecked.returncode == 0, rechecked.stderr
     summary = rechecked.stdout.splitlines()[-1]
-    assert summary == f"0 confirmed and {left_open} unconfirmed, in 1 run", summary
+    assert summary == f"0 confirmed and {suspects}, in 1 run", summary
 
 
 many = 100_000
@@ -83,6 +84,14 @@ expect_failures(
     repeat(many, "f = open a;h = handle f;use h;jump l{i};label u{i};use h;label l{i};if 0 u{i}"),
     left_open=many,
 )
+
+# Any of the handles may reach any later use, so each is followed past all the marks that are left.
+marked_uses = (
+    "g = open b;k = handle g;use k;f = open a;pin f;w = copy f;h = handle w;"
+    + repeat(many, "w = copy f;if 0 l{i};h = handle w;label l{i};use h # safe")
+)
+expect_failures("marked-uses", 1, marked_uses, marked=many + 1)
+expect_failures("all-marked-but-the-last", 1, marked_uses + ";use h", left_open=many + 1)
 
 expect_failures("long-run", 1, loop("again", 10 * many, "f = open a;h = handle f;use h"))
 

@@ -88,6 +88,12 @@ def kept_by_fix(rng):
     )
 
 
-for shape, count in [(long_text, 20), (deep_walk, 20), (kept_by_fix, 6)]:
+# The search can't stop at a marked line, so it goes as far as each handle does.
+def marked_text(rng):
+    name, body = long_text(rng)
+    return f"marked: {name}", body.replace(";", " # safe;")
+
+
+for shape, count in [(long_text, 20), (marked_text, 8), (deep_walk, 20), (kept_by_fix, 6)]:
     for seed in range(count):
         expect_quick(*shape(random.Random(seed)))
