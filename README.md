@@ -42,6 +42,34 @@ the program that you gave:
     unconfirmed: the handle taken on line 3 may outlive f
       it's used at line 9, which the fixes may not cover
 
+## Marking a line as safe
+Correct code can stay unconfirmed for ever, as when a stream that you keep holds the wrapper. Once
+you've checked such a line by hand, say so in a comment, as examples/stream.prog does:
+
+    func read s
+      w = get s file
+      h = handle w
+      use h  # safe: the stream holds the file
+      keep s
+    end
+
+`check` then leaves out each entry that would say that a handle is used, passed on, stored or returned
+at that line, and says how many it left out:
+
+    $ tmp/toosoon check examples/stream.prog
+    0 confirmed and 0 unconfirmed (1 marked safe), in 1 run
+
+A line is *marked safe* if its comment is exactly `safe`, or begins with `safe:`. The comment is all
+that follows the first `#`, without the white space at its ends. So `#safe` is a mark, and `# Safe`,
+`# not safe` and `# safe to call twice` aren't.
+
+- A mark covers every handle on its line, and no other line. If a handle is also unprotected on a line
+  with no mark, its entry names that line instead, and still counts as unconfirmed.
+- On a line that no entry would name in that way, such as a `handle`, a `func` or a comment by itself,
+  a mark does nothing.
+- A failure that an input confirms is reported and fixed, even on a marked line.
+- To `fix`, `replay`, `held` and `needs`, a mark is a comment like any other.
+
 ## Ties, and what stays open
 If no variable leads to the wrapper, as when a helper returns only a handle, the fix is a `tie`. Each
 handle that's taken afterwards then keeps the wrapper alive, for as long as it's reachable itself. A
@@ -166,6 +194,8 @@ wrapper in each of those places, and the mark that a `tie` leaves doesn't count.
 - On an input with no fault, `held` finds exactly the resources that a collection just before its
   step would leave open. No step has more, and no earlier one has as many. If it finds none, no step
   has any. That takes one run (rule 11, src/held.stet).
+- No unconfirmed entry names a record that's marked safe as the place where its handle is used, passed
+  on, stored or returned (rule 12, src/unconfirmed.stet). Which comments are marks is only tested.
 
 **Checked on every call**
 - Before anything is printed, each failing input is run on the fixed text, and the command panics
@@ -186,9 +216,11 @@ wrapper in each of those places, and the mark that a `tie` leaves doesn't count.
 - They're about calls that return, and don't rule out a panic.
 - A replay is proved to show a failure only when it has one collection, just before the use. That it
   makes earlier or several collections as asked is only tested.
-- They don't cover the unconfirmed suspects (rule 9), which fix is chosen, that `fix` only adds
-  lines, or the line where a wrapper is said to be last reachable. The step that a run works out for
-  that is proved exact, and that the report gives it is only tested.
+- They don't cover which handles are listed as unconfirmed (rule 9), which fix is chosen, that `fix`
+  only adds lines, or the line where a wrapper is said to be last reachable. The step that a run works
+  out for that is proved exact, and that the report gives it is only tested.
+- That a `# safe` hides no other line and changes no run (rule 13) is only tested, and so is the count
+  of entries that it leaves out.
 
 **Tested,** on random programs, against a plain interpreter that can collect before every step. They
 have every kind of record, fields on wrappers, comments and blank lines, and some have faults.
@@ -207,12 +239,16 @@ have every kind of record, fields on wrappers, comments and blank lines, and som
 - Following a report's advice by hand gives the program that `fix` prints.
 - Each faulty input is told as the plain interpreter has it, and the output is what the other inputs
   give alone (rule 8).
-- A report lists every handle that checking the fixed program does (rule 9). It lists a confirmed one
-  only then, at the same place.
+- A report lists every handle that checking the fixed program does, with or without lines marked safe
+  (rule 9). It lists a confirmed one only then, at the same place.
+- Marking lines safe changes only the entries that named them, and the last line's counts of entries.
+  The failures, fixes, runs and exit code stay the same, as do `replay`, `held` and `needs` (rule 13).
 - `held` prints what the plain interpreter finds, and tells the same faults as `check`.
 
 **Tested** in other ways
 - On random graphs of objects and tied handles, a `keep` is found whenever a variable leads to the wrapper.
+- On random programs with lines marked safe, a handle's entry is left out only if every line where
+  it's unprotected is marked.
 - Long programs of random shapes are checked in seconds, if few things are live at once
   (test/shapes.py).
 - `held` counts a million resources that are pinned, in a list of tied handles, or in calls in

@@ -32,6 +32,9 @@ expect_exit 1 "$PROGRAM" replay files.prog files.inputs $timing
 "$PROGRAM" fix files.prog files.inputs > fixed.prog
 expect_exit 0 "$PROGRAM" replay fixed.prog files.inputs $timing
 
+expect_exit 0 "$PROGRAM" check stream.prog
+expect_text out '0 confirmed and 0 unconfirmed (1 marked safe), in 1 run'
+
 # A tie holds one of the server's sockets at a time, and a pin holds them all.
 "$PROGRAM" fix serve.prog serve.inputs > tied.prog
 expect_exit 0 "$PROGRAM" held tied.prog serve.inputs
