@@ -194,14 +194,15 @@ wrapper in each of those places, and the mark that a `tie` leaves doesn't count.
 - On an input with no fault, `held` finds exactly the resources that a collection just before its
   step would leave open. No step has more, and no earlier one has as many. If it finds none, no step
   has any. That takes one run (rule 11, src/held.stet).
-- No unconfirmed entry names a record that's marked safe as the place where its handle is used, passed
-  on, stored or returned (rule 12, src/unconfirmed.stet). Which comments are marks is only tested.
+- No unconfirmed entry says that a handle is used, passed on, stored or returned at a marked line (rule
+  12, src/unconfirmed.stet). Which lines count as marked is only tested.
 
 **Checked on every call**
 - Before anything is printed, each failing input is run on the fixed text, and the command panics
-  unless that passes a check (rule 3). It's proved that once the check has passed, the fixed text
-  reaches each failure's step and passes, whichever collections are made. So it covers the replays
-  in the report, which aren't run one by one. That the proposed fixes always pass it is only tested.
+  if a collection could still break it (rule 3). It's proved that this one run is enough: on each
+  failure's input, the fixed text then reaches that failure's step and passes, whichever collections
+  are made. That the proposed fixes always pass this check is only tested, and so is that they break
+  no input that passed before.
 - The parsed program has the shape that the proofs rely on, such as a `func` record at the start of
   each function.
 
@@ -216,9 +217,11 @@ wrapper in each of those places, and the mark that a `tie` leaves doesn't count.
 - They're about calls that return, and don't rule out a panic.
 - A replay is proved to show a failure only when it has one collection, just before the use. That it
   makes earlier or several collections as asked is only tested.
-- They don't cover which handles are listed as unconfirmed (rule 9), which fix is chosen, that `fix`
-  only adds lines, or the line where a wrapper is said to be last reachable. The step that a run works
-  out for that is proved exact, and that the report gives it is only tested.
+- Which handles are listed as unconfirmed is only tested (rule 9). So "0 unconfirmed" isn't a proof that
+  other inputs are safe.
+- Which fix is chosen, and that `fix` only adds lines, are only tested.
+- The last step at which a wrapper is reachable is proved to be worked out exactly. That the report
+  gives that step, and the right line for it, is only tested.
 - That a `# safe` hides no other line and changes no run (rule 13) is only tested, and so is the count
   of entries that it leaves out.
 
@@ -249,7 +252,7 @@ have every kind of record, fields on wrappers, comments and blank lines, and som
 - On random graphs of objects and tied handles, a `keep` is found whenever a variable leads to the wrapper.
 - On random programs with lines marked safe, a handle's entry is left out only if every line where
   it's unprotected is marked.
-- Long programs of random shapes are checked in seconds, if few things are live at once
-  (test/shapes.py).
+- Long programs of the shapes in test/shapes.py are checked in seconds. Some other shapes take minutes,
+  even with few things live at once (REVIEWS.md).
 - `held` counts a million resources that are pinned, in a list of tied handles, or in calls in
   progress (test/held.py).
