@@ -1384,3 +1384,131 @@ test "marks change nothing but the entries that name them, and the report's coun
     expect left_out >= 50 and failures_on_marks >= 20
   })
 }
+
+test "a server that lists its jobs still holds one socket at a time once it's fixed"
+    with scenarios {
+  source = """
+    func connect job
+      w = open sock
+      set job sock w
+      h = handle w
+      return h
+    end
+    func main
+      n = input
+      label more
+      job = new
+      set job next jobs
+      jobs = copy job
+      n = sub n 1
+      if n more
+      p = copy jobs
+      label next
+      h = call connect p
+      p = get p next
+      use h
+      if p next
+    end
+
+    """
+  stdout = """
+    confirmed: line 19 uses sock after its cleanup
+      the wrapper is opened on line 2, and its handle is taken on line 4
+      it's last reachable on line 18 (step 25008), and the use is step 25009
+      replay: --input 1 --collect-at 25009
+      fix: add `tie w` before line 4
+
+    with 1 keep-alive instruction added, every replay passes
+    1 confirmed and 0 unconfirmed, in 3 runs
+
+    """
+  with_tool(() => {
+    write_file("jobs.prog", source)
+    write_file("jobs.inputs", "5000\n")
+    write_file("fixed", run_command("fix jobs.prog jobs.inputs").stdout)
+    expect run_command("held fixed jobs.inputs").stdout.starts_with("input 1: 1 held ")
+    expect run_command("check jobs.prog jobs.inputs") == CommandResult { exit_code: 1, stdout }
+  })
+}
+
+test "a keep names the wrapper or a tied handle to it, and nothing else that leads to it"
+    with scenarios {
+  source = """
+    func raw s
+      w = get s file
+      h = handle w
+      return h
+    end
+    func main
+      s = new
+      w = open a.txt
+      set s file w
+      w = copy 0
+      a = call raw s
+      use a
+      f = open b.txt
+      o = new
+      set o file f
+      b = handle f
+      use b
+      g = open c.txt
+      c = handle g
+      tie g
+      t = handle g
+      g = copy 0
+      use c
+      p = open outer
+      q = open inner
+      set p part q
+      d = handle q
+      q = copy 0
+      tie p
+      u = handle p
+      p = copy 0
+      use d
+    end
+
+    """
+  stdout = """
+    confirmed: line 12 uses a.txt after its cleanup
+      the wrapper is opened on line 8, and its handle is taken on line 3
+      it's last reachable on line 3 (step 7), and the use is step 9
+      replay: --input 1 --collect-at 9
+      fix: add `tie w` before line 3
+
+    confirmed: line 17 uses b.txt after its cleanup
+      the wrapper is opened on line 13, and its handle is taken on line 16
+      it's last reachable on line 16 (step 13), and the use is step 14
+      replay: --input 1 --collect-at 14
+      fix: add `keep f` after line 17
+
+    confirmed: line 23 uses c.txt after its cleanup
+      the wrapper is opened on line 18, and its handle is taken on line 19
+      it's last reachable on line 21 (step 17), and the use is step 19
+      replay: --input 1 --collect-at 19
+      fix: add `keep t` after line 23
+
+    confirmed: line 32 uses inner after its cleanup
+      the wrapper is opened on line 25, and its handle is taken on line 27
+      it's last reachable on line 30 (step 25), and the use is step 27
+      replay: --input 1 --collect-at 27
+      fix: add `tie q` before line 27
+
+    unconfirmed: the handle taken on line 19 may outlive g
+      it's used at line 23, which the fixes may not cover
+
+    with 4 keep-alive instructions added, every replay passes
+    4 confirmed and 1 unconfirmed, in 3 runs
+
+    """
+  fixed = source
+    .replace("  h = handle w\n", "  tie w\n  h = handle w\n")
+    .replace("  use b\n", "  use b\n  keep f\n")
+    .replace("  use c\n", "  use c\n  keep t\n")
+    .replace("  d = handle q\n", "  tie q\n  d = handle q\n")
+  with_tool(() => {
+    write_file("holders.prog", source)
+    expect run_command("check holders.prog") == CommandResult { exit_code: 1, stdout }
+    expect run_command("fix holders.prog") == CommandResult { stdout: fixed }
+  })
+}
