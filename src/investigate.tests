@@ -1,5 +1,5 @@
 import ./model
-import ./samples { careless_sample, sample }
+import ./samples { Sample, careless_sample, dwindling, sample }
 
 const seeds = 300
 
@@ -74,6 +74,49 @@ test "an input with a fault is left out whole, and a close or a fault that's nev
     expect findings.faults == faults
     expect Set.of(findings.failures.map(failure => lines_of(program, failure))) == expected
   }
+}
+
+// Returns the line of each `handle` that has a failing use at which no variable holds its wrapper.
+fn unheld_handles(each_sample: Sample) -> Set<Int> {
+  var lines = Set<Int>()
+  for numbers in each_sample.inputs {
+    holders = model.holders(each_sample.source, numbers)
+    for use in model.run(each_sample.source, numbers, _ => true).uses {
+      if holders[use.step].is_empty() { lines.add(use.taken_on) }
+    }
+  }
+
+  lines
+}
+
+test "a keep names a variable that holds the failing wrapper, and a tie is for when none does" {
+  is_linked = each(false, true)
+  var keeps = 0, ties = 0
+  for seed in 0..seeds {
+    each_sample = if is_linked { dwindling(seed) } else { sample(seed) }
+    Sample { source, inputs } = each_sample
+    program = parse_program(source)
+    var tied = Set<Int>()
+    for failure in investigate(source, program, inputs_of(inputs)).failures {
+      match failure.fix {
+        :tie(_, at) => tied.add(program.line(at))
+
+        // A later keep of the same value may serve this use too.
+        :keep(variable, at) => {
+          holders = model.holders(source, inputs[failure.input_line - 1])
+          expect holders[failure.use.step].any(
+            each => each.name == program.variable_names[variable] and each.line <= program.line(at)
+          )
+          keeps += 1
+        }
+      }
+    }
+
+    expect tied == unheld_handles(each_sample)
+    ties += tied.size
+  }
+
+  expect keeps >= 100 and ties >= 100
 }
 
 // Takes the body of main, which begins on line 2 and has semicolons between its records.

@@ -18,6 +18,9 @@ pub data Outcome { steps: Int, uses: List<Use>, deaths: Map<Int, Int> }
 // What a collection just before a step leaves open, in the order that it was opened.
 pub data Held { step: Int, line: Int, opened_on: List<Int> }
 
+// A variable, and the line that its call has reached.
+pub data Holder { name: Text, line: Int }
+
 type Model {
   code: List<List<Text>>,
   calls: List<Activation> = [],
@@ -97,6 +100,37 @@ pub fn most_held(source: Str, numbers: [Int]) -> Held? {
   }
 
   most
+}
+
+// For each step that's a `use`, returns the variables of the calls in progress that hold the
+// wrapper itself or a tied handle to it. One that's waiting for a call's result holds nothing.
+pub fn holders(source: Str, numbers: [Int]) -> Map<Int, List<Holder>> {
+  var model = start(source, numbers), found = Map<Int, List<Holder>>()
+  while model.calls.last() is some(top) {
+    words = model.code[top.at]
+    model.step += Int(is_step(words))
+    if words is ["use", word] and model.value(word) is :handle(wrapper, _, _) {
+      found[model.step] = model.holders_of(wrapper)
+    }
+
+    model.execute()
+  }
+
+  found
+}
+
+fn Model.holders_of(self, wrapper: Int) -> List<Holder> {
+  var found = List<Holder>()
+  for call in @calls {
+    for name, thing in call.variables {
+      :object(id) | :handle(id, _, true) = thing else continue
+      if id == wrapper and target_of(@code[call.at]) != name {
+        found.push(Holder { name, line: call.at + 1 })
+      }
+    }
+  }
+
+  found
 }
 
 fn is_step(words: [Text]) -> Bool {

@@ -57,6 +57,32 @@ pub fn tangle(seed: Int) -> Text {
   "{records.join(";")};end;func hold a b;keep a;keep b;end".replace(";", "\n")
 }
 
+// It links the wrapper o0, other wrappers and tied handles at random. Then it takes some of them
+// out of their variables, and uses an untied handle to o0 after each.
+pub fn dwindling(seed: Int) -> Sample {
+  var rng = random.new(seed), records: List<Text> = ["func main;o0 = open a;h = handle o0"]
+  count = 2 + rng.below(4)
+  var names = List.filled_by(count, i => "o{i}")
+  for i in 1..count { records.push("o{i} = open b") }
+  for i in 0..count {
+    if rng.below(2) == 0 {
+      records.push("tie o{i};t{i} = handle o{i}")
+      names.push("t{i}")
+    }
+  }
+
+  for _ in 0..2 * count {
+    records.push("set o{rng.below(count)} x{rng.below(3)} {names[rng.below(names.size)]}")
+  }
+
+  rng.shuffle(edit names)
+  for name in names[rng.below(names.size)..] {
+    records.push(if rng.below(2) == 0 { "{name} = copy 0;use h" } else { "{name} = call raw h" })
+  }
+
+  Sample { source: "{records.join(";")};end;func raw h;use h;end".replace(";", "\n"), inputs: [[]] }
+}
+
 fn write(take writer: Writer) -> Sample {
   writer.helpers()
   for function in 0..function_count { writer.function(function) }
