@@ -26,12 +26,14 @@
     no step of the run has more.
 12. A line that I've marked safe raises no more false alarms.
 13. Marking a line safe never changes how a program runs, or the number of runs.
+14. A proposed `keep` names only the failing wrapper or a tied handle to it.
 
 ## Other rules
 - An instruction record is one line of text in the small assembly language that README.md describes.
-- Where no variable leads to the wrapper any more, as when a function returns a handle and forgets
-  its wrapper, the fix is a `tie` before the `handle`. A `pin` is never proposed. In a shared helper,
-  the tie marks every caller's wrapper, so handles that are taken from those later are tied too.
+- A `keep` is proposed only if, at the failing use, a variable in a call in progress holds the wrapper
+  itself or a tied handle to it. Otherwise the fix is a `tie` before the `handle`, even if a variable
+  holds another object that leads to the wrapper. A `pin` is never proposed. In a shared helper, the
+  tie marks every caller's wrapper, so handles that are taken from those later are tied too.
 - A use after the program's own `close` is a fault in the program, with exit code 2, and not a
   confirmed failure. The collector didn't cause it, and no keep-alive would mend it.
 - The faults of the inputs that are left out are told in the order of the inputs, before the output.
@@ -44,8 +46,7 @@
 - A failure is reported once for each `use`, `handle` and fix, on the first input that shows it. If
   several resources share all three, only the first is named.
 - A `keep` names the wrapper itself if it can, in the innermost call that holds it. Failing that it
-  names a tied handle to it, and otherwise an object that leads to it, or a tied handle to that. The
-  object is the nearest within a search of 64 links, or else the one that stays in a variable longest.
+  names a tied handle to it.
 - A keep is left out if its `handle` gets a tie, or if straight code leads to a later keep of the same
   value. The fixes aren't always the fewest possible.
 - Only confirmed failures get fixes, and those are only known to be enough for the given inputs.

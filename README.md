@@ -71,9 +71,14 @@ that follows the first `#`, without the white space at its ends. So `#safe` is a
 - To `fix`, `replay`, `held` and `needs`, a mark is a comment like any other.
 
 ## Ties, and what stays open
-If no variable leads to the wrapper, as when a helper returns only a handle, the fix is a `tie`. Each
-handle that's taken afterwards then keeps the wrapper alive, for as long as it's reachable itself. A
-`pin` in the same place would also stop the failure, but it leaks. `held` shows the difference:
+The fix is a `keep` if, at the failing use, a variable in a call in progress holds the wrapper itself
+or a tied handle to it. Otherwise it's a `tie`, as when a helper returns only a handle, or the wrapper
+is only in another object's field. Each handle that's taken afterwards then keeps the wrapper alive,
+for as long as it's reachable itself.
+
+Either fix can hold more open than before, and the one that's proposed won't always hold the fewest.
+Run `held` on the fixed program to see. Here a `pin` in place of the `tie` would also stop the failure,
+but it leaks:
 
     $ tmp/toosoon fix examples/serve.prog examples/serve.inputs > tmp/tied.prog
     $ diff examples/serve.prog tmp/tied.prog
@@ -148,8 +153,8 @@ An input is run at most three times, however long the program is:
    used after its wrapper's end, no collection can break this input. If it has a fault, the input is
    left out.
 2. Otherwise the second collects just before those uses, unless the resource is closed already, and
-   records the failures. For each, it looks for a variable that still holds the wrapper, or a tied
-   handle or an object that leads to it, and proposes a `keep`. If there's none, it proposes a `tie`.
+   records the failures. For each, it looks for a variable that still holds the wrapper or a tied
+   handle to it, and proposes a `keep`. If there's none, it proposes a `tie`.
 3. The third repeats the first on the fixed program, to check that no collection can break it.
 
 `held` makes only the first run, which gives the span of steps for which each resource is held
@@ -219,7 +224,7 @@ wrapper in each of those places, and the mark that a `tie` leaves doesn't count.
   makes earlier or several collections as asked is only tested.
 - Which handles are listed as unconfirmed is only tested (rule 9). So "0 unconfirmed" isn't a proof that
   other inputs are safe.
-- Which fix is chosen, and that `fix` only adds lines, are only tested.
+- Which fix is chosen (rule 14), and that `fix` only adds lines, are only tested.
 - The last step at which a wrapper is reachable is proved to be worked out exactly. That the report
   gives that step, and the right line for it, is only tested.
 - That a `# safe` hides no other line and changes no run (rule 13) is only tested, and so is the count
@@ -231,6 +236,8 @@ have every kind of record, fields on wrappers, comments and blank lines, and som
 - `needs` lists the same places, and each object is last reachable at the same step and line.
 - The confirmed failures are exactly the ones that some collection can cause on the given inputs.
 - Each one's replay shows it, and the fixed program passes wherever collections fall.
+- A `keep` names a variable that holds the failing wrapper or a tied handle to it (rule 14). A handle
+  gets a `tie` exactly if there's no such variable at one of its failing uses.
 - The most held, and its step, line and resources, are what collecting before every step shows.
 - The search of the program's text suspects every handle that fails.
 
@@ -249,7 +256,6 @@ have every kind of record, fields on wrappers, comments and blank lines, and som
 - `held` prints what the plain interpreter finds, and tells the same faults as `check`.
 
 **Tested** in other ways
-- On random graphs of objects and tied handles, a `keep` is found whenever a variable leads to the wrapper.
 - On random programs with lines marked safe, a handle's entry is left out only if every line where
   it's unprotected is marked.
 - Long programs of the shapes in test/shapes.py are checked in seconds. Some other shapes take minutes,

@@ -9,10 +9,9 @@ import ./lifetimes { Lifetimes }
 import ./liveness { Liveness }
 import ./machine { ClosedUse, Machine }
 import ./objects { Step }
-import ./owners { Owners }
 import ./parse { parse_program }
 import ./program { Address, Input, Program }
-import ./replay { Replay, replay }
+import ./replay { replay }
 import ./run { Fault, Instant, Run }
 import ./timeline { Timeline, fault_rules_out_an_end, nothing_is_after_the_end }
 
@@ -149,10 +148,9 @@ pub fn investigate(source: Str, program: Program, inputs: [Input]) -> Findings {
       continue
     }
 
-    Replay { lifetimes, objects, departures, .. } = first_run
+    lifetimes = first_run.lifetimes
     if lifetimes.has_late_use {
-      owners = Owners.new(objects.all, departures)
-      demonstration = demonstrate(program, liveness, input, lifetimes, owners, edit found) catch _ {
+      demonstration = demonstrate(program, liveness, input, lifetimes, edit found) catch _ {
         panic("an input that has finished once has no fault")
       }
 
@@ -196,7 +194,6 @@ fn demonstrate(
   liveness: Liveness,
   input: Input,
   lifetimes: Lifetimes,
-  owners: Owners,
   edit found: Map<Cause, Failure>,
 ) -> Demonstration {
   proved require liveness.is_right_for(program)
@@ -216,7 +213,8 @@ fn demonstrate(
     proof fault_rules_out_an_end(timeline, machine.run.now.step)
     if machine.run.handle_about_to_be_used() is some(handle)
         and lifetimes.is_dead_at(handle.wrapper, machine.run.next_step()) {
-      fix = owners.keep_for(machine.run, handle.wrapper) else tie_for(program, handle.taken_at)
+      // Keeping an object that only leads to the wrapper would keep all else that it leads to.
+      fix = machine.run.keep_for(handle.wrapper) else tie_for(program, handle.taken_at)
       cause = Cause { used_at: machine.run.at, taken_at: handle.taken_at, fix }
       if not found.has(cause) {
         if machine.collector.cleaned_up_at(handle.wrapper) is none { machine.collect() }

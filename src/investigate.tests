@@ -146,22 +146,23 @@ test "each caller of a shared use gets its own keep" {
   expect is_proposed("{first};g = open b;h = call fd g;call raw h;[keep g];{helpers}")
 }
 
-test "keeping an object that leads to the wrapper will do" {
+test "an object that only leads to the wrapper isn't kept" {
   build = "o = new;p = new;f = open a;set o next p;set p next o;set p file f;f = copy 0;p = copy 0"
-  fd = "end;func fd o;p = get o next;f = get p file;h = handle f;return h"
-  expect is_proposed("{build};h = call fd o;use h;[keep o];{fd}")
+  fd = "end;func fd o;p = get o next;f = get p file;[tie f];h = handle f;return h"
+  expect is_proposed("{build};h = call fd o;use h;{fd}")
 
-  // Once the link is cut, or the variable is reused, it won't.
-  tied_fd = fd.replace("h = handle", "[tie f];h = handle")
-  expect is_proposed("{build};h = call fd o;set o next 0;use h;{tied_fd}")
-  expect is_proposed("{build};h = call fd o;o = new;use h;{tied_fd}")
+  // It's the same once the link is cut, or the variable is reused.
+  expect is_proposed("{build};h = call fd o;set o next 0;use h;{fd}")
+  expect is_proposed("{build};h = call fd o;o = new;use h;{fd}")
 }
 
-test "a near owner is kept in preference to one that's held for longer" {
-  build = "app = new;o = new;f = open a;set app conn o;set o file f;f = copy 0;o = copy 0"
-  read = "func read app;o = get app conn;h = call fd o;use h;[keep o]"
+test "a caller's variable for the wrapper is kept, however near an owner is" {
+  build = "app = new;o = new;f = open a;set app conn o;set o file f;o = copy 0"
+  read = "func read app;o = get app conn;h = call fd o;use h"
   fd = "func fd o;f = get o file;h = handle f;return h"
-  expect is_proposed("{build};call read app;end;{read};end;{fd}")
+  tied_fd = fd.replace("h = handle", "[tie f];h = handle")
+  expect is_proposed("{build};call read app;[keep f];end;{read};end;{fd}")
+  expect is_proposed("{build};f = copy 0;call read app;end;{read};end;{tied_fd}")
 }
 
 test "a tied handle is kept if no variable has the wrapper itself" {
@@ -173,10 +174,10 @@ test "a tied handle is kept if no variable has the wrapper itself" {
   expect is_proposed("{start};o = new;set o file f;f = copy 0;use h;[keep t]")
 }
 
-test "a variable may lead to the wrapper through a tied handle" {
-  start = "f = open a;h = handle f;tie f;t = handle f;f = copy 0"
-  expect is_proposed("{start};o = new;set o fd t;t = copy 0;use h;[keep o]")
-  expect is_proposed("{start};g = open b;set g fd t;t = copy 0;tie g;g = handle g;use h;[keep g]")
+test "a variable that leads to the wrapper through a tied handle in a field isn't kept" {
+  start = "f = open a;[tie f];h = handle f;tie f;t = handle f;f = copy 0"
+  expect is_proposed("{start};o = new;set o fd t;t = copy 0;use h")
+  expect is_proposed("{start};g = open b;set g fd t;t = copy 0;tie g;g = handle g;use h")
 }
 
 test "a wrapper that no variable holds any more is tied" {

@@ -16,7 +16,6 @@ pub data Replay {
   closed_uses: List<ClosedUse>,
   lifetimes: Lifetimes,
   objects: Objects,
-  departures: List<Size>,  // These put the objects in the order that they left their variables.
 }
 
 // The first use is at that step, and so is the collection that broke it.
@@ -92,8 +91,7 @@ pub fn replay(program: Program, liveness: Liveness, input: Input, collections: [
   lifetimes = Lifetimes.new(run)
   proof agreeing_lifetimes_are_exact(lifetimes, timeline, run)
   proof finished_run_shows_held(timeline, run, lifetimes)
-  departures = run.departures()
-  Replay { steps: run.now.step, closed_uses, lifetimes, departures, objects: run.into_objects() }
+  Replay { steps: run.now.step, closed_uses, lifetimes, objects: run.into_objects() }
 }
 
 proof fn finished_run_shows_held(timeline: Timeline, finished: Run, lifetimes: Lifetimes) {

@@ -101,8 +101,6 @@ pub fn Run.new(program: Program, liveness: Liveness, input: Input) -> Run {
 
 pub fn Run.into_objects(take self) -> Objects { take @objects }
 
-pub fn Run.departures(self) -> List<Size> { @stack.departures() }
-
 pub fn Run.is_running(self) -> Bool { not @stack.is_empty() }
 
 pub fn Run.next_step(self) -> Step { @now.step + 1 }
@@ -118,7 +116,7 @@ pub spec fn Run.is_about_to_use_tied_handle(self) -> Bool {
 }
 
 // Returns a keep that would have held this object through the next step, if a variable still has
-// it.
+// it or a tied handle to it.
 pub fn Run.keep_for(self, object: ObjectId) -> KeepAlive? {
   holder = try @stack.find_holder(object)
   :keep(holder.variable, holder.waiting_at else @at)

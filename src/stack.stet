@@ -19,8 +19,8 @@ data Frame { first_slot: SlotId, first_variable: Variable, called_at: Address? }
 
 data Root { slot: SlotId, object: ObjectId }
 
-// The last slot in each of an object's lists, and when one last left either.
-data Holding { newest: SlotId? = none, newest_tied: SlotId? = none, departure: Size = 0 }
+// The last slot in each of an object's lists.
+data Holding { newest: SlotId? = none, newest_tied: SlotId? = none }
 
 // Changes the end of the list that this value belongs in, and returns the old one.
 fn Holding.set_newest(edit self, value: Value, slot: SlotId?) -> ignorable SlotId? {
@@ -33,7 +33,6 @@ pub type Stack {
   frames: List<Frame> = [],
   roots: List<Root> = [],
   holdings: List<Holding> = [],  // This is indexed by object.
-  departure_count: Size = 0,
 }
   // The frames share out the slots, in order.
   claim if @frames.is_empty() { @slots.is_empty() } else { @frames[0].first_slot == 0 }
@@ -206,9 +205,6 @@ fn Stack.unlink(edit self, slot: SlotId) {
   } else {
     @holdings[object].set_newest(value, older)
   }
-
-  @departure_count += 1
-  @holdings[object].departure = @departure_count
 }
 
 // Returns the variable that was most recently given this object and still holds it, even if it has
@@ -224,9 +220,6 @@ pub fn Stack.find_holder(self, object: ObjectId) -> Holder? {
     waiting_at: @frames.get(depth + 1)?.called_at,
   }
 }
-
-// Returns a number for each object, which is greater the later it last left a variable.
-pub fn Stack.departures(self) -> List<Size> { @holdings.map(holding => holding.departure) }
 
 // Hides a variable from the collector, and returns the object that it was keeping alive, if any.
 pub fn Stack.drop(edit self, variable: Variable) -> ObjectId? {

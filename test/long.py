@@ -96,15 +96,14 @@ expect_failures("all-marked-but-the-last", 1, marked_uses + ";use h", left_open=
 expect_failures("long-run", 1, loop("again", 10 * many, "f = open a;h = handle f;use h"))
 
 # Only the head of a long list leads to the wrappers, and their handles are in a second list.
-# The last wrapper is also still in f, so the one `use` fails in two ways, with a keep for each.
+# The last wrapper is also still in f, but the tie that the others need serves it too.
 link = "node = new;set node next {0};set node item {1};{0} = copy node"
 expect_failures(
     "deep-owners",
-    2,
+    1,
     loop("build", many, f"f = open a;h = handle f;{link.format('fs', 'f')};{link.format('hs', 'h')}")
     + ";"
     + loop("drain", many, "h = get hs item;use h;hs = get hs next"),
-    left_open=1,  # The handle is stored.
 )
 
 expect_failures(
@@ -135,7 +134,6 @@ expect_failures(
     + ";return list;end;"
     "func walk node h;if node deeper;return;label deeper;"
     "rest = get node next;call walk rest h;rest = copy 0;use h",
-    left_open=1,  # The handle is returned.
 )
 
 expect_failures(
