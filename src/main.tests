@@ -1512,3 +1512,53 @@ test "a keep names the wrapper or a tied handle to it, and nothing else that lea
     expect run_command("fix holders.prog") == CommandResult { stdout: fixed }
   })
 }
+
+test "each block that may open a file gets its own keep" with scenarios {
+  source = """
+    func main
+      c = copy 0
+      ok = copy 1
+      if c a0
+      w0 = open a
+      h = handle w0
+      label a0
+      use h
+      if ok b0
+      return
+      label b0
+      if c a1
+      w1 = open a
+      h = handle w1
+      label a1
+      use h
+      if ok b1
+      return
+      label b1
+    end
+
+    """
+  stdout = """
+    confirmed: line 8 uses a after its cleanup
+      the wrapper is opened on line 5, and its handle is taken on line 6
+      it's last reachable on line 6 (step 5), and the use is step 6
+      replay: --input 1 --collect-at 6
+      fix: add `keep w0` after line 8
+
+    confirmed: line 16 uses a after its cleanup
+      the wrapper is opened on line 13, and its handle is taken on line 14
+      it's last reachable on line 14 (step 10), and the use is step 11
+      replay: --input 1 --collect-at 11
+      fix: add `keep w1` after line 16
+
+    unconfirmed: the handle taken on line 6 may outlive w0
+      it's used at line 16, which the fixes may not cover
+
+    with 2 keep-alive instructions added, every replay passes
+    2 confirmed and 1 unconfirmed, in 3 runs
+
+    """
+  with_tool(() => {
+    write_file("blocks.prog", source)
+    expect run_command("check blocks.prog") == CommandResult { exit_code: 1, stdout }
+  })
+}
