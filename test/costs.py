@@ -2,6 +2,7 @@
 # Measures `check` and `fix` in the built program, $PROGRAM, on long programs that have few things
 # live at once. Each takes a second or two, and memory in proportion to its length.
 import os
+import random
 import subprocess
 import threading
 
@@ -52,3 +53,32 @@ expect_cheap(
     confirmed=many,
     unconfirmed=many - 1,
 )
+
+
+# Each block has its own variable for a wrapper, which a keep will make live far from the block,
+# and a way out. The handle is used at once, or put in a list for later.
+def many_exits(rng):
+    opening = rng.choice(["w{i} = open a", "v{i} = open a;w{i} = copy v{i};v{i} = copy 0"])
+    leaving = rng.choice(["return", "jump out", "call bare;return", "x{i} = new;return x{i}"])
+    using, ending = rng.choice(
+        [
+            ("use h;h = copy 0", "keep c"),
+            ("use h;h = copy 0", "if c top"),
+            (
+                "o = new;set o fd h;set o next list;list = copy o",
+                "label poll;h = get list fd;use h;list = get list next;if list poll",
+            ),
+        ]
+    )
+    block = "if c a{i};" + opening + ";h = handle w{i};label a{i};" + using
+    block += ";if 1 b{i};" + leaving + ";label b{i}"
+    return (
+        f"{opening} ... {using} ... {leaving} ... {ending}",
+        f"c = copy 0;label top;{repeat(many // 2, block)};{ending};label out;end;func bare",
+        many // 2,
+    )
+
+
+for shape, count in [(many_exits, 8)]:
+    for seed in range(count):
+        expect_cheap(*shape(random.Random(seed)))
