@@ -169,7 +169,7 @@ limit. Costs are quadratic when thousands of things are live across thousands of
 |-|-|-|
 | objects | failures | 1.5 seconds |
 | handles in variables | branches | 30 seconds |
-| variables | early returns | 6 seconds and 6 GB |
+| variables | early returns | 0.5 seconds |
 
 Only `check` pays for the handles. If there's a failure it searches the fixed program too, and takes
 two or three times as long.

@@ -14,14 +14,14 @@ import ./need {
 }
 import ./program { Address, Program, Variable }
 import ./rows { Rows }
+import ./variable_sets { VariableSets, group_size }
 
-const group_size = 64
-
-pub type Liveness { arrivals: Rows, last_reads: Rows }
-
-// Returns the variables that are dropped on the way to an instruction, because a branch has left
-// their readers behind, or because what was just assigned is never read.
-pub fn Liveness.dropped_before(self, at: Address) -> [Variable] { @arrivals.row(at) }
+pub type Liveness {
+  // These are dropped on the way to an instruction, because a branch has left their readers behind,
+  // or because what was just assigned is never read.
+  pub readonly arrivals: VariableSets,
+  last_reads: Rows,
+}
 
 // Returns the variables whose values an instruction reads for the last time.
 pub fn Liveness.dropped_by(self, at: Address) -> [Variable] { @last_reads.row(at) }
@@ -46,7 +46,7 @@ type Solver {
   writers: Rows,
   masks: List<Masks>,
   touched: List<Address> = [],  // These instructions read, write or pass on one of the group.
-  arrivals: List<(Address, Variable)> = [],
+  arrivals: VariableSets,
   last_reads: List<(Address, Variable)> = [],
 }
 
@@ -62,15 +62,13 @@ pub fn Liveness.new(program: Program) -> Liveness {
     solver.clear_masks()
   }
 
-  Liveness {
-    arrivals: Rows.new(program.instructions.size, solver.arrivals),
-    last_reads: Rows.new(program.instructions.size, solver.last_reads),
-  }
+  last_reads = Rows.new(program.instructions.size, solver.last_reads)
+  Liveness { arrivals: take solver.arrivals, last_reads }
 }
 
 fn Solver.new(program: Program) -> Solver {
   claim identical(result.program, program) and result.is_indexed() and result.is_clear()
-  claim result.arrivals.is_empty() and result.last_reads.is_empty()
+  claim result.has_drops_below(0)
 
   var edges = List<(Address, Address)>()
   var reads = List<(Variable, Address)>(), writes = List<(Variable, Address)>()
@@ -109,6 +107,7 @@ fn Solver.new(program: Program) -> Solver {
     readers: Rows.new(program.variable_names.size, reads),
     writers: Rows.new(program.variable_names.size, writes),
     masks: List.filled(program.instructions.size, Masks {}),
+    arrivals: VariableSets.new(program.instructions.size),
   }
 }
 
@@ -199,10 +198,12 @@ fn Solver.record_drops(edit self, first: Variable) {
   proved require @has_drops_below(first)
   claim @has_drops_below(first + group_size) and @lists_touched() and @drops_only_after(@touched)
 
+  var with_drops = List<Address>()
   for done, at in @touched {
     invariant @has_needs(first) and @drops_only_after(@touched)
     invariant @has_added_last_reads(old self, first, @touched[..done])
-    invariant @has_added_arrivals(old self, first) and @has_drops_after(first, @touched[..done])
+    invariant @has_drops_after(first, @touched[..done])
+    invariant every next, masks in @masks { masks.dropped_before == 0 or with_drops.has(next) }
 
     masks = @masks[at]
     var live_after = u64(0)
@@ -219,11 +220,13 @@ fn Solver.record_drops(edit self, first: Variable) {
 
     @program.each_successor(at, next => {
       edit following = @masks[next]
-      dropped = (survivors | masks.writes) & ~following.live & ~following.dropped_before
+      dropped = (survivors | masks.writes) & ~following.live
+      if dropped != 0 and following.dropped_before == 0 { with_drops.push(next) }
       following.dropped_before |= dropped
-      add_drops(edit @arrivals, next, first, dropped)
     })
   }
+
+  @arrivals.add_group(first, with_drops.map(at => (at, @masks[at].dropped_before)))
 
   proof only_touched_have_drops(self, first)
   prove every next, masks in @masks {

@@ -12,7 +12,7 @@ import ./unconfirmed { Unconfirmed, Warnings }
 pub fn last_needs(program: Program, liveness: Liveness) -> Text {
   var out = ""
   for at, instruction in program.instructions {
-    unneeded = liveness.dropped_before(at)
+    unneeded = liveness.arrivals.list(at)
     if not unneeded.is_empty() {
       out.add("line {instruction.line}: no longer needs {names(program, unneeded)}\n")
     }

@@ -273,7 +273,7 @@ fn Run.go_to(edit self, to: Address) {
     invariant if (old self).is_arriving(to) { @is_arriving(@at) and @has_only_let_go(old self) }
     invariant @now.step == old @now.step and @has_noted_losses(old self)
 
-    @drop(@liveness.dropped_before(@at))
+    @drop_left_behind()
     match @program.instructions[@at].operation {
       :label => {}
       :keep(_) => @now = @now.then_keep(@at)
@@ -290,6 +290,11 @@ fn Run.go_to(edit self, to: Address) {
     @drop(@liveness.dropped_by(@at))
     @at += 1
   }
+}
+
+inline fn Run.drop_left_behind(edit self) {
+  liveness = @liveness
+  for part in liveness.arrivals.parts(@at) { @drop(liveness.arrivals.variables(part)) }
 }
 
 inline fn Run.drop(edit self, variables: [Variable]) {

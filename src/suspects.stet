@@ -29,16 +29,13 @@ type Followed {
 // Memory would be quadratic if all were kept when thousands of handles are live at once.
 const trails_kept_per_instruction = 4
 
-// Each instruction has two points where variables are dropped.
-fn point_before(at: Address) -> Size { 2 * at }
-fn point_within(at: Address) -> Size { 2 * at + 1 }
-
 // These indexes let a trail skip over the straight code that has nothing to do with it.
 type Tracker {
   program: read Program,
+  liveness: read Liveness,
   flow: Flow,
   readers: Rows,         // For each variable, in order.
-  drop_points: Rows,     // For each variable, in order.
+  last_readers: Rows,    // For each variable, in order.
   turns: List<Address>,  // These are the jumps, branches and returns.
 }
 
@@ -84,29 +81,34 @@ fn Followed.forget_if_full(edit self, program: Program) {
 }
 
 fn Tracker.new(program: Program, liveness: Liveness) -> Tracker {
-  var reads = List<(Variable, Address)>(), drops = List<(Variable, Size)>(), turns = List<Address>()
+  var reads = List<(Variable, Address)>(), last_reads = List<(Variable, Address)>()
+  var turns = List<Address>()
   for at, instruction in program.instructions {
     program.list_reads(at, edit reads)
-    for variable in liveness.dropped_before(at) { drops.push((variable, point_before(at))) }
-    for variable in liveness.dropped_by(at) { drops.push((variable, point_within(at))) }
+    for variable in liveness.dropped_by(at) { last_reads.push((variable, at)) }
     if instruction.operation is :jump(_) | :branch(_, _) | :leave(_) { turns.push(at) }
   }
 
   Tracker {
     program,
+    liveness,
     flow: Flow.new(program),
     readers: Rows.new(program.variable_names.size, reads),
-    drop_points: Rows.new(program.variable_names.size, drops),
+    last_readers: Rows.new(program.variable_names.size, last_reads),
     turns,
   }
 }
 
+fn Tracker.start(self, taking: Taking) -> Trail {
+  Taking { at, wrapper, handle } = taking
+  guard = if @is_last_read(wrapper, at, at) { none } else { wrapper }
+  Trail { at: at + 1, variable: handle, guard }
+}
+
 // Searches depth first, and follows no trail that's been followed before.
 fn Tracker.find_exposure(self, taking: Taking, edit followed: Followed) -> Address? {
-  guard = @guard_through(taking.wrapper, point_within(taking.at), point_within(taking.at))
-  start = Trail { at: taking.at + 1, variable: taking.handle, guard }
   first = followed.exposures.size
-  var pending: List<(Size?, Trail)> = [(none, start)], links = List<(Size, Size)>()
+  var pending: List<(Size?, Trail)> = [(none, @start(taking))], links = List<(Size, Size)>()
   while pending.pop() is some((previous, trail)) {
     here = @skip_ahead(trail) else continue
     count = followed.exposures.size
@@ -140,21 +142,20 @@ fn Followed.spread(edit self, exposed_at: Address, first: Size, last: Size, link
   }
 }
 
-// Goes to the next instruction that reads the handle or turns, unless it's dropped on the way.
+// Goes to the next instruction that reads the handle or turns, unless it's dropped on arrival. A
+// variable that's still live then can only be dropped, in straight code, by its last read.
 fn Tracker.skip_ahead(self, trail: Trail) -> Trail? {
   variable = trail.variable
+  if @liveness.arrivals.contains(trail.at, variable) { return none }
   turn = first_from(@turns, trail.at) else panic("a function ends with a return")
   at = min(turn, first_from(@readers.row(variable), trail.at) else turn)
-  if @is_dropped(variable, point_before(trail.at), point_before(at)) { return none }
-  Trail {
-    at,
-    variable,
-    guard: @guard_through(trail.guard, point_before(trail.at), point_within(at)),
-  }
+  Trail { at, variable, guard: @guard_through(trail.guard, trail.at, at) }
 }
 
-fn Tracker.guard_through(self, guard: Variable?, from: Size, to: Size) -> Variable? {
-  if @is_dropped(try guard, from, to) { none } else { guard }
+fn Tracker.guard_through(self, guard: Variable?, from: Address, to: Address) -> Variable? {
+  wrapper = try guard
+  if @liveness.arrivals.contains(from, wrapper) or @is_last_read(wrapper, from, to) { return none }
+  wrapper
 }
 
 // Visits the trails that go on from this one's instruction.
@@ -165,7 +166,7 @@ fn Tracker.each_onward(self, trail: Trail, visit: fn(Trail)) {
     visit(Trail { at: at + 1, variable: alias, guard })
   }
 
-  if not @is_dropped(variable, point_within(at), point_within(at)) {
+  if not @is_last_read(variable, at, at) {
     @program.each_successor(at, next => visit(Trail { ..trail, at: next }))
   }
 }
@@ -191,9 +192,9 @@ fn Tracker.is_exposed(self, trail: Trail) -> Bool {
   }
 }
 
-// Both points are included.
-fn Tracker.is_dropped(self, variable: Variable, from: Size, to: Size) -> Bool {
-  first_from(@drop_points.row(variable), from) is some(point) and point <= to
+// Says if an instruction in the range reads it for the last time. Both ends are included.
+fn Tracker.is_last_read(self, variable: Variable, from: Address, to: Address) -> Bool {
+  first_from(@last_readers.row(variable), from) is some(at) and at <= to
 }
 
 fn first_from(sorted: [Size], least: Size) -> Size? {

@@ -128,9 +128,8 @@ test "marks are still passed once the earlier trails have been forgotten" {
 // Follows one handle everywhere, and takes no notice of marks or of other handles' trails.
 fn Tracker.all_exposures(self, taken_at: Address) -> Set<Address> {
   Instruction { operation, target, .. } = @program.instructions[taken_at]
-  (:handle(wrapper), some(variable)) = (operation, target) else panic("a suspect is a `handle`")
-  guard = @guard_through(wrapper, point_within(taken_at), point_within(taken_at))
-  var pending: List<Trail> = [Trail { at: taken_at + 1, variable, guard }], seen = Set<Trail>()
+  (:handle(wrapper), some(handle)) = (operation, target) else panic("a suspect is a `handle`")
+  var pending: List<Trail> = [@start(Taking { at: taken_at, wrapper, handle })], seen = Set<Trail>()
   while pending.pop() is some(trail) {
     here = @skip_ahead(trail) else continue
     if seen.has(here) { continue }

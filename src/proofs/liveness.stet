@@ -145,17 +145,6 @@ spec fn Solver.has_added_last_reads(self, before: Solver, first: Int, sources: [
   }
 }
 
-// Since `before`, it has added the drops that the masks have.
-spec fn Solver.has_added_arrivals(self, before: Solver, first: Int) -> Bool {
-  every next, masks in @masks {
-    every variable: Variable {
-      @arrivals.has((next, variable))
-        == (before.arrivals.has((next, variable))
-          or has_bit(masks.dropped_before, variable - first))
-    }
-  }
-}
-
 // The masks have the drops on the way out of these instructions.
 spec fn Solver.has_drops_after(self, first: Int, sources: [Address]) -> Bool {
   every next, masks in @masks {
@@ -176,7 +165,8 @@ spec fn Solver.has_drops_below(self, limit: Int) -> Bool {
   every pair: (Address, Variable) {
     if pair.0 < @program.instructions.size {
       @last_reads.has(pair) == (pair.1 < end and is_last_read(@program, pair.1, pair.0))
-        and @arrivals.has(pair) == (pair.1 < end and is_left_behind(@program, pair.1, pair.0))
+        and @arrivals.has(pair.0, pair.1)
+          == (pair.1 < end and is_left_behind(@program, pair.1, pair.0))
     }
   }
 }
