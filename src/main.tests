@@ -1562,3 +1562,60 @@ test "each block that may open a file gets its own keep" with scenarios {
     expect run_command("check blocks.prog") == CommandResult { exit_code: 1, stdout }
   })
 }
+
+test "one use of a list of handles gets a keep for each wrapper" with scenarios {
+  source = """
+    func main
+      w0 = open sock
+      h = handle w0
+      c = new
+      set c fd h
+      set c next list
+      list = copy c
+      w1 = open sock
+      h = handle w1
+      c = new
+      set c fd h
+      set c next list
+      list = copy c
+      r = copy 100
+      label round
+      p = copy list
+      label poll
+      h = get p fd
+      use h
+      p = get p next
+      if p poll
+      r = sub r 1
+      if r round
+    end
+
+    """
+  stdout = """
+    confirmed: line 19 uses sock after its cleanup
+      the wrapper is opened on line 8, and its handle is taken on line 9
+      it's last reachable on line 9 (step 8), and the use is step 16
+      replay: --input 1 --collect-at 16
+      fix: add `keep w1` after line 19
+
+    confirmed: line 19 uses sock after its cleanup
+      the wrapper is opened on line 2, and its handle is taken on line 3
+      it's last reachable on line 3 (step 2), and the use is step 20
+      replay: --input 1 --collect-at 20
+      fix: add `keep w0` after line 19
+
+    unconfirmed: the handle taken on line 3 may outlive w0
+      it's stored at line 5, which the fixes may not cover
+
+    unconfirmed: the handle taken on line 9 may outlive w1
+      it's stored at line 11, which the fixes may not cover
+
+    with 2 keep-alive instructions added, every replay passes
+    2 confirmed and 2 unconfirmed, in 3 runs
+
+    """
+  with_tool(() => {
+    write_file("poll.prog", source)
+    expect run_command("check poll.prog") == CommandResult { exit_code: 1, stdout }
+  })
+}

@@ -54,6 +54,17 @@ expect_cheap(
     unconfirmed=many - 1,
 )
 
+# Once it's fixed, the one `use` is followed by a keep for every socket.
+listing = "w{i} = open sock;h = handle w{i};c = new;set c fd h;set c next list;list = copy c"
+for sockets, rounds in [(many, 100), (1000, 2000)]:
+    expect_cheap(
+        f"polling {sockets} sockets",
+        f"{repeat(sockets, listing)};r = copy {rounds};label round;p = copy list;"
+        "label poll;h = get p fd;use h;p = get p next;if p poll;r = sub r 1;if r round",
+        confirmed=sockets,
+        unconfirmed=sockets,
+    )
+
 
 # Each block has its own variable for a wrapper, which a keep will make live far from the block,
 # and a way out. The handle is used at once, or put in a list for later.
