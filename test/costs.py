@@ -90,6 +90,21 @@ def many_exits(rng):
     )
 
 
-for shape, count in [(many_exits, 8)]:
+# A busy loop has thousands of records that aren't steps. The fixes add them, or they're there
+# already. Either way they mustn't add to the cost of each time around.
+def busy_loop(rng):
+    sockets = many // 4
+    using = rng.choice(["use h", "call raw h", "if h go;label go;use h", "use h;n = copy 0;use h"])
+    idle = rng.choice(["", "label l{i}", "keep w{i}", "label l{i};keep w{i};keep r"])
+    return (
+        f"{using};{idle} in a loop",
+        f"{repeat(sockets, listing)};r = copy 200;label round;p = copy list;"
+        f"label poll;h = get p fd;{using};p = get p next;{repeat(sockets, idle)};if p poll;"
+        "r = sub r 1;if r round;end;func raw h;use h",
+        0 if "keep" in idle else sockets * max(using.count("use h"), 1),
+    )
+
+
+for shape, count in [(many_exits, 8), (busy_loop, 8)]:
     for seed in range(count):
         expect_cheap(*shape(random.Random(seed)))
