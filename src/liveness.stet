@@ -21,10 +21,15 @@ pub type Liveness {
   // or because what was just assigned is never read.
   pub readonly arrivals: VariableSets,
   last_reads: Rows,
+  stops: List<Address>,  // For each instruction, it's the first from there on that isn't idle.
 }
 
 // Returns the variables whose values an instruction reads for the last time.
 pub fn Liveness.dropped_by(self, at: Address) -> [Variable] { @last_reads.row(at) }
+
+// A label or a keep is *idle* if nothing is dropped there, since a run then has nothing to do for
+// it. Returns the first instruction from this one on that isn't.
+pub fn Liveness.skip_idle(self, at: Address) -> Address { @stops[at] }
 
 // A variable is dropped wherever it stops being needed, and nowhere else.
 pub spec fn Liveness.is_right_for(self, program: Program) -> Bool {
@@ -63,7 +68,21 @@ pub fn Liveness.new(program: Program) -> Liveness {
   }
 
   last_reads = Rows.new(program.instructions.size, solver.last_reads)
-  Liveness { arrivals: take solver.arrivals, last_reads }
+  stops = find_stops(program, solver.arrivals, last_reads)
+  Liveness { arrivals: take solver.arrivals, last_reads, stops }
+}
+
+fn find_stops(program: Program, arrivals: VariableSets, last_reads: Rows) -> List<Address> {
+  var stops: List<Address> = List.filled_by(program.instructions.size, at => at)
+  for at, instruction in reverse program.instructions {
+    if instruction.operation is :label | :keep(_)
+        and arrivals.parts(at).is_empty()
+        and last_reads.row(at).is_empty() {
+      stops[at] = stops[at + 1]
+    }
+  }
+
+  stops
 }
 
 fn Solver.new(program: Program) -> Solver {

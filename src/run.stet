@@ -15,8 +15,9 @@ import ./stack { Stack }
 // A mistake of the program's own, which ends the run.
 pub data Fault { line: Size, input_line: Size, message: Text }
 
-// A moment of a run: how many steps have begun, how many keeps and ties have been passed since the
-// last of them, and the latest of those instructions.
+// A moment of a run: how many steps have begun, how many keeps and ties have been carried out since
+// the last of them, and the latest of those instructions. A keep that drops nothing may be skipped,
+// as no object's life can end there.
 pub data Instant { step: Step, keeps: Size = 0, at: Address }
 
 pub fn Instant.is_before(self, other: Instant) -> Bool {
@@ -288,7 +289,9 @@ fn Run.go_to(edit self, to: Address) {
     // What's pinned here was a root already.
     prove if (old self).is_arriving(to) { @has_only_let_go(old self) }
     @drop(@liveness.dropped_by(@at))
-    @at += 1
+
+    // One `use` in a loop may be followed by thousands of keeps.
+    @at = @liveness.skip_idle(@at + 1)
   }
 }
 
