@@ -1619,3 +1619,36 @@ test "one use of a list of handles gets a keep for each wrapper" with scenarios 
     expect run_command("check poll.prog") == CommandResult { exit_code: 1, stdout }
   })
 }
+
+test "a handle that's picked through temporaries is safe while every file is kept" with scenarios {
+  source = """
+    func main
+      f0 = open a0
+      f1 = open a1
+      h = handle f0
+      if 0 a0
+      t0 = handle f0
+      h = copy t0
+      label a0
+      use h
+      if 0 a1
+      t1 = handle f1
+      h = copy t1
+      label a1
+      use h
+      if 0 a2
+      t2 = handle f0
+      h = copy t2
+      label a2
+      use h
+      keep f0
+      keep f1
+    end
+
+    """
+  with_tool(() => {
+    write_file("pick.prog", source)
+    expect run_command("check pick.prog")
+      == CommandResult { stdout: "0 confirmed and 0 unconfirmed, in 1 run\n" }
+  })
+}

@@ -65,6 +65,18 @@ for sockets, rounds in [(many, 100), (1000, 2000)]:
         unconfirmed=sockets,
     )
 
+# The handle of any of the files may reach any later use.
+expect_cheap(
+    "picking one of 20 files",
+    repeat(20, "f{i} = open a{i}")
+    + ";h = handle f0;"
+    + ";".join(f"if 0 a{i};t{i} = handle f{i % 20};h = copy t{i};label a{i};use h" for i in range(many))
+    + ";"
+    + repeat(20, "keep f{i}"),
+    confirmed=0,
+    unconfirmed=0,
+)
+
 
 # Each block has its own variable for a wrapper, which a keep will make live far from the block,
 # and a way out. The handle is used at once, or put in a list for later.
