@@ -120,3 +120,40 @@ def busy_loop(rng):
 for shape, count in [(many_exits, 8), (busy_loop, 8)]:
     for seed in range(count):
         expect_cheap(*shape(random.Random(seed)))
+
+# Files and variables for their handles take turns, so a handle's way to the end is like a much
+# earlier one's, and not like the last one's. Then the files are let go one at a time.
+for files, holders in [(1, 30), (7, 10), (20, 1), (20, 3), (200, 1)]:
+    start = repeat(files, "f{i} = open a;pin f{i}") + ";" + repeat(holders, "h{i} = handle f0")
+    block = "if 0 a{i};t{i} = handle f{file};h{holder} = copy t{i};label a{i};use h{holder}"
+    blocks = ";".join(block.format(i=i, file=i % files, holder=i % holders) for i in range(many))
+    for late_uses, unconfirmed in [("", 0), (repeat(holders, "use h{i}"), many + holders)]:
+        expect_cheap(
+            f"{files} files and {holders} holders" + (", used late" if late_uses else ""),
+            f"{start};{blocks};{repeat(files, 'keep f{i};' + late_uses)}",
+            confirmed=0,
+            unconfirmed=unconfirmed,
+        )
+
+# Each handle spreads to all the holders, and is followed past every mark.
+block = "if 0 a{i};w{i} = get s file;h = handle w{i};label a{i};use h # safe;if 0 b{i};g{holder} = copy h;label b{i}"
+expect_cheap(
+    "marked copies",
+    "s = new;f = open a;set s file f;h = handle f;"
+    + ";".join(block.format(i=i, holder=i % 20) for i in range(many // 2))
+    + ";if 1 done;"
+    + repeat(20, "use g{i} # safe")
+    + ";label done;keep s",
+    confirmed=0,
+    unconfirmed=0,
+)
+
+# Once it's fixed, every wrapper's variable is live all the way around, and so is every handle.
+for leaving in ["keep c", "if 1 b{i};return;label b{i}"]:
+    block = "if c a{i};w{i} = open a;h = handle w{i};label a{i};use h;" + leaving
+    expect_cheap(
+        f"{leaving} in a loop",
+        f"c = copy 0;label top;{repeat(many, block)};if c top",
+        confirmed=many,
+        unconfirmed=0,
+    )
