@@ -5,6 +5,11 @@
   unprotected on a line that isn't? For now it is: its entry names that other line, and counts as
   unconfirmed and not as marked safe. A mark covers only its own line, and dropping the entry would
   hide a line that nobody has checked. It would also break rule 9 whenever a fix covers the marked line.
+- May a very long program's entry name a different line than it used to? If a handle that can reach a
+  loop is unprotected on several lines, the one that's named depends on what the search remembers of
+  other handles. After forgetting a million trails it now remembers more, so there it may name another
+  of those lines. Which handles are listed doesn't change. Keeping the old line too would take the old
+  minutes.
 
 ## Rules that must always hold
 1. A problem is called confirmed only when a recorded run uses a closed resource.

@@ -15,9 +15,13 @@ pub data Suspect { wrapper: Variable, taken_at: Address, exposed_at: Address }
 // A `handle` instruction.
 data Taking { at: Address, wrapper: Variable, handle: Variable }
 
-// The handle is in this variable, on the way to this instruction. While it's guarded, `guard` is
-// the variable that it was taken from.
-data Trail { at: Address, variable: Variable, guard: Variable? }
+// A guard is the variable that a handle was taken from, until that's dropped. It's *lasting* if
+// it's never dropped while a handle is live. All such guards are alike, so they can share their
+// trails.
+type Guard = variable(Variable) | lasting | dropped
+
+// The handle is in this variable, on the way to this instruction.
+data Trail { at: Address, variable: Variable, guard: Guard }
 
 // The trails that have been followed are numbered, and each leads to an exposure or to none.
 type Followed {
@@ -26,22 +30,33 @@ type Followed {
   passes_marks: Bool = false,  // These trails go on through the lines that are marked safe.
 }
 
-// Memory would be quadratic if all were kept when thousands of handles are live at once.
-const trails_kept_per_instruction = 4
+// Memory would be quadratic if all trails were kept when thousands of handles are live at once. So
+// they're forgotten at the first limit, which rises toward the second if they're needed again.
+const min_trails_per_instruction = 4
+const max_trails_per_instruction = 64
+
+// In a loop, what's remembered of earlier handles decides which of a handle's exposures is named.
+// So no shortcut is taken until this many trails have been forgotten, in about a tenth of a second.
+const default_patience = 1_000_000
 
 // These indexes let a trail skip over the straight code that has nothing to do with it.
 type Tracker {
   program: read Program,
   liveness: read Liveness,
   flow: Flow,
-  readers: Rows,         // For each variable, in order.
-  last_readers: Rows,    // For each variable, in order.
-  turns: List<Address>,  // These are the jumps, branches and returns.
+  readers: Rows,              // For each variable, in order.
+  last_readers: Rows,         // For each variable, in order.
+  turns: List<Address>,       // These are the jumps, branches and returns.
+  back_jumps: List<Address>,  // These are the turns that may go to an earlier instruction.
 }
 
 // Returns at most one suspect for each `handle` instruction, in the program's order. It names a
 // line that's marked safe only if the handle is exposed on no other kind.
-pub fn find_suspects(program: Program, liveness: Liveness) -> List<Suspect> {
+pub fn find_suspects(
+  program: Program,
+  liveness: Liveness,
+  patience: Size = default_patience,
+) -> List<Suspect> {
   tracker = Tracker.new(program, liveness)
   var takings = List<Taking>()
   for at, instruction in program.instructions {
@@ -52,41 +67,114 @@ pub fn find_suspects(program: Program, liveness: Liveness) -> List<Suspect> {
     }
   }
 
+  var batches = takings.group_by(taking => (taking.wrapper, taking.handle)).values()
+  var exposures: List<Address?> = List.filled(program.instructions.size, none)
+  tracker.find_exposures(edit batches, Followed {}, patience, edit exposures)
+
   // Going past marks is a second search, so that a mark can't change what's named for other
   // handles.
-  var suspects = List<Suspect>()
-  var followed = Followed {}
-  var past_marks = Followed { passes_marks: true }
-  for _, alike in takings.group_by(taking => (taking.wrapper, taking.handle)) {
-    followed.forget_if_full(program)
-    past_marks.forget_if_full(program)
-    for taking in alike {
-      var exposed_at = tracker.find_exposure(taking, edit followed) else continue
-      if program.is_marked_safe(exposed_at) {
-        exposed_at = tracker.find_exposure(taking, edit past_marks) else exposed_at
-      }
-
-      suspects.push(Suspect { wrapper: taking.wrapper, taken_at: taking.at, exposed_at })
-    }
+  for edit alike in batches {
+    alike.retain(taking => exposures[taking.at] is some(at) and program.is_marked_safe(at))
   }
 
-  suspects.sort_by_int(suspect => suspect.taken_at)
-  suspects
+  batches.retain(alike => not alike.is_empty())
+  tracker.find_exposures(edit batches, Followed { passes_marks: true }, patience, edit exposures)
+  takings.filter_map(taking => Suspect {
+    wrapper: taking.wrapper,
+    taken_at: taking.at,
+    exposed_at: try exposures[taking.at],
+  })
 }
 
-fn Followed.forget_if_full(edit self, program: Program) {
-  if @ids.size > trails_kept_per_instruction * program.instructions.size {
-    self = Followed { passes_marks: @passes_marks }
+// Notes where each handle is exposed, if it is, under the address that it's taken at. The takings
+// in a batch have the same two variables, and nothing is forgotten in the middle of one.
+fn Tracker.find_exposures(
+  self,
+  edit batches: [List<Taking>],
+  take followed: Followed,
+  patience: Size,
+  edit exposures: [Address?],
+) {
+  size = @program.instructions.size
+  var limit = min_trails_per_instruction * size, forgotten = 0
+
+  // One trail is remembered from each lot that's forgotten, to see if the work is being done again.
+  var landmarks = List<Trail>(), lasting = Set<Variable>()
+  for index in 0..batches.size {
+    if followed.ids.size > limit {
+      // This happens once, as patience runs out.
+      if forgotten <= patience < forgotten + followed.ids.size {
+        lasting = @lasting_guards(batches[index..])
+      }
+
+      forgotten += followed.ids.size
+      if forgotten > patience and landmarks.any(trail => followed.ids.has(trail)) {
+        batches[index..].sort_by_int(alike => @rank(alike[0]))
+        limit = min(2 * limit, max_trails_per_instruction * size)
+        landmarks.clear()
+      } else {
+        landmarks.push(followed.ids.key_at(followed.ids.size / 2))
+      }
+
+      followed.ids.clear()
+      followed.exposures.clear()
+    }
+
+    for taking in batches[index] {
+      start = @start(taking)
+      is_lasting = start.guard is :variable(wrapper) and lasting.has(wrapper)
+      if is_lasting and @find_exposure(Trail { ..start, guard: :lasting }, edit followed) is none {
+        continue
+      }
+
+      if @find_exposure(start, edit followed) is some(at) { exposures[taking.at] = at }
+    }
   }
+}
+
+// Handles with the same guard share the most trails, so this brings them together. Those that may
+// reach a loop all have one rank, which leaves them in order.
+fn Tracker.rank(self, taking: Taking) -> Int {
+  may_loop = first_from(@back_jumps, taking.at) is some(jump)
+    and @program.function_of(jump) == @program.function_of(taking.at)
+  if may_loop { -1 } else { taking.wrapper }
+}
+
+// Returns the wrappers' variables that aren't dropped anywhere on these handles' trails. It gives
+// up, and returns none of them, if many of the handles are live at once.
+fn Tracker.lasting_guards(self, batches: [List<Taking>]) -> Set<Variable> {
+  size = @program.instructions.size
+  var pending = List<Trail>(), seen = Set<Trail>(), ends = List.filled(size, 0)
+  for alike in batches {
+    for taking in alike { pending.push(Trail { ..@start(taking), guard: :dropped }) }
+  }
+
+  while pending.pop() is some(trail) {
+    here = @skip_ahead(trail) else continue
+    ends[trail.at] = max(ends[trail.at], here.at + 1)
+    if seen.add(here) { @each_onward(here, next => pending.push(next)) }
+    if seen.size > min_trails_per_instruction * size { return Set() }
+  }
+
+  var is_lasting = List.filled(@program.variable_names.size, true), end = 0
+  for at in 0..size {
+    end = max(end, ends[at])
+    if at >= end { continue }
+    for variable in @liveness.arrivals.list(at) { is_lasting[variable] = false }
+    for variable in @liveness.dropped_by(at) { is_lasting[variable] = false }
+  }
+
+  Set.of(batches.map(alike => alike[0].wrapper).filter(wrapper => is_lasting[wrapper]))
 }
 
 fn Tracker.new(program: Program, liveness: Liveness) -> Tracker {
   var reads = List<(Variable, Address)>(), last_reads = List<(Variable, Address)>()
-  var turns = List<Address>()
+  var turns = List<Address>(), back_jumps = List<Address>()
   for at, instruction in program.instructions {
     program.list_reads(at, edit reads)
     for variable in liveness.dropped_by(at) { last_reads.push((variable, at)) }
     if instruction.operation is :jump(_) | :branch(_, _) | :leave(_) { turns.push(at) }
+    if instruction.operation is :jump(to) | :branch(_, to) and to < at { back_jumps.push(at) }
   }
 
   Tracker {
@@ -96,19 +184,20 @@ fn Tracker.new(program: Program, liveness: Liveness) -> Tracker {
     readers: Rows.new(program.variable_names.size, reads),
     last_readers: Rows.new(program.variable_names.size, last_reads),
     turns,
+    back_jumps,
   }
 }
 
 fn Tracker.start(self, taking: Taking) -> Trail {
   Taking { at, wrapper, handle } = taking
-  guard = if @is_last_read(wrapper, at, at) { none } else { wrapper }
+  guard: Guard = if @is_last_read(wrapper, at, at) { :dropped } else { :variable(wrapper) }
   Trail { at: at + 1, variable: handle, guard }
 }
 
 // Searches depth first, and follows no trail that's been followed before.
-fn Tracker.find_exposure(self, taking: Taking, edit followed: Followed) -> Address? {
+fn Tracker.find_exposure(self, start: Trail, edit followed: Followed) -> Address? {
   first = followed.exposures.size
-  var pending: List<(Size?, Trail)> = [(none, @start(taking))], links = List<(Size, Size)>()
+  var pending: List<(Size?, Trail)> = [(none, start)], links = List<(Size, Size)>()
   while pending.pop() is some((previous, trail)) {
     here = @skip_ahead(trail) else continue
     count = followed.exposures.size
@@ -152,10 +241,13 @@ fn Tracker.skip_ahead(self, trail: Trail) -> Trail? {
   Trail { at, variable, guard: @guard_through(trail.guard, trail.at, at) }
 }
 
-fn Tracker.guard_through(self, guard: Variable?, from: Address, to: Address) -> Variable? {
-  wrapper = try guard
-  if @liveness.arrivals.contains(from, wrapper) or @is_last_read(wrapper, from, to) { return none }
-  wrapper
+fn Tracker.guard_through(self, guard: Guard, from: Address, to: Address) -> Guard {
+  if guard is :variable(wrapper)
+      and (@liveness.arrivals.contains(from, wrapper) or @is_last_read(wrapper, from, to)) {
+    return :dropped
+  }
+
+  guard
 }
 
 // Visits the trails that go on from this one's instruction.
@@ -174,7 +266,7 @@ fn Tracker.each_onward(self, trail: Trail, visit: fn(Trail)) {
 // A handle that's stored or returned has left its guard behind.
 fn Tracker.is_exposed(self, trail: Trail) -> Bool {
   match @program.instructions[trail.at].operation {
-    :use(_) => trail.guard is none
+    :use(_) => trail.guard is :dropped
     :set(_, field, :variable(stored)) => stored == trail.variable and @flow.may_use_field(field)
     :leave(:variable(returned)) =>
       returned == trail.variable and @flow.may_use_result(@program.function_of(trail.at))
@@ -183,7 +275,7 @@ fn Tracker.is_exposed(self, trail: Trail) -> Bool {
         if argument != :variable(trail.variable) { continue }
         parameter = @program.functions[function].first_variable + index
         if @flow.may_use_parameter_later(parameter) { return true }
-        if @flow.may_use_parameter(parameter) and trail.guard is none { return true }
+        if @flow.may_use_parameter(parameter) and trail.guard is :dropped { return true }
       }
 
       false

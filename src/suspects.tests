@@ -1,3 +1,4 @@
+import random
 import ./model
 import ./parse { parse_program }
 import ./program { Instruction }
@@ -95,9 +96,9 @@ test "the trails of earlier handles don't change which are suspect" {
     for at, instruction in program.instructions {
       (:handle(wrapper), some(handle)) = (instruction.operation, instruction.target) else continue
       var nothing = Followed {}
-      taking = Taking { at, wrapper, handle }
-      expect (tracker.find_exposure(taking, edit followed) is none)
-        == (tracker.find_exposure(taking, edit nothing) is none)
+      start = tracker.start(Taking { at, wrapper, handle })
+      expect (tracker.find_exposure(start, edit followed) is none)
+        == (tracker.find_exposure(start, edit nothing) is none)
     }
   }
 }
@@ -164,4 +165,69 @@ test "a mark hides no other line, and changes no suspect that doesn't name it" {
 
   // The samples are worth little unless marks often cover all of a handle's lines, or only some.
   expect moved >= 100 and covered >= 100
+}
+
+// Many handles cross many branches, so that their trails are forgotten several times. Only the odd
+// seeds have loops. Some files are kept to the end, and some are let go along the way.
+fn crowded(seed: Int) -> Text {
+  var rng = random.new(seed), records: List<Text> = ["func main;o = new;x = get o fd;use x"]
+  (files, holders) = (10 + rng.below(20), 1 + rng.below(6))
+  for i in 0..files { records.push("f{i} = open a") }
+  for i in 0..holders { records.push("h{i} = handle f0") }
+  for i in 0..80 {
+    (file, holder) = ("f{rng.below(files)}", "h{rng.below(holders)}")
+    record = match rng.below(80) {
+      0 => "set o fd {holder}{if rng.below(2) == 0 { " # safe" } else { "" }}"
+      1 | 2 => "{file} = open b"
+      3 => "return"
+      4..=8 if seed % 2 == 1 => "jump l{rng.below(i + 1)}"
+      9..=29 => "use {holder}"
+      else => "t{i} = handle {file};{holder} = copy t{i}"
+    }
+
+    records.push("if 0 l{i};{record};label l{i}")
+  }
+
+  for i in 0..files {
+    records.push("keep f{i};{if rng.below(12) == 0 { "use h0" } else { "" }}")
+  }
+
+  "{records.join(";")};end".replace(";", "\n")
+}
+
+test "a search that has lost patience finds the same suspects, and without loops the same lines" {
+  var count = 0
+  for seed in 0..200 {
+    program = parse_program(crowded(seed))
+    liveness = Liveness.new(program)
+    tracker = Tracker.new(program, liveness)
+    (patient, hasty) = (find_suspects(program, liveness), find_suspects(program, liveness, 0))
+    expect hasty.map(each => each.taken_at) == patient.map(each => each.taken_at)
+    expect hasty == patient or seed % 2 == 1
+    for index, suspect in hasty {
+      expect tracker.all_exposures(suspect.taken_at).has(suspect.exposed_at)
+      expect program.is_marked_safe(suspect.exposed_at)
+        == program.is_marked_safe(patient[index].exposed_at)
+    }
+
+    count += hasty.size
+  }
+
+  // The samples are worth little unless many of their 11,000 handles are suspect, and many aren't.
+  expect 2000 <= count <= 9000
+}
+
+test "losing patience with one function doesn't change the lines that are named in another's loop" {
+  picks = List.filled_by(200, i => "if 0 l{i};t{i} = handle f{i % 60};h = copy t{i};label l{i}")
+  params = List.filled_by(60, i => "f{i}")
+  keeps = params.map(name => "keep {name};use h")
+  busy = "func busy {params.join(" ")};{picks.join(";")};{keeps.join(";")};end"
+
+  // Whichever handle is followed first decides the use that's named for both.
+  looping = "label top;if 0 a;w = copy f;h = handle w;label a;if 1 b;use h;return;label b;"
+    + "if 0 c;v = copy f;h = handle v;label c;if 1 top;use h"
+  source = "{busy};func main;v = new;f = open a;{looping};end".replace(";", "\n")
+  program = parse_program(source)
+  liveness = Liveness.new(program)
+  expect find_suspects(program, liveness, 0) == find_suspects(program, liveness)
 }

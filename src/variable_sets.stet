@@ -34,7 +34,9 @@ pub spec fn VariableSets.has(self, at: Int, variable: Int) -> Bool {
 }
 
 pub fn VariableSets.list(self, at: Address) -> List<Variable> {
-  @parts(at).flat_map(part => copy @variables(part))
+  var all = List<Variable>()
+  for part in @parts(at) { all.extend(@variables(part)) }
+  all
 }
 
 pub fn VariableSets.contains(self, at: Address, variable: Variable) -> Bool {

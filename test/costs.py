@@ -124,7 +124,7 @@ for shape, count in [(many_exits, 8), (busy_loop, 8)]:
 # Files and variables for their handles take turns, so a handle's way to the end is like a much
 # earlier one's, and not like the last one's. Then the files are let go one at a time.
 for files, holders in [(1, 30), (7, 10), (20, 1), (20, 3), (200, 1)]:
-    start = repeat(files, "f{i} = open a;pin f{i}") + ";" + repeat(holders, "h{i} = handle f0")
+    start = repeat(files, "f{i} = open a;pin f{i}") + ";c = new;" + repeat(holders, "h{i} = handle f0")
     block = "if 0 a{i};t{i} = handle f{file};h{holder} = copy t{i};label a{i};use h{holder}"
     blocks = ";".join(block.format(i=i, file=i % files, holder=i % holders) for i in range(many))
     for late_uses, unconfirmed in [("", 0), (repeat(holders, "use h{i}"), many + holders)]:
