@@ -1652,3 +1652,37 @@ test "a handle that's picked through temporaries is safe while every file is kep
       == CommandResult { stdout: "0 confirmed and 0 unconfirmed, in 1 run\n" }
   })
 }
+
+test "every command gives the line of the function that follows a missing end" with scenarios {
+  command = each("check", "fix", "replay", "held", "needs")
+  lost = """
+    func write file
+      h = handle file
+      use h
+    func main
+      w = open log.txt
+      call write w
+    end
+
+    """
+  later = """
+    func main
+      call g
+    end
+    func f
+      func = copy 1
+      label top
+    func g
+      label top
+    end
+
+    """
+  with_tool(() => {
+    write_file("lost.prog", lost)
+    expect run_command("{command} lost.prog")
+      == trouble("lost.prog:4: expected `end` before the next function")
+    write_file("later.prog", later)
+    expect run_command("{command} later.prog")
+      == trouble("later.prog:7: expected `end` before the next function")
+  })
+}
