@@ -1,3 +1,6 @@
+import random
+import ./samples { sample }
+
 // Parses records that are separated by semicolons.
 fn mistake_in(records: Str) -> Text {
   _ = parse_program(records.replace(";", "\n")) catch e { return "{e.line else 0}: {e.message}" }
@@ -88,6 +91,40 @@ test "a mistake is reported with its line" {
     == "2: `add 1` isn't an instruction that gives a value"
   expect mistake_in("func main;x = copy 9223372036854775808;end")
     == "2: `9223372036854775808` isn't a 64-bit whole number"
+}
+
+// Its functions call each other, come in any order, and have the same labels and variables.
+fn lookalikes(seed: Int) -> Text {
+  var rng = random.new(seed), headers: List<Text> = ["main", "f a", "func", "end func"]
+  rng.shuffle(edit headers)
+  records = ["call main", "call f 1", "x = call func", "call end 1", "func = new", "end = new"]
+  functions = headers.map(header => {
+    body = List.filled_by(rng.below(4), _ => records[rng.below(records.size)]).join(";")
+    "func {header};{body};{if rng.below(2) == 0 { "jump top;label top" } else { "" }};end"
+  })
+
+  functions.join(";").replace(";", "\n")
+}
+
+test "whichever `end` is missing, that's what's reported, with its line" {
+  for seed in 0..200 {
+    source = if seed % 10 == 0 { sample(seed).source } else { lookalikes(seed) }
+    expect mistake_in(source) == "none"
+    lines = source.lines().map(line => line.cut('#').0.words().list().join(" "))
+    all = List.filled_by(lines.size, i => i)
+    headers = all.filter(i => lines[i].starts_with("func ") and not lines[i].starts_with("func ="))
+    for number, lost in all.filter(i => lines[i] == "end") {
+      expected = if headers.get(number + 1) is some(next) {
+        "{next + 1}: expected `end` before the next function"
+      } else {
+        name = lines[headers[number]].words().list()[1]
+        "{headers[number] + 1}: the function {name} has no `end`"
+      }
+
+      rest = all.map(i => if i == lost { "" } else { source.lines()[i] })
+      expect mistake_in(rest.join("\n")) == expected
+    }
+  }
 }
 
 test "damaged text is parsed or refused, and never panics" (position: u16, byte: u8?) {
