@@ -32,6 +32,7 @@
 12. A line that I've marked safe raises no more false alarms.
 13. Marking a line safe never changes how a program runs, or the number of runs.
 14. A proposed `keep` names only the failing wrapper or a tied handle to it.
+15. A program whose only mistake is a missing `end` is told so, with a line.
 
 ## Other rules
 - An instruction record is one line of text in the small assembly language that README.md describes.
@@ -65,5 +66,7 @@
 - `fix` prints the program, and never writes a file. It only adds lines.
 - `replay` lists only the first closed use for each `use` and `handle`, and refuses a step that the
   run never reaches.
+- A missing `end` is reported at the line of the next `func`. If no `end` follows at all, it's reported
+  at the function's own first line.
 - A variable that nothing in its function assigns is a mistake, and so is an inputs file that has no
   inputs. Its blank lines and comments are skipped.

@@ -14,6 +14,7 @@ data Record { line: Size, text: Str, is_marked_safe: Bool }
 data Outline { entry: Address, end: Address, parameters: List<Str> }
 
 type Parser {
+  records: [Record],
   outlines: Map<Str, (FunctionId, Outline)>,
   fields: Map<Text, Field> = Map(),
   variable_names: List<Text> = [],
@@ -24,18 +25,21 @@ type Parser {
   line: Size = 0,
 }
 
+const expected_end = "expected `end` before the next function"
+
 pub fn parse_program(source: Str) -> Program {
   records = records_of(source)
   outlines = outline_functions(records)
-  (main, main_outline) = outlines.get("main")
-    else fail Mistake { line: none, message: "there's no function called main" }
+  (main, main_outline) = outlines.get("main") else fail missing_function(records, "main", none)
   if not main_outline.parameters.is_empty() {
     fail Mistake { line: records[main_outline.entry].line, message: "main can't have parameters" }
   }
 
-  var parser = Parser { outlines }, instructions = List<Instruction>(), functions = List<Function>()
+  var parser = Parser { records, outlines }
+  var instructions = List<Instruction>()
+  var functions = List<Function>()
   for _, (_, outline) in outlines {
-    functions.push(parser.declare_names(records, outline))
+    functions.push(parser.declare_names(outline))
     instructions.push(Instruction {
       line: records[outline.entry].line,
       target: none,
@@ -93,6 +97,30 @@ fn outline_functions(records: [Record]) -> Map<Str, (FunctionId, Outline)> {
   outlines
 }
 
+// A function with no `end` has the next one in its outline. That's reported when the next one's
+// first line is read as an instruction, but before then it can look like some other mistake.
+fn missing_end(records: [Record]) -> Mistake? {
+  for at, record in records {
+    if at > 0 and records[at - 1].text != "end" and function_begun_by(record) is not none {
+      return Mistake { line: record.line, message: expected_end }
+    }
+  }
+
+  none
+}
+
+// Says why a function has no outline.
+fn missing_function(records: [Record], name: Str, line: Size?) -> Mistake {
+  is_there = records.any(record => function_begun_by(record) == name)
+  if is_there and missing_end(records) is some(mistake) { return mistake }
+  Mistake { line, message: "there's no function called {name}" }
+}
+
+// `func = …` assigns to a variable.
+fn function_begun_by(record: Record) -> Str? {
+  if record.text.words().list() is ["func", name, ..] and name != "=" { name } else { none }
+}
+
 fn check_name(name: Str, line: Size) {
   if name[0].is_digit() or not name.bytes.all(c => c.is_letter() or c.is_digit() or c == '_') {
     fail Mistake { line, message: "`{name}` isn't a name" }
@@ -100,23 +128,26 @@ fn check_name(name: Str, line: Size) {
 }
 
 // Finds a function's variables and labels, since an instruction may name one from a later line.
-fn Parser.declare_names(edit self, records: [Record], outline: Outline) -> Function {
+fn Parser.declare_names(edit self, outline: Outline) -> Function {
   first_variable = @variable_names.size
   @variables = Map()
   @labels = Map()
-  @line = records[outline.entry].line
+  @line = @records[outline.entry].line
   for name in outline.parameters {
     if @variables.has(name) { fail @mistake("the parameter {name} is listed twice") }
     @declare_variable(name)
   }
 
   for at in outline.entry + 1..outline.end {
-    @line = records[at].line
-    match records[at].text.words().list() {
+    @line = @records[at].line
+    match @records[at].text.words().list() {
       [name, "=", ..] => if not @variables.has(name) { @declare_variable(name) }
       ["label", name] => {
         check_name(name, @line)
-        if @labels.has(name) { fail @mistake("the label {name} is defined twice") }
+        if @labels.get(name) is some(earlier) {
+          fail missing_end(@records[earlier..at]) else @mistake("the label {name} is defined twice")
+        }
+
         @labels[name] = at
       }
       else => {}
@@ -179,13 +210,13 @@ fn Parser.statement(edit self, words: [Str]) -> Operation {
     ["keep", name] => :keep(@variable(name))
     ["pin", name] => :pin(@variable(name))
     ["tie", name] => :tie(@variable(name))
-    ["func", ..] => fail @mistake("expected `end` before the next function")
+    ["func", ..] => fail @mistake(expected_end)
     else => fail @mistake("`{words.join(" ")}` isn't an instruction")
   }
 }
 
 fn Parser.call(self, name: Str, arguments: [Str]) -> Operation {
-  (function, outline) = @outlines.get(name) else fail @mistake("there's no function called {name}")
+  (function, outline) = @outlines.get(name) else fail missing_function(@records, name, @line)
   expected = outline.parameters.size
   if arguments.size != expected {
     fail @mistake("{name} takes {expected.with_noun("argument", "arguments")}")

@@ -93,6 +93,19 @@ test "a mistake is reported with its line" {
     == "2: `9223372036854775808` isn't a 64-bit whole number"
 }
 
+test "a missing `end` hides no mistake that's really there" {
+  expect mistake_in("func f;func g;end") == "0: there's no function called main"
+  expect mistake_in("func main;call g;func f;end") == "2: there's no function called g"
+  expect mistake_in("func main;free x;func f;end") == "2: `free x` isn't an instruction"
+  expect mistake_in("func main;label a;func = new;label a;func f;end")
+    == "4: the label a is defined twice"
+}
+
+test "the first of several missing ends is reported" {
+  expect mistake_in("func f;func g;func main;end") == "2: expected `end` before the next function"
+  expect mistake_in("func f;func main") == "1: the function f has no `end`"
+}
+
 // Its functions call each other, come in any order, and have the same labels and variables.
 fn lookalikes(seed: Int) -> Text {
   var rng = random.new(seed), headers: List<Text> = ["main", "f a", "func", "end func"]
