@@ -9,8 +9,8 @@
 part proofs/liveness
 
 import ./need {
-  is_assigned, is_last_read, is_left_behind, is_needed, is_parameter, is_passed_on, is_read,
-  is_target, may_follow, no_need_is_missed, survives,
+  is_assigned, is_idle, is_last_read, is_left_behind, is_needed, is_parameter, is_passed_on,
+  is_read, is_target, may_follow, may_skip, no_need_is_missed, survives,
 }
 import ./program { Address, Program, Variable }
 import ./rows { Rows }
@@ -31,14 +31,24 @@ pub fn Liveness.dropped_by(self, at: Address) -> [Variable] { @last_reads.row(at
 // it. Returns the first instruction from this one on that isn't.
 pub fn Liveness.skip_idle(self, at: Address) -> Address { @stops[at] }
 
-// A variable is dropped wherever it stops being needed, and nowhere else.
+// A variable is dropped wherever it stops being needed, and nowhere else. Only what's idle is
+// skipped.
 pub spec fn Liveness.is_right_for(self, program: Program) -> Bool {
+  are_right_drops(program, @arrivals, @last_reads) and are_right_stops(program, @stops)
+}
+
+spec fn are_right_drops(program: Program, arrivals: VariableSets, last_reads: Rows) -> Bool {
   every at in 0..program.instructions.size {
     every variable in 0..program.variable_names.size {
-      @last_reads.has(at, variable) == is_last_read(program, variable, at)
-        and @arrivals.has(at, variable) == is_left_behind(program, variable, at)
+      last_reads.has(at, variable) == is_last_read(program, variable, at)
+        and arrivals.has(at, variable) == is_left_behind(program, variable, at)
     }
   }
+}
+
+spec fn are_right_stops(program: Program, stops: [Address]) -> Bool {
+  stops.size == program.instructions.size
+    and every at, stop in stops { may_skip(program, at, stop) }
 }
 
 // What one instruction has to do with the current group's variables.
@@ -73,11 +83,19 @@ pub fn Liveness.new(program: Program) -> Liveness {
 }
 
 fn find_stops(program: Program, arrivals: VariableSets, last_reads: Rows) -> List<Address> {
+  proved require are_right_drops(program, arrivals, last_reads)
+  claim are_right_stops(program, result)
+
   var stops: List<Address> = List.filled_by(program.instructions.size, at => at)
   for at, instruction in reverse program.instructions {
+    invariant stops.size == program.instructions.size and every from, stop in stops {
+      from <= stop < stops.size and every each in from..stop { is_idle(program, each) }
+    }
+
     if instruction.operation is :label | :keep(_)
         and arrivals.parts(at).is_empty()
         and last_reads.row(at).is_empty() {
+      prove is_idle(program, at)
       stops[at] = stops[at + 1]
     }
   }

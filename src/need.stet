@@ -85,6 +85,36 @@ pub spec fn is_left_behind(program: Program, variable: Int, at: Int) -> Bool {
   }
 }
 
+// A label or a keep at which no variable stops being needed.
+pub spec fn is_idle(program: Program, at: Int) -> Bool {
+  program.instructions.get(at)?.operation is some(:label | :keep(_))
+    and every variable in 0..program.variable_names.size {
+      not is_last_read(program, variable, at) and not is_left_behind(program, variable, at)
+    }
+}
+
+// There are only idle instructions from one to just before the other.
+pub spec fn may_skip(program: Program, from: Int, to: Int) -> Bool {
+  opaque
+  from <= to < program.instructions.size and every at in from..to { is_idle(program, at) }
+}
+
+pub proof fn skipping_changes_no_need(program: Program, from: Int, to: Int) {
+  require may_skip(program, from, to)
+  decreases to - from
+  claim from == to or every variable in 0..program.variable_names.size {
+    is_needed(program, variable, from) == is_needed(program, variable, to)
+      and not is_left_behind(program, variable, from)
+  }
+
+  unfold may_skip(program, from, to)
+  if from < to {
+    prove is_idle(program, from)
+    prove may_skip(program, from + 1, to) by { unfold may_skip(program, from + 1, to) }
+    skipping_changes_no_need(program, from + 1, to)
+  }
+}
+
 proof fn near_read_is_needed(program: Program, variable: Int, at: Int, distance: Distance) {
   require is_read_within(program, variable, at, distance.moves)
   claim is_needed(program, variable, at)

@@ -4,7 +4,9 @@ part proofs/run
 
 import ./keep_alive { KeepAlive }
 import ./liveness { Liveness }
-import ./need { is_assigned, is_left_behind, is_needed, is_passed_on, is_read, survives }
+import ./need {
+  is_assigned, is_left_behind, is_needed, is_passed_on, is_read, skipping_changes_no_need, survives,
+}
 import ./objects { Handle, ObjectId, Objects, Step, Value, is_wrapper, kept_by }
 import ./program {
   Address, Function, Input, Instruction, Operand, Operation, Operator, Program, Variable,
@@ -291,21 +293,37 @@ fn Run.go_to(edit self, to: Address) {
     @drop(@liveness.dropped_by(@at))
 
     // One `use` in a loop may be followed by thousands of keeps.
-    @at = @liveness.skip_idle(@at + 1)
+    next = @liveness.skip_idle(@at + 1)
+    prove if (old self).is_arriving(to) { @is_arriving(@at + 1) }
+    proof if (old self).is_arriving(to) { skipping_changes_no_need(@program, @at + 1, next) }
+    @at = next
   }
 }
 
 inline fn Run.drop_left_behind(edit self) {
+  claim @has_dropped(old self, variable => @liveness.arrivals.has(@at, variable))
+  claim @has_only_let_go(old self) and @has_noted_losses(old self)
+
   liveness = @liveness
-  for part in liveness.arrivals.parts(@at) { @drop(liveness.arrivals.variables(part)) }
+  parts = liveness.arrivals.parts(@at)
+  for done, part in parts {
+    invariant @has_only_let_go(old self) and @has_noted_losses(old self)
+    invariant @has_dropped(old self, variable => any each in parts[..done] {
+      liveness.arrivals.is_in(each, variable)
+    })
+
+    @drop(liveness.arrivals.variables(part))
+  }
 }
 
 inline fn Run.drop(edit self, variables: [Variable]) {
-  claim @has_dropped(old self, variables) and @has_only_let_go(old self)
+  claim @has_dropped(old self, variable => any each in variables { each == variable })
+  claim @has_only_let_go(old self)
   claim @has_noted_losses(old self)
 
   for done, variable in variables {
-    invariant @has_dropped(old self, variables[..done]) and @has_only_let_go(old self)
+    invariant @has_dropped(old self, other => any each in variables[..done] { each == other })
+    invariant @has_only_let_go(old self)
     invariant @has_noted_losses(old self)
 
     if @stack.drop(variable) is some(id) { @histories[id].last_held = @now }

@@ -41,7 +41,7 @@ spec fn Run.is_arriving(self, at: Int) -> Bool {
   }
 }
 
-spec fn Run.has_dropped(self, before: Run, variables: [Variable]) -> Bool {
+spec fn Run.has_dropped(self, before: Run, is_dropped: fn(Int) -> Bool) -> Bool {
   @stack.top() == before.stack.top()
     and @stack.has_same_callers(before.stack)
     and every depth: Int {
@@ -49,7 +49,7 @@ spec fn Run.has_dropped(self, before: Run, variables: [Variable]) -> Bool {
         @stack.object_in(depth, variable) == before.stack.object_in(depth, variable)
           and @stack.is_root(depth, variable)
             == (before.stack.is_root(depth, variable)
-              and not (depth == @stack.top() and any each in variables { each == variable }))
+              and not (depth == @stack.top() and is_dropped(variable)))
       }
     }
 }
