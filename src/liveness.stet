@@ -88,6 +88,7 @@ fn find_stops(program: Program, arrivals: VariableSets, last_reads: Rows) -> Lis
 
   var stops: List<Address> = List.filled_by(program.instructions.size, at => at)
   for at, instruction in reverse program.instructions {
+    // Each stop is reached through idle instructions alone.
     invariant stops.size == program.instructions.size and every from, stop in stops {
       from <= stop < stops.size and every each in from..stop { is_idle(program, each) }
     }
@@ -95,7 +96,6 @@ fn find_stops(program: Program, arrivals: VariableSets, last_reads: Rows) -> Lis
     if instruction.operation is :label | :keep(_)
         and arrivals.parts(at).is_empty()
         and last_reads.row(at).is_empty() {
-      prove is_idle(program, at)
       stops[at] = stops[at + 1]
     }
   }

@@ -107,12 +107,7 @@ pub proof fn skipping_changes_no_need(program: Program, from: Int, to: Int) {
       and not is_left_behind(program, variable, from)
   }
 
-  unfold may_skip(program, from, to)
-  if from < to {
-    prove is_idle(program, from)
-    prove may_skip(program, from + 1, to) by { unfold may_skip(program, from + 1, to) }
-    skipping_changes_no_need(program, from + 1, to)
-  }
+  if from < to { skipping_changes_no_need(program, from + 1, to) }
 }
 
 proof fn near_read_is_needed(program: Program, variable: Int, at: Int, distance: Distance) {

@@ -307,7 +307,6 @@ inline fn Run.drop_left_behind(edit self) {
   liveness = @liveness
   parts = liveness.arrivals.parts(@at)
   for done, part in parts {
-    invariant @has_only_let_go(old self) and @has_noted_losses(old self)
     invariant @has_dropped(old self, variable => any each in parts[..done] {
       liveness.arrivals.is_in(each, variable)
     })
@@ -323,7 +322,6 @@ inline fn Run.drop(edit self, variables: [Variable]) {
 
   for done, variable in variables {
     invariant @has_dropped(old self, other => any each in variables[..done] { each == other })
-    invariant @has_only_let_go(old self)
     invariant @has_noted_losses(old self)
 
     if @stack.drop(variable) is some(id) { @histories[id].last_held = @now }

@@ -145,7 +145,6 @@ fn append_bits(edit variables: List<Variable>, first: Variable, mask: u64) {
   var rest = mask
   while rest != 0 {
     invariant rest & ~mask == 0
-    invariant variables.size >= start and every i in 0..start { variables[i] == (old variables)[i] }
     invariant every variable: Int {
       (has_bit(mask, variable - first) and not has_bit(rest, variable - first))
         == any i in start..variables.size { variables[i] == variable }
