@@ -139,8 +139,12 @@ fn Parser.declare_names(edit self, outline: Outline) -> Function {
   }
 
   for at in outline.entry + 1..outline.end {
-    @line = @records[at].line
-    match @records[at].text.words().list() {
+    Record { line, text, .. } = @records[at]
+
+    // Splitting a record into words takes much of the time, and many declare nothing.
+    if not text.has('=') and not text.starts_with("label") { continue }
+    @line = line
+    match text.words().list() {
       [name, "=", ..] => if not @variables.has(name) { @declare_variable(name) }
       ["label", name] => {
         check_name(name, @line)
@@ -231,8 +235,9 @@ fn Parser.operand(self, word: Str) -> Operand {
 }
 
 fn Parser.variable(self, name: Str) -> Variable {
+  if @variables.get(name) is some(variable) { return variable }
   check_name(name, @line)
-  @variables.get(name) else fail @mistake("nothing in this function assigns to {name}")
+  fail @mistake("nothing in this function assigns to {name}")
 }
 
 fn Parser.label(self, name: Str) -> Address {

@@ -44,9 +44,10 @@ type Tracker {
   program: read Program,
   liveness: read Liveness,
   flow: Flow,
-  readers: Rows,              // For each variable, in order.
-  last_readers: Rows,         // For each variable, in order.
-  turns: List<Address>,       // These are the jumps, branches and returns.
+  readers: Rows,       // For each variable, in order.
+  last_readers: Rows,  // For each variable, in order.
+  // For each instruction, it's the first jump, branch or return from there.
+  next_turns: List<Address>,
   back_jumps: List<Address>,  // These are the turns that may go to an earlier instruction.
 }
 
@@ -67,7 +68,11 @@ pub fn find_suspects(
     }
   }
 
-  var batches = takings.group_by(taking => (taking.wrapper, taking.handle)).values()
+  var batches = List<List<Taking>>()
+  for _, alike in take takings.group_by(taking => (taking.wrapper, taking.handle)) {
+    batches.push(alike)
+  }
+
   var exposures: List<Address?> = List.filled(program.instructions.size, none)
   tracker.find_exposures(edit batches, Followed {}, patience, edit exposures)
 
@@ -169,11 +174,14 @@ fn Tracker.lasting_guards(self, batches: [List<Taking>]) -> Set<Variable> {
 
 fn Tracker.new(program: Program, liveness: Liveness) -> Tracker {
   var reads = List<(Variable, Address)>(), last_reads = List<(Variable, Address)>()
-  var turns = List<Address>(), back_jumps = List<Address>()
+  var next_turns = List<Address>(), back_jumps = List<Address>()
   for at, instruction in program.instructions {
     program.list_reads(at, edit reads)
     for variable in liveness.dropped_by(at) { last_reads.push((variable, at)) }
-    if instruction.operation is :jump(_) | :branch(_, _) | :leave(_) { turns.push(at) }
+    if instruction.operation is :jump(_) | :branch(_, _) | :leave(_) {
+      next_turns.grow_to(at + 1, at)
+    }
+
     if instruction.operation is :jump(to) | :branch(_, to) and to < at { back_jumps.push(at) }
   }
 
@@ -183,7 +191,7 @@ fn Tracker.new(program: Program, liveness: Liveness) -> Tracker {
     flow: Flow.new(program),
     readers: Rows.new(program.variable_names.size, reads),
     last_readers: Rows.new(program.variable_names.size, last_reads),
-    turns,
+    next_turns,
     back_jumps,
   }
 }
@@ -236,7 +244,7 @@ fn Followed.spread(edit self, exposed_at: Address, first: Size, last: Size, link
 fn Tracker.skip_ahead(self, trail: Trail) -> Trail? {
   variable = trail.variable
   if @liveness.arrivals.contains(trail.at, variable) { return none }
-  turn = first_from(@turns, trail.at) else panic("a function ends with a return")
+  turn = @next_turns[trail.at]
   at = min(turn, first_from(@readers.row(variable), trail.at) else turn)
   Trail { at, variable, guard: @guard_through(trail.guard, trail.at, at) }
 }
