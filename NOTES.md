@@ -1,15 +1,10 @@
 # Notes
 
 ## Open questions
-- Should a handle be listed if the line that its entry would name is marked safe, but it's also
-  unprotected on a line that isn't? For now it is: its entry names that other line, and counts as
-  unconfirmed and not as marked safe. A mark covers only its own line, and dropping the entry would
-  hide a line that nobody has checked. It would also break rule 9 whenever a fix covers the marked line.
-- May a very long program's entry name a different line than it used to? If a handle that can reach a
-  loop is unprotected on several lines, the one that's named depends on what the search remembers of
-  other handles. After forgetting a million trails it now remembers more, so there it may name another
-  of those lines. Which handles are listed doesn't change. Keeping the old line too would take the old
-  minutes.
+- Does it matter which line an unconfirmed entry names, if its handle can reach a loop and is
+  unprotected on several? That depends on what the search remembers of other handles. A search that's
+  long enough to forget a million trails now remembers more, so it may name another of those lines than
+  earlier versions did. Which handles are listed is the same. Naming the same line would take minutes.
 
 ## Rules that must always hold
 1. A problem is called confirmed only when a recorded run uses a closed resource.
@@ -59,6 +54,10 @@
 - A confirmed `handle` that's also listed as unconfirmed names the place that `check` on the fixed
   program would. Unconfirmed suspects don't change the fixes, the exit code or the number of runs.
 - A confirmed failure isn't a false alarm, so it's reported and fixed even on a marked line (rule 4).
+- A handle that's also unprotected on an unmarked line is listed for that line. It counts as
+  unconfirmed, and not as marked safe.
+- A mark in a shared helper covers every caller.
+- Numbers that a run leaves unread are ignored.
 - The white space around a comment is what can separate a record's words: spaces, tabs, carriage
   returns and form feeds. So `safe` with a no-break space beside it isn't a mark.
 - A resource is still held at the step that first closes it, and isn't yet at the step that opens it.
