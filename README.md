@@ -172,7 +172,8 @@ limit. Costs are quadratic when thousands of things are live across thousands of
 | variables | early returns | 0.5 seconds |
 
 Only `check` pays for the handles. If there's a failure it searches the fixed program too, and takes
-two or three times as long.
+two or three times as long. What's live in the fixed program counts, and thousands of proposed keeps can
+make thousands of variables live at once.
 
 ## What's proved, checked and tested
 The rules are numbered as in NOTES.md. A variable is *needed* if some path leads to a read of it with
@@ -258,7 +259,12 @@ have every kind of record, fields on wrappers, comments and blank lines, and som
 **Tested** in other ways
 - On random programs with lines marked safe, a handle's entry is left out only if every line where
   it's unprotected is marked.
-- Long programs of the shapes in test/shapes.py are checked in seconds. Some other shapes take minutes,
-  even with few things live at once (REVIEWS.md).
+- On random programs, taking out any one `end` is reported as just that, with a line (rule 15).
+- The shortcuts that a long search for unprotected handles takes don't change which are listed, or, in a
+  program with no loops, the lines that are named.
+- Long programs of the shapes in test/shapes.py and test/costs.py are checked in seconds, and those in
+  test/costs.py in memory that's in proportion to their length. Some other shapes take minutes, even with
+  few things live at once: a busy loop that jumps over thousands of variables, millions of calls of a
+  function that has thousands, and a loop with hundreds of files whose handles may outlive them.
 - `held` counts a million resources that are pinned, in a list of tied handles, or in calls in
   progress (test/held.py).

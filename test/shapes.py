@@ -41,7 +41,7 @@ def long_text(rng):
 
 
 # Builds a list that leads to the wrapper, and walks it recursively. The wrapper is dead by the time
-# that the handle is used, so each use has to find a variable that could have kept it.
+# that the handle is used, so each use has to look for a variable that could have kept it.
 def deep_walk(rng):
     holding = rng.choice(["set node file f", "set node file f;f = copy 0"])
     linking = rng.choice(
