@@ -263,8 +263,8 @@ have every kind of record, fields on wrappers, comments and blank lines, and som
 - The shortcuts that a long search for unprotected handles takes don't change which are listed, or, in a
   program with no loops, the lines that are named.
 - Long programs of the shapes in test/shapes.py and test/costs.py are checked in seconds, and those in
-  test/costs.py in memory that's in proportion to their length. Some other shapes take minutes, even with
-  few things live at once: a busy loop that jumps over thousands of variables, millions of calls of a
-  function that has thousands, and a loop with hundreds of files whose handles may outlive them.
+  test/costs.py in memory that's in proportion to their length. Some other shapes take minutes: a busy
+  loop that jumps over thousands of variables, millions of calls of a function that has thousands, and a
+  long loop with hundreds of open files whose handles may outlive them.
 - `held` counts a million resources that are pinned, in a list of tied handles, or in calls in
   progress (test/held.py).
