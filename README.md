@@ -30,7 +30,8 @@ Build it with `stet build -o tmp/toosoon`. Then:
 
 `toosoon needs PROGRAM` lists where each variable is last needed. `check` and `replay` exit with 1 if
 a run used a closed resource, and any command exits with 2 if it couldn't do its job, or left an
-input out.
+input out, even if it also confirmed a failure. Unconfirmed handles change neither the exit code nor
+the number of runs.
 
 An *unconfirmed* handle looks unprotected in the program's text, but no input made it fail. Either
 none reaches it, or a caller or another object happens to keep its wrapper alive.
@@ -65,6 +66,7 @@ that follows the first `#`, without the white space at its ends. So `#safe` is a
 
 - A mark covers every handle on its line, and no other line. If a handle is also unprotected on a line
   with no mark, its entry names that line instead, and still counts as unconfirmed.
+- A mark in a shared helper covers every caller, including those that are added later.
 - On a line that no entry would name in that way, such as a `handle`, a `func` or a comment by itself,
   a mark does nothing.
 - A failure that an input confirms is reported and fixed, even on a marked line.
@@ -75,6 +77,9 @@ The fix is a `keep` if, at the failing use, a variable in a call in progress hol
 or a tied handle to it. Otherwise it's a `tie`, as when a helper returns only a handle, or the wrapper
 is only in another object's field. Each handle that's taken afterwards then keeps the wrapper alive,
 for as long as it's reachable itself.
+
+Only confirmed failures get fixes, and those are only known to be enough for the given inputs. A `pin`
+is never proposed. `fix` prints the program with lines added, and never writes a file.
 
 Either fix can hold more open than before, and the one that's proposed won't always hold the fewest.
 Run `held` on the fixed program to see. Here a `pin` in place of the `tie` would also stop the failure,
@@ -129,7 +134,7 @@ keeps nothing alive. Like `keep`, a `tie` needs its variable up to its own line 
 It marks nothing if the value isn't a wrapper.
 
 Each line of the inputs file has the numbers for one run, and is known by its line number. With no
-file, the program is run once, with no numbers.
+file, the program is run once, with no numbers. Numbers that a run leaves unread are ignored.
 
 Every record that's run is a *step*, except `func`, `label`, `keep`, `pin` and `tie`, so a fix
 doesn't change a replay's timing. `--collect-at N` collects just before step N, and can be repeated.
@@ -137,7 +142,8 @@ The replay that `check` gives for a failure collects once, just before that fail
 failure is the first that it prints.
 
 A run may take 10000000 steps, or N if `check`, `fix`, `replay` or `held` is given `--max-steps N`. A
-run that needs another has a fault at that step's line. The replays in a report repeat the option.
+run that needs another has a fault at that step's line. The replays in a report repeat the option
+whenever it's given.
 
 A *fault* is the program's own mistake, such as a value of the wrong kind, an input that runs out or
 a run that's too long. It stops `replay`. In `check`, `fix` and `held`, an input with a fault is left
@@ -176,36 +182,33 @@ two or three times as long. What's live in the fixed program counts, and thousan
 make thousands of variables live at once.
 
 ## What's proved, checked and tested
-The rules are numbered as in NOTES.md. A variable is *needed* if some path leads to a read of it with
+A variable is *needed* if some path leads to a read of it with
 no assignment on the way (src/need.stet). A wrapper is *reachable* if a needed variable, in any call
 in progress, or a pinned object holds it or leads to it through fields. A tied handle counts as its
 wrapper in each of those places, and the mark that a `tie` leaves doesn't count.
 
 **Proved,** for every program, input and choice of collections
 - A collection cleans up no wrapper that's reachable, and every one that isn't. One that has been
-  cleaned up never becomes reachable again (rules 2 and 10, src/machine.stet).
-- A `use` of a tied handle never finds that a collection has closed its resource (rule 10).
+  cleaned up never becomes reachable again (src/machine.stet).
+- A `use` of a tied handle never finds that a collection has closed its resource.
 - A `use` is recorded as a failure exactly when a collection has cleaned up its wrapper. Each
-  confirmed problem holds such a record, which no other module can make (rule 1).
+  confirmed problem holds such a record, which no other module can make.
 - If a confirmed failure's input is replayed with one collection, just before its use, that use is
-  the first to fail, at the same step, with a handle and a wrapper from the same lines (rules 1 and
-  5, src/rules.stet).
+  the first to fail, at the same step, with a handle and a wrapper from the same lines (src/rules.stet).
 - If any collections make an input with no fault use a closed resource, a failure is confirmed for
-  that `use` and `handle`, whatever faults the other inputs have (rules 4 and 8).
+  that `use` and `handle`, whatever faults the other inputs have.
 - The findings list a fault for each input that has one, in order, and for no other. No confirmed
-  failure comes from such an input (rule 8, src/investigate.stet).
-- No run takes more steps than its limit (rule 7, src/run.stet).
-- Finding and fixing failures takes at most three runs for each input, and counts them correctly
-  (rule 6).
+  failure comes from such an input (src/investigate.stet).
+- No run takes more steps than its limit (src/run.stet).
+- Finding and fixing failures takes at most three runs for each input, and counts them correctly.
 - On an input with no fault, `held` finds exactly the resources that a collection just before its
   step would leave open. No step has more, and no earlier one has as many. If it finds none, no step
-  has any. That takes one run (rule 11, src/held.stet).
-- No unconfirmed entry says that a handle is used, passed on, stored or returned at a marked line (rule
-  12, src/unconfirmed.stet). Which lines count as marked is only tested.
+  has any. That takes one run (src/held.stet).
+- No unconfirmed entry says that a handle is used, passed on, stored or returned at a marked line (src/unconfirmed.stet). Which lines count as marked is only tested.
 
 **Checked on every call**
 - Before anything is printed, each failing input is run on the fixed text, and the command panics
-  if a collection could still break it (rule 3). It's proved that this one run is enough: on each
+  if a collection could still break it. It's proved that this one run is enough: on each
   failure's input, the fixed text then reaches that failure's step and passes, whichever collections
   are made. That the proposed fixes always pass this check is only tested, and so is that they break
   no input that passed before.
@@ -223,12 +226,12 @@ wrapper in each of those places, and the mark that a `tie` leaves doesn't count.
 - They're about calls that return, and don't rule out a panic.
 - A replay is proved to show a failure only when it has one collection, just before the use. That it
   makes earlier or several collections as asked is only tested.
-- Which handles are listed as unconfirmed is only tested (rule 9). So "0 unconfirmed" isn't a proof that
+- Which handles are listed as unconfirmed is only tested. So "0 unconfirmed" isn't a proof that
   other inputs are safe.
-- Which fix is chosen (rule 14), and that `fix` only adds lines, are only tested.
+- Which fix is chosen, and that `fix` only adds lines, are only tested.
 - The last step at which a wrapper is reachable is proved to be worked out exactly. That the report
   gives that step, and the right line for it, is only tested.
-- That a `# safe` hides no other line and changes no run (rule 13) is only tested, and so is the count
+- That a `# safe` hides no other line and changes no run is only tested, and so is the count
   of entries that it leaves out.
 
 **Tested,** on random programs, against a plain interpreter that can collect before every step. They
@@ -237,7 +240,7 @@ have every kind of record, fields on wrappers, comments and blank lines, and som
 - `needs` lists the same places, and each object is last reachable at the same step and line.
 - The confirmed failures are exactly the ones that some collection can cause on the given inputs.
 - Each one's replay shows it, and the fixed program passes wherever collections fall.
-- A `keep` names a variable that holds the failing wrapper or a tied handle to it (rule 14). A handle
+- A `keep` names a variable that holds the failing wrapper or a tied handle to it. A handle
   gets a `tie` exactly if there's no such variable at one of its failing uses.
 - The most held, and its step, line and resources, are what collecting before every step shows.
 - The search of the program's text suspects every handle that fails.
@@ -249,17 +252,16 @@ have every kind of record, fields on wrappers, comments and blank lines, and som
   agree with the plain interpreter.
 - Following a report's advice by hand gives the program that `fix` prints.
 - Each faulty input is told as the plain interpreter has it, and the output is what the other inputs
-  give alone (rule 8).
-- A report lists every handle that checking the fixed program does, with or without lines marked safe
-  (rule 9). It lists a confirmed one only then, at the same place.
+  give alone.
+- A report lists every handle that checking the fixed program does, with or without lines marked safe. It lists a confirmed one only then, at the same place.
 - Marking lines safe changes only the entries that named them, and the last line's counts of entries.
-  The failures, fixes, runs and exit code stay the same, as do `replay`, `held` and `needs` (rule 13).
+  The failures, fixes, runs and exit code stay the same, as do `replay`, `held` and `needs`.
 - `held` prints what the plain interpreter finds, and tells the same faults as `check`.
 
 **Tested** in other ways
 - On random programs with lines marked safe, a handle's entry is left out only if every line where
   it's unprotected is marked.
-- On random programs, taking out any one `end` is reported as just that, with a line (rule 15).
+- On random programs, taking out any one `end` is reported as just that, with a line.
 - The shortcuts that a long search for unprotected handles takes don't change which are listed, or, in a
   program with no loops, the lines that are named.
 - Long programs of the shapes in test/shapes.py and test/costs.py are checked in seconds, and those in

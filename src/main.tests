@@ -1288,8 +1288,8 @@ test "a failure is confirmed and fixed even on a marked line" with scenarios {
   })
 }
 
-// The marked line is found first, but the keep for `a` covers it, which leaves only line 9 (rule
-// 9).
+// The marked line is found first, but the keep for `a` covers it, which leaves only line 9.
+// See rule 7 of NOTES.md.
 test "a handle is listed for its unmarked line, both before and after a fix" with scenarios {
   source = """
     func main

@@ -1,5 +1,5 @@
-// Rules 1, 3, 4 and 5 of NOTES.md, in terms of just what `investigate` and `replay` return. Rules 2
-// and 10 are claimed on Machine, rules 6 and 8 on investigate, rule 7 on Run, and rule 11 on
+// Rules 1, 3 and 4 of NOTES.md, in terms of just what `investigate` and `replay` return. Rule 2 is
+// claimed on Machine, rule 5 and the faults of rule 4 on investigate, rule 6 on Run, and rule 8 on
 // find_peak.
 import ./investigate { Failure, investigate }
 import ./liveness { Liveness }
@@ -27,8 +27,8 @@ spec fn is_known_by_line(inputs: [Input], input: Input) -> Bool {
   inputs.has(input) and every other in inputs { other.line != input.line or other == input }
 }
 
-// Rules 1 and 5. Each confirmed failure names an input. A replay of that, with one collection just
-// before the use, has no fault, and that very use is the first to meet a closed resource.
+// Rule 1. Each confirmed failure names an input. A replay of that, with one collection just before
+// the use, has no fault, and that very use is the first to meet a closed resource.
 pub proof fn each_failure_has_a_replay(
   source: Str,
   program: Program,
