@@ -1,6 +1,7 @@
 import ./model
 import ./parse { parse_program }
 import ./samples { careless_sample, sample }
+import ./sources { main_with }
 
 // Returns the step, its line, and the lines that opened what's held.
 fn peak_in(source: Str, numbers: [Int]) -> model.Held? {
@@ -13,9 +14,8 @@ fn peak_in(source: Str, numbers: [Int]) -> model.Held? {
   }
 }
 
-// Takes the body of main, which begins on line 2 and has semicolons between its records.
 fn peak_of(body: Str) -> Text {
-  peak = peak_in("func main;{body};end".replace(";", "\n"), []) else return "none"
+  peak = peak_in(main_with(body), []) else return "none"
   "{peak.opened_on} at step {peak.step}, line {peak.line}"
 }
 

@@ -1,5 +1,6 @@
 import ./model
 import ./samples { Sample, careless_sample, dwindling, sample }
+import ./sources { main_with }
 
 const seeds = 300
 
@@ -119,18 +120,15 @@ test "a keep names a variable that holds the failing wrapper, and a tie is for w
   expect keeps >= 100 and ties >= 100
 }
 
-// Takes the body of main, which begins on line 2 and has semicolons between its records.
-fn source_of(body: Str) -> Text { "func main\n{body.replace(";", "\n")}\nend" }
-
 fn findings_in(body: Str) -> Findings {
-  source = source_of(body)
+  source = main_with(body)
   investigate(source, parse_program(source), inputs_of([[]]))
 }
 
 // The records in brackets are left out, and are just what has to be proposed.
 fn is_proposed(body: Str) -> Bool {
   broken = body.split(';').filter(record => not record.starts_with("[")).join(";")
-  findings_in(broken).fixed_source == source_of(body.replace("[", "").replace("]", ""))
+  findings_in(broken).fixed_source == main_with(body.replace("[", "").replace("]", ""))
 }
 
 test "a keep goes in the innermost function that has the wrapper" {
@@ -208,17 +206,17 @@ fn is_mended(fixed_source: Str, demonstrations: [Demonstration]) -> Bool {
 
 test "a program isn't mended if a collection at any moment would still break it" {
   demonstrations = [Demonstration { input: inputs_of([[]])[0], steps: 5 }]
-  expect not is_mended(source_of("f = open a;h = handle f;use h;use h"), demonstrations)
-  expect not is_mended(source_of("f = open a;h = handle f;use h;keep f;use h"), demonstrations)
-  expect is_mended(source_of("f = open a;h = handle f;use h;use h;keep f"), demonstrations)
+  expect not is_mended(main_with("f = open a;h = handle f;use h;use h"), demonstrations)
+  expect not is_mended(main_with("f = open a;h = handle f;use h;keep f;use h"), demonstrations)
+  expect is_mended(main_with("f = open a;h = handle f;use h;use h;keep f"), demonstrations)
 }
 
 test "a program isn't mended if it has a mistake or a fault, or takes other steps" {
   demonstrations = [Demonstration { input: inputs_of([[]])[0], steps: 4 }]
-  expect is_mended(source_of("f = open a;h = handle f;use h;keep f"), demonstrations)
-  expect not is_mended(source_of("f = open a;h = handle f;use h;keep g"), demonstrations)
-  expect not is_mended(source_of("f = open a;h = handle f;use f;keep f"), demonstrations)
-  expect not is_mended(source_of("f = open a;h = handle f;keep f"), demonstrations)
+  expect is_mended(main_with("f = open a;h = handle f;use h;keep f"), demonstrations)
+  expect not is_mended(main_with("f = open a;h = handle f;use h;keep g"), demonstrations)
+  expect not is_mended(main_with("f = open a;h = handle f;use f;keep f"), demonstrations)
+  expect not is_mended(main_with("f = open a;h = handle f;keep f"), demonstrations)
 }
 
 test "the number of runs doesn't grow with the program or its failures" {

@@ -2,10 +2,10 @@ import ./model
 import ./parse { parse_program }
 import ./report
 import ./samples { sample }
+import ./sources { main_with }
 
-// Takes the body of main, with semicolons between its records. The body begins on line 2.
 fn needs(body: Str) -> List<Text> {
-  program = parse_program("func main\n{body.replace(";", "\n")}\nend")
+  program = parse_program(main_with(body))
   report.last_needs(program, Liveness.new(program)).lines().map(line => "{line}")
 }
 

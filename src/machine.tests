@@ -1,10 +1,10 @@
 import ./parse { parse_program }
 import ./run { Fault }
+import ./sources { main_with }
 
-// Runs the body of main, which begins on line 2 and has semicolons between its records. It collects
-// before every step, and returns the lines that used a closed resource.
+// Collects before every step, and returns the lines that used a closed resource.
 fn failing_lines(body: Str, numbers: [Int] = []) -> List<Size> {
-  program = parse_program("func main\n{body.replace(";", "\n")}\nend")
+  program = parse_program(main_with(body))
   liveness = Liveness.new(program)
   input = Input { line: 1, numbers }
   var machine = Machine.new(program, liveness, input), lines = List<Size>()

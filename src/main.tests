@@ -2,6 +2,7 @@
 import server/scenarios { CommandResult, run_command, write_file }
 import ./model
 import ./samples { Sample, careless_sample, sample, with_marks }
+import ./sources { main_with, source_of }
 
 const library = """
   func read file
@@ -341,9 +342,9 @@ test "one use that fails for two callers gets a replay for each" with scenarios 
 }
 
 test "a wrapper is last reachable where the object that holds it is kept" with scenarios {
-  source = "func main;f = open a;o = new;set o file f;h = handle f;keep o;use h;end"
+  source = main_with("f = open a;o = new;set o file f;h = handle f;keep o;use h")
   with_tool(() => {
-    write_file("early", source.replace(";", "\n"))
+    write_file("early", source)
     expect run_command("check early").stdout.lines()[2]
       == "  it's last reachable on line 6 (step 4), and the use is step 5"
   })
@@ -1052,7 +1053,9 @@ test "held lists the largest count first, and leaves out an input that has a fau
 
 test "held needs no inputs, and exits with 0 even if a collection could break the program"
     with scenarios {
-  source = "func make;f = open a;return f;end;func main;f = open a;g = call make;h = handle f;h = handle g;use h;end"
+  make = "func make;f = open a;return f;end"
+  source =
+    source_of("{make};func main;f = open a;g = call make;h = handle f;h = handle g;use h;end")
   stdout = """
     input 1: 2 held at step 4 (line 3)
       1 of a, opened on line 2
@@ -1060,7 +1063,7 @@ test "held needs no inputs, and exits with 0 even if a collection could break th
 
     """
   with_tool(() => {
-    write_file("two", source.replace(";", "\n"))
+    write_file("two", source)
     expect run_command("held two") == CommandResult { stdout }
     expect run_command("check two").exit_code == 1
   })
@@ -1333,7 +1336,7 @@ test "a handle is listed for its unmarked line, both before and after a fix" wit
 test "the count of marked entries has no commas" with scenarios {
   uses = "h = handle f;use h # safe;f = open a;".repeat(1200)
   with_tool(() => {
-    write_file("many", "func main;end;func idle f;{uses}end".replace(";", "\n"))
+    write_file("many", source_of("func main;end;func idle f;{uses}end"))
     expect run_command("check many")
       == CommandResult { stdout: "0 confirmed and 0 unconfirmed (1200 marked safe), in 1 run\n" }
   })

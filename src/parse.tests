@@ -1,9 +1,9 @@
 import random
 import ./samples { sample }
+import ./sources { source_of }
 
-// Parses records that are separated by semicolons.
 fn mistake_in(records: Str) -> Text {
-  _ = parse_program(records.replace(";", "\n")) catch e { return "{e.line else 0}: {e.message}" }
+  _ = parse_program(source_of(records)) catch e { return "{e.line else 0}: {e.message}" }
   "none"
 }
 
@@ -116,7 +116,7 @@ fn lookalikes(seed: Int) -> Text {
     "func {header};{body};{if rng.below(2) == 0 { "jump top;label top" } else { "" }};end"
   })
 
-  functions.join(";").replace(";", "\n")
+  source_of(functions.join(";"))
 }
 
 test "whichever `end` is missing, that's what's reported, with its line" {

@@ -3,6 +3,7 @@ import ./parse { parse_program }
 import ./program { Positive }
 import ./run { Fault }
 import ./samples { careless_sample, sample }
+import ./sources { main_with }
 
 test "a replay uses closed resources just where the model does" {
   var failing = 0
@@ -106,7 +107,7 @@ test "a run meets its limit just where the model does" {
 }
 
 test "only steps count toward the limit, and the one that's past it isn't carried out" {
-  source = "func main;f = open a;keep f;pin f;label next;n = input;keep f;end".replace(";", "\n")
+  source = main_with("f = open a;keep f;pin f;label next;n = input;keep f")
   expect ending_of(source, Input { line: 1, numbers: [7], max_steps: 3 }) == "3 steps"
   expect ending_of(source, Input { line: 1, numbers: [7], max_steps: 2 })
     == "line 8: the run goes past step 2"

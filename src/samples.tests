@@ -4,6 +4,7 @@
 // object. An object has a field for each of those kinds, a wrapper may have, and a function returns
 // one of them.
 import random
+import ./sources { main_with }
 
 const kinds: List<Text> = ["w", "h", "o"]
 const function_count = 4
@@ -36,7 +37,7 @@ pub fn with_marks(source: Str, seed: Int) -> Text {
 // It links some objects at random, and then lets go of them in a random order. That's mostly by
 // keeps and ties, so that many end between the same two steps.
 pub fn tangle(seed: Int) -> Text {
-  var rng = random.new(seed), records: List<Text> = ["func main"]
+  var rng = random.new(seed), records = List<Text>()
   count = 2 + rng.below(5)
   for i in 0..count { records.push("o{i} = new") }
   for _ in 0..rng.below(2 * count) {
@@ -54,13 +55,13 @@ pub fn tangle(seed: Int) -> Text {
     })
   }
 
-  "{records.join(";")};end;func hold a b;keep a;keep b;end".replace(";", "\n")
+  main_with("{records.join(";")};end;func hold a b;keep a;keep b")
 }
 
 // It links the wrapper o0, other wrappers and tied handles at random. Then it takes some of them
 // out of their variables, and uses an untied handle to o0 after each.
 pub fn dwindling(seed: Int) -> Sample {
-  var rng = random.new(seed), records: List<Text> = ["func main;o0 = open a;h = handle o0"]
+  var rng = random.new(seed), records: List<Text> = ["o0 = open a;h = handle o0"]
   count = 2 + rng.below(4)
   var names = List.filled_by(count, i => "o{i}")
   for i in 1..count { records.push("o{i} = open b") }
@@ -80,7 +81,7 @@ pub fn dwindling(seed: Int) -> Sample {
     records.push(if rng.below(2) == 0 { "{name} = copy 0;use h" } else { "{name} = call raw h" })
   }
 
-  Sample { source: "{records.join(";")};end;func raw h;use h;end".replace(";", "\n"), inputs: [[]] }
+  Sample { source: main_with("{records.join(";")};end;func raw h;use h"), inputs: [[]] }
 }
 
 fn write(take writer: Writer) -> Sample {

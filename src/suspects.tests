@@ -3,6 +3,7 @@ import ./model
 import ./parse { parse_program }
 import ./program { Instruction }
 import ./samples { sample, with_marks }
+import ./sources { main_with, source_of }
 
 // Returns the lines where each suspect handle is taken and exposed.
 fn suspects_in(source: Str) -> List<(Int, Int)> {
@@ -11,13 +12,13 @@ fn suspects_in(source: Str) -> List<(Int, Int)> {
     .map(each => (Int(program.line(each.taken_at)), Int(program.line(each.exposed_at))))
 }
 
-// Takes what follows the taking of h from f, on line 3. It has semicolons between its records.
-fn main_with(rest: Str) -> Text {
-  "func main;f = open a;h = handle f;{rest};end".replace(";", "\n")
+// Takes what follows the taking of h from f, on line 3.
+fn suspects_after_taking(rest: Str) -> List<(Int, Int)> {
+  suspects_in(main_with("f = open a;h = handle f;{rest}"))
 }
 
 fn exposed_line(rest: Str) -> Int? {
-  suspects_in(main_with(rest)).first_where(pair => pair.0 == 3)?.1
+  suspects_after_taking(rest).first_where(pair => pair.0 == 3)?.1
 }
 
 test "a use is suspect unless the wrapper's variable is needed after it" {
@@ -59,8 +60,7 @@ test "a tie clears a handle only if it's the record just before, and names the s
     "pin f;tie g",
   ]
   counts = with_ties.map(records => {
-    source = "func main;f = open a;g = copy f;{records};h = handle f;use h;end"
-    suspects_in(source.replace(";", "\n")).size
+    suspects_in(main_with("f = open a;g = copy f;{records};h = handle f;use h")).size
   })
 
   expect counts == [0, 0, 1, 1, 1, 0, 1]
@@ -81,11 +81,11 @@ test "every handle that fails in the model is a suspect" {
 test "a handle that joins an earlier one's trail is suspect only if the rest of it is" {
   // The first search finishes with the safe branch before it finds the use on line 5.
   safe = "if 1 late;use h;return;label late;if 1 old;h = handle f;label old;use h;keep f"
-  expect suspects_in(main_with(safe)) == [(3, 5)]
+  expect suspects_after_taking(safe) == [(3, 5)]
 
   // Here the branch looks finished too, but it loops back to that use.
   looping = "label top;if 1 late;use h;return;label late;if 1 old;h = handle f;label old;if 1 top"
-  expect suspects_in(main_with(looping)) == [(3, 6), (10, 6)]
+  expect suspects_after_taking(looping) == [(3, 6), (10, 6)]
 }
 
 test "the trails of earlier handles don't change which are suspect" {
@@ -122,7 +122,7 @@ test "marks are still passed once the earlier trails have been forgotten" {
   branches = List.filled_by(20, i => "if 0 l{i};label l{i}").join(";")
   marked = names.map(name => "use {name} # safe").join(";")
   others = names.map(name => "use {name}").join(";")
-  source = "func main;f = open a;{takings};{marked};{branches};{others};end".replace(";", "\n")
+  source = main_with("f = open a;{takings};{marked};{branches};{others}")
   expect suspects_in(source) == List.filled_by(20, i => (3 + i, 83 + i))
 }
 
@@ -170,7 +170,7 @@ test "a mark hides no other line, and changes no suspect that doesn't name it" {
 // Many handles cross many branches, so that their trails are forgotten several times. Only the odd
 // seeds have loops. Some files are kept to the end, and some are let go along the way.
 fn crowded(seed: Int) -> Text {
-  var rng = random.new(seed), records: List<Text> = ["func main;o = new;x = get o fd;use x"]
+  var rng = random.new(seed), records: List<Text> = ["o = new;x = get o fd;use x"]
   (files, holders) = (10 + rng.below(20), 1 + rng.below(6))
   for i in 0..files { records.push("f{i} = open a") }
   for i in 0..holders { records.push("h{i} = handle f0") }
@@ -192,7 +192,7 @@ fn crowded(seed: Int) -> Text {
     records.push("keep f{i};{if rng.below(12) == 0 { "use h0" } else { "" }}")
   }
 
-  "{records.join(";")};end".replace(";", "\n")
+  main_with(records.join(";"))
 }
 
 test "a search that has lost patience finds the same suspects, and without loops the same lines" {
@@ -226,7 +226,7 @@ test "losing patience with one function doesn't change the lines that are named 
   // Whichever handle is followed first decides the use that's named for both.
   looping = "label top;if 0 a;w = copy f;h = handle w;label a;if 1 b;use h;return;label b;"
     + "if 0 c;v = copy f;h = handle v;label c;if 1 top;use h"
-  source = "{busy};func main;v = new;f = open a;{looping};end".replace(";", "\n")
+  source = source_of("{busy};func main;v = new;f = open a;{looping};end")
   program = parse_program(source)
   liveness = Liveness.new(program)
   expect find_suspects(program, liveness, 0) == find_suspects(program, liveness)
