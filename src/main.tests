@@ -1,5 +1,8 @@
 // These tests run the real main on a simulated machine.
 import server/scenarios { CommandResult, run_command, write_file }
+import ./command/reports {
+  Listing, between, failures_in, follow_advice, line_before_fixes, listings_in, number_in,
+}
 import ./model
 import ./samples { Sample, careless_sample, sample, with_marks }
 import ./sources { main_with, source_of }
@@ -350,18 +353,9 @@ test "a wrapper is last reachable where the object that holds it is kept" with s
   })
 }
 
-fn between(text: Str, before: Str, after: Str) -> Str {
-  (_, some(rest)) = text.cut_text(before) else panic("`{before}` is missing")
-  rest.cut_text(after).0
-}
-
 fn write_sample(each_sample: Sample) {
   write_file("sample", each_sample.source)
   write_file("numbers", each_sample.inputs.map(line => line.map(n => "{n}").join(" ")).join("\n"))
-}
-
-fn failures_in(report: Str) -> List<Text> {
-  report.split_text("\n\n").filter(part => part.starts_with("confirmed: ")).map(part => "{part}\n")
 }
 
 // This goes by what's printed alone, as a user would.
@@ -390,11 +384,6 @@ test "each replay in a report shows its own failure first, and passes once it's 
     // The samples are worth little unless failures often come after others.
     expect later_failures >= 50
   })
-}
-
-fn number_in(text: Str, before: Str) -> Int {
-  between(text, before, "\n").split_in(ascii_set(" ,)")).first()?.to_int()
-    else panic("no number follows `{before}`")
 }
 
 test "a report's lines, steps and exit code are the model's" with scenarios {
@@ -426,24 +415,6 @@ test "a report's lines, steps and exit code are the model's" with scenarios {
       expect checked.exit_code == if expected.is_empty() { 0 } else { 1 }
     }
   })
-}
-
-// Adds each instruction where the report says to, as a user would by hand.
-fn follow_advice(source: Str, report: Str) -> List<Text> {
-  advice = Set.of(failures_in(report).map(failure => "{between(failure, "fix: ", "\n")},"))
-  var lines = List<Text>()
-  for index, line in source.lines() {
-    for each in advice {
-      if each.contains(" before line {index + 1},") { lines.push(between(each, "`", "`")) }
-    }
-
-    lines.push(line.trim())
-    for each in advice {
-      if each.contains(" after line {index + 1},") { lines.push(between(each, "`", "`")) }
-    }
-  }
-
-  lines
 }
 
 test "following a report's advice gives the program that fix prints, and the model can't break it"
@@ -750,28 +721,6 @@ test "what the fixes leave open takes its place among the other suspects" with s
     write_file("mixed.inputs", "0\n")
     expect run_command("check mixed.prog mixed.inputs") == CommandResult { exit_code: 1, stdout }
   })
-}
-
-// An unconfirmed handle, as a report words it.
-data Listing { taken_on: Int, wrapper: Text, exposure: Text, exposed_on: Int, ending: Text }
-
-fn listings_in(report: Str) -> List<Listing> {
-  report.split_text("\n\n").filter(part => part.starts_with("unconfirmed: ")).map(part => Listing {
-    taken_on: number_in(part, "taken on line "),
-    wrapper: between(part, "may outlive ", "\n"),
-    exposure: between(part, "it's ", " at line "),
-    exposed_on: number_in(part, " at line "),
-    ending: between(part, ", ", "\n"),
-  })
-}
-
-// Returns the line of the given program that became this line of the fixed one.
-fn line_before_fixes(report: Str, fixed_line: Int) -> Int {
-  advice = Set.of(failures_in(report).map(failure => "{between(failure, "fix: ", "\n")},"))
-  first_moved = advice.map(each => number_in(each, " line ") + Int(each.contains(" after line ")))
-  var line = 1
-  while line + first_moved.count(first => first <= line) < fixed_line { line += 1 }
-  line
 }
 
 test "a report lists all that checking the fixed program does, and the other handles as before"
