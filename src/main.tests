@@ -83,3 +83,12 @@ test "every command gives the line of the function that follows a missing end" w
       == trouble("later.prog:7: expected `end` before the next function")
   })
 }
+
+test "a missing end is told apart from a misspelled call" with scenarios {
+  with_tool(() => {
+    write_file("typo.prog", "func main\n  call raed\nfunc read\nend\n")
+    expect run_command("check typo.prog") == trouble("typo.prog:2: there's no function called raed")
+    write_file("cut.prog", "func idle\nend\nfunc main\n  call idle\n")
+    expect run_command("held cut.prog") == trouble("cut.prog:3: the function main has no `end`")
+  })
+}

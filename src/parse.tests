@@ -101,6 +101,14 @@ test "a missing `end` hides no mistake that's really there" {
     == "4: the label a is defined twice"
 }
 
+test "a `func` with no name is out of place where it stands, but explains no other mistake" {
+  expect mistake_in("func") == "1: expected `func NAME`"
+  expect mistake_in("func = new;end") == "1: `=` isn't a name"
+  expect mistake_in("func main;func;end") == "2: expected `end` before the next function"
+  expect mistake_in("func main;label a;func;label a;end") == "4: the label a is defined twice"
+  expect mistake_in("func f;func;func main;end") == "3: expected `end` before the next function"
+}
+
 test "the first of several missing ends is reported" {
   expect mistake_in("func f;func g;func main;end") == "2: expected `end` before the next function"
   expect mistake_in("func f;func main") == "1: the function f has no `end`"

@@ -42,6 +42,33 @@ test "an endless recursion on one input loses only that input" with scenarios {
   })
 }
 
+test "a use after the program's own close is a fault, and unread numbers aren't" with scenarios {
+  source = """
+    func main
+      f = open log.txt
+      h = handle f
+      early = input
+      if early shut
+      label back
+      use h
+      close f
+      return
+      label shut
+      close f
+      jump back
+    end
+
+    """
+  with_tool(() => {
+    write_file("shut.prog", source)
+    write_file("shut.inputs", "0 1 1\n1\n")
+    expect run_command("check shut.prog shut.inputs") == CommandResult {
+      ..trouble("shut.prog:7: on input 2, the program has already closed this resource"),
+      stdout: "0 confirmed and 0 unconfirmed, in 2 runs, with 1 input left out\n",
+    }
+  })
+}
+
 const short = """
   func main
     f = open dev

@@ -18,6 +18,17 @@ test "fix prints a program that passes the same replay" with scenarios {
   })
 }
 
+test "each added line is indented like its neighbor, and no final newline is added" with scenarios {
+  source = "func main\n\tf = open a.txt\n\th = handle f\n    use h  # read it\n"
+    + "\tg = open b.txt\n\t\tg = handle g\n\tuse g\nend"
+  stdout = "func main\n\tf = open a.txt\n\th = handle f\n    use h  # read it\n    keep f\n"
+    + "\tg = open b.txt\n\t\ttie g\n\t\tg = handle g\n\tuse g\nend"
+  with_tool(() => {
+    write_file("ragged.prog", source)
+    expect run_command("fix ragged.prog") == CommandResult { stdout }
+  })
+}
+
 test "a keep names the wrapper or a tied handle to it, and nothing else that leads to it"
     with scenarios {
   source = """

@@ -236,6 +236,67 @@ test "a handle is listed for its unmarked line, both before and after a fix" wit
   })
 }
 
+test "a mark hides neither a failure on its line nor a use on the next" with scenarios {
+  source = """
+    func main
+      f = open a.txt
+      h = handle f
+      use h  # safe: checked by hand
+      w = open b.txt
+      pin w
+      g = copy w
+      k = handle g
+      use k  # safe: pinned
+      use k
+    end
+
+    """
+  stdout = """
+    confirmed: line 4 uses a.txt after its cleanup
+      the wrapper is opened on line 2, and its handle is taken on line 3
+      it's last reachable on line 3 (step 2), and the use is step 3
+      replay: --input 1 --collect-at 3
+      fix: add `keep f` after line 4
+
+    unconfirmed: the handle taken on line 8 may outlive g
+      it's used at line 10, but no input made it fail
+
+    with 1 keep-alive instruction added, every replay passes
+    1 confirmed and 1 unconfirmed, in 3 runs
+
+    """
+  with_tool(() => {
+    write_file("marks.prog", source)
+    expect run_command("check marks.prog") == CommandResult { exit_code: 1, stdout }
+  })
+}
+
+test "a mark in a shared helper covers a caller that doesn't keep the wrapper" with scenarios {
+  source = """
+    func fd w
+      h = handle w
+      return h  # safe: callers keep w
+    end
+    func main
+      f = open a.txt
+      a = call fd f
+      use a
+      keep f
+      if 1 done
+      g = open b.txt
+      b = call fd g
+      use b
+      label done
+    end
+
+    """
+  with_tool(() => {
+    write_file("callers.prog", source)
+    expect run_command("check callers.prog")
+      == CommandResult { stdout: "0 confirmed and 0 unconfirmed (1 marked safe), in 1 run\n" }
+  })
+}
+
 test "the count of marked entries has no commas" with scenarios {
   uses = "h = handle f;use h # safe;f = open a;".repeat(1200)
   with_tool(() => {

@@ -1,5 +1,5 @@
 // `replay`, which runs one input with chosen collections.
-import server/scenarios { CommandResult, run_command }
+import server/scenarios { CommandResult, run_command, write_file }
 import /src/main { trouble, with_tool }
 
 test "a replay fails only if its collection is timed precisely" with scenarios {
@@ -38,5 +38,14 @@ test "a replay that can't be carried out is refused" with scenarios {
       == trouble("there's no step 5, as the run ends at step 4")
     expect run_command("replay library inputs --collect-at {Int.max_value()}").exit_code == 2
     expect run_command("replay library inputs --collect-at 0").exit_code == 2
+  })
+}
+
+test "a step that's never reached is refused, even after a collection that did harm"
+    with scenarios {
+  with_tool(() => {
+    write_file("once.prog", "func main\n  f = open a.txt\n  h = handle f\n  use h\nend\n")
+    expect run_command("replay once.prog --collect-at 3 --collect-at 5")
+      == trouble("there's no step 5, as the run ends at step 4")
   })
 }
