@@ -264,9 +264,9 @@ have every kind of record, fields on wrappers, comments and blank lines, and som
 - On random programs, taking out any one `end` is reported as just that, with a line.
 - The shortcuts that a long search for unprotected handles takes don't change which are listed, or, in a
   program with no loops, the lines that are named.
-- Long programs of the shapes in test/shapes.py and test/costs.py are checked in seconds, and those in
-  test/costs.py in memory that's in proportion to their length. Some other shapes take minutes: a busy
+- Long programs of the shapes in test/long_random_shapes.py and test/long_time_and_memory.py are checked in seconds, and those in
+  test/long_time_and_memory.py in memory that's in proportion to their length. Some other shapes take minutes: a busy
   loop that jumps over thousands of variables, millions of calls of a function that has thousands, and a
   long loop with hundreds of open files whose handles may outlive them.
 - `held` counts a million resources that are pinned, in a list of tied handles, or in calls in
-  progress (test/held.py).
+  progress (test/long_held.py).

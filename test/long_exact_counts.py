@@ -1,13 +1,7 @@
 #!/usr/bin/env python3
 # Runs the built program, $PROGRAM, on long programs and long runs. For each, it checks the counts
 # of failures, suspects and runs, and that the fixed program has just those suspects left.
-import os
-import subprocess
-import time
-
-
-def repeat(count, records):
-    return ";".join(records.format(i=i) for i in range(count))
+from harness import main_with, repeat, toosoon
 
 
 def loop(name, count, records):
@@ -15,29 +9,17 @@ def loop(name, count, records):
 
 
 # Each command takes a second or two, and would take many minutes if its time were quadratic.
-def toosoon(command, path):
-    arguments = [os.environ["PROGRAM"], command, path]
-    return subprocess.run(arguments, capture_output=True, text=True, timeout=60)
-
-
 def expect_failures(name, count, body, left_open=0, marked=0):
-    with open(name, "w") as file:
-        file.write(f"func main;{body};end;".replace(";", "\n"))
-
-    start = time.monotonic()
-    checked = toosoon("check", name)
-    print(f"{name}: {time.monotonic() - start:.2f} s", flush=True)
-    assert checked.returncode == 1, checked.stderr
+    source = main_with(body)
     suspects = f"{left_open} unconfirmed" + (f" ({marked} marked safe)" if marked else "")
-    summary = checked.stdout.splitlines()[-1]
-    assert summary == f"{count} confirmed and {suspects}, in 3 runs", summary
+    checked = toosoon(name, "check", source, timeout=60)
+    assert checked.code == 1, checked.stderr
+    assert checked.summary() == f"{count} confirmed and {suspects}, in 3 runs", checked.summary()
 
-    with open("fixed", "w") as file:
-        file.write(toosoon("fix", name).stdout)
-    rechecked = toosoon("check", "fixed")
-    assert rechecked.returncode == 0, rechecked.stderr
-    summary = rechecked.stdout.splitlines()[-1]
-    assert summary == f"0 confirmed and {suspects}, in 1 run", summary
+    fixed = toosoon(name, "fix", source, timeout=60).stdout
+    rechecked = toosoon(f"{name}, once fixed", "check", fixed, timeout=60)
+    assert rechecked.code == 0, rechecked.stderr
+    assert rechecked.summary() == f"0 confirmed and {suspects}, in 1 run", rechecked.summary()
 
 
 many = 100_000
@@ -99,7 +81,7 @@ expect_failures("long-run", 1, loop("again", 10 * many, "f = open a;h = handle f
 # The last wrapper is also still in f, but the tie that the others need serves it too.
 link = "node = new;set node next {0};set node item {1};{0} = copy node"
 expect_failures(
-    "deep-owners",
+    "wrappers-in-a-list",
     1,
     loop("build", many, f"f = open a;h = handle f;{link.format('fs', 'f')};{link.format('hs', 'h')}")
     + ";"
@@ -125,7 +107,7 @@ expect_failures(
 
 # Every node of a list holds the wrapper, and its handle is used on the way back from a walk.
 expect_failures(
-    "walked-owners",
+    "uses-after-a-deep-walk",
     1,
     "list = call build;h = call fd list;call walk list h;end;"
     "func fd node;f = get node item;h = handle f;return h;end;"

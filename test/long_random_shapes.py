@@ -1,22 +1,17 @@
 #!/usr/bin/env python3
 # Runs the built program, $PROGRAM, on long programs of random shapes. Few things are live at once
 # in any of them, so each takes under a second, where quadratic time would take minutes.
-import os
 import random
-import subprocess
+
+from harness import main_with, repeat, toosoon
 
 many = 50_000
 
 
 def expect_quick(name, body):
-    with open("shape", "w") as file:
-        file.write(f"func main;{body};end;".replace(";", "\n"))
-
-    print(name, flush=True)
-    arguments = [os.environ["PROGRAM"], "check", "shape"]
-    checked = subprocess.run(arguments, capture_output=True, text=True, timeout=30)
-    assert checked.returncode in (0, 1), checked.stderr
-    assert checked.stdout.endswith(", in 3 runs\n" if checked.returncode else ", in 1 run\n")
+    checked = toosoon(name, "check", main_with(body), timeout=30)
+    assert checked.code in (0, 1), checked.stderr
+    assert checked.stdout.endswith(", in 3 runs\n" if checked.code else ", in 1 run\n")
 
 
 # Repeats a few records, most of which a branch could skip.
@@ -35,7 +30,7 @@ def long_text(rng):
         for k, record in enumerate(records)
     )
     ending = rng.choice(["use h", "use h;keep f", "keep h"])
-    blocks = ";".join(block.format(i=i) for i in range(many))
+    blocks = repeat(many, block)
     start = "f = open a;h = handle f;g = copy h;label top"
     return f"{block} ... {ending}", f"{start};{blocks};{ending};end;func raw h;use h"
 

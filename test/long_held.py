@@ -1,24 +1,14 @@
 #!/usr/bin/env python3
 # Runs `held` in the built program, $PROGRAM, with a million resources held at once.
-import os
-import subprocess
-import time
+from harness import main_with, toosoon
 
 million = 1_000_000
 
 
 # Each takes a second or two, and would take hours if its time were quadratic.
 def expect_held(name, body, inputs, lines):
-    with open(name, "w") as file:
-        file.write(f"func main;{body};end;".replace(";", "\n"))
-    with open("inputs", "w") as file:
-        file.write(inputs)
-
-    start = time.monotonic()
-    arguments = [os.environ["PROGRAM"], "held", name, "inputs"]
-    held = subprocess.run(arguments, capture_output=True, text=True, timeout=60)
-    print(f"{name}: {time.monotonic() - start:.2f} s", flush=True)
-    assert held.returncode == 0, held.stderr
+    held = toosoon(name, "held", main_with(body), inputs, timeout=60)
+    assert held.code == 0, held.stderr
     assert held.stdout.splitlines() == lines, held.stdout[:200]
 
 
