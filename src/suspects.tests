@@ -97,8 +97,8 @@ test "the trails of earlier handles don't change which are suspect" {
       (:handle(wrapper), some(handle)) = (instruction.operation, instruction.target) else continue
       var nothing = Followed {}
       start = tracker.start(Taking { at, wrapper, handle })
-      expect (tracker.find_exposure(start, edit followed) is none)
-        == (tracker.find_exposure(start, edit nothing) is none)
+      expect (find_exposure(tracker, start, edit followed) is none)
+        == (find_exposure(tracker, start, edit nothing) is none)
     }
   }
 }
