@@ -4,6 +4,7 @@ import ./parse { parse_program }
 import ./program { Instruction }
 import ./samples { sample, with_marks }
 import ./sources { main_with, source_of }
+import ./trails { Trail }
 
 // Returns the lines where each suspect handle is taken and exposed.
 fn suspects_in(source: Str) -> List<(Int, Int)> {
@@ -92,13 +93,13 @@ test "the trails of earlier handles don't change which are suspect" {
   for seed in 0..500 {
     program = parse_program(sample(seed).source)
     tracker = Tracker.new(program, Liveness.new(program))
-    var followed = Followed {}
+    var followed = Followed.new()
     for at, instruction in program.instructions {
       (:handle(wrapper), some(handle)) = (instruction.operation, instruction.target) else continue
-      var nothing = Followed {}
+      var nothing = Followed.new()
       start = tracker.start(Taking { at, wrapper, handle })
-      expect (find_exposure(tracker, start, edit followed) is none)
-        == (find_exposure(tracker, start, edit nothing) is none)
+      expect (find_exposure(tracker, start, :stop, edit followed) is none)
+        == (find_exposure(tracker, start, :stop, edit nothing) is none)
     }
   }
 }

@@ -10,9 +10,8 @@ import ./rows { Rows }
 // A `handle` instruction.
 pub data Taking { at: Address, wrapper: Variable, handle: Variable }
 
-// A guard is the variable that a handle was taken from, until that's dropped. It's *lasting* if
-// it's never dropped while a handle is live. All such guards are alike, so they can share their
-// trails.
+// A guard is the variable that a handle was taken from, until that's dropped. A *lasting* one
+// stands for any variable that's never dropped while a handle is live (src/shortcuts.stet).
 pub type Guard = variable(Variable) | lasting | dropped
 
 // The handle is in this variable, on the way to this instruction.
