@@ -8,7 +8,19 @@ import ./program {
 pub data Mistake { line: Size?, message: Text }
 
 // A line that isn't blank, without its comment.
-data Record { line: Size, text: Str, is_marked_safe: Bool }
+data Record { line: Size, text: Str, is_marked_safe: Bool = false }
+
+// A function's first line.
+data Header { line: Size, name: Str, parameters: List<Str> }
+
+// A function that has lost its `end` *swallows* the next one. The parser doesn't look for that, so
+// that any earlier mistake is told first. It stops at one of these symptoms, and then `diagnose`
+// says whether a missing `end` is the cause.
+type Symptom =
+  | no_end_follows(function: Text, line: Size)
+  | unknown_function(name: Text, line: Size?)
+  | repeated_label(name: Text, first: Address, second: Address)
+  | unknown_instruction(text: Text, line: Size)
 
 // What can be known of a function before any instruction is read.
 data Outline { entry: Address, end: Address, parameters: List<Str> }
@@ -25,12 +37,14 @@ type Parser {
   line: Size = 0,
 }
 
-const expected_end = "expected `end` before the next function"
-
 pub fn parse_program(source: Str) -> Program {
   records = records_of(source)
+  read_program(records) catch Symptom(symptom) { fail diagnose(symptom, records) }
+}
+
+fn read_program(records: [Record]) -> Program {
   outlines = outline_functions(records)
-  (main, main_outline) = outlines.get("main") else fail missing_function(records, "main", none)
+  (main, main_outline) = outlines.get("main") else fail Symptom.unknown_function("main", none)
   if not main_outline.parameters.is_empty() {
     fail Mistake { line: records[main_outline.entry].line, message: "main can't have parameters" }
   }
@@ -80,16 +94,16 @@ fn outline_functions(records: [Record]) -> Map<Str, (FunctionId, Outline)> {
   var outlines = Map<Str, (FunctionId, Outline)>(), entry = 0
   while entry < records.size {
     line = records[entry].line
-    header = records[entry].text.words().list()
-    ["func", name, ..] = header else fail Mistake { line, message: "expected `func NAME`" }
+    header = header_in(records[entry]) else fail Mistake { line, message: "expected `func NAME`" }
+    name = header.name
     check_name(name, line)
     if outlines.has(name) {
       fail Mistake { line, message: "the function {name} is defined twice" }
     }
 
     length = records[entry..].find_where(record => record.text == "end")
-      else fail Mistake { line, message: "the function {name} has no `end`" }
-    outline = Outline { entry, end: entry + length, parameters: copy header[2..] }
+      else fail Symptom.no_end_follows(name, line)
+    outline = Outline { entry, end: entry + length, parameters: header.parameters }
     outlines[name] = (outlines.size, outline)
     entry += length + 1
   }
@@ -97,28 +111,51 @@ fn outline_functions(records: [Record]) -> Map<Str, (FunctionId, Outline)> {
   outlines
 }
 
-// A function with no `end` has the next one in its outline. That's reported when the next one's
-// first line is read as an instruction, but before then it can look like some other mistake.
-fn missing_end(records: [Record]) -> Mistake? {
-  for at, record in records {
-    if at > 0 and records[at - 1].text != "end" and function_begun_by(record) is not none {
-      return Mistake { line: record.line, message: expected_end }
+fn header_in(record: Record) -> Header? {
+  words = record.text.words().list()
+  ["func", name, ..] = words else return none
+  Header { line: record.line, name, parameters: copy words[2..] }
+}
+
+// Blames a missing `end` if the symptom comes from a header that a function has swallowed.
+// Otherwise the mistake is just what it seems.
+fn diagnose(symptom: Symptom, records: [Record]) -> Mistake {
+  match symptom {
+    :no_end_follows(name, line) => Mistake { line, message: "the function {name} has no `end`" }
+    :unknown_function(name, line) => {
+      swallowed = swallowed_headers(records)
+      if swallowed.any(each => each.name == name) { return missing_end(swallowed[0].line) }
+      Mistake { line, message: "there's no function called {name}" }
+    }
+    :repeated_label(name, first, second) => {
+      if swallowed_headers(records[first..second]) is [header, ..] {
+        return missing_end(header.line)
+      }
+
+      Mistake { line: records[second].line, message: "the label {name} is defined twice" }
+    }
+    :unknown_instruction(text, line) => {
+      // Here even a `func` that lacks its name is taken for the next function.
+      if header_in(Record { line, text }) is not none or text == "func" { return missing_end(line) }
+      Mistake { line, message: "`{text}` isn't an instruction" }
     }
   }
-
-  none
 }
 
-// Says why a function has no outline.
-fn missing_function(records: [Record], name: Str, line: Size?) -> Mistake {
-  is_there = records.any(record => function_begun_by(record) == name)
-  if is_there and missing_end(records) is some(mistake) { return mistake }
-  Mistake { line, message: "there's no function called {name}" }
+// Returns the headers that don't come first or follow an `end`. Inside a function, `func = …` isn't
+// one, since it assigns to a variable.
+fn swallowed_headers(records: [Record]) -> List<Header> {
+  var swallowed = List<Header>()
+  for at in 1..records.size {
+    header = header_in(records[at]) else continue
+    if records[at - 1].text != "end" and header.name != "=" { swallowed.push(header) }
+  }
+
+  swallowed
 }
 
-// `func = …` assigns to a variable.
-fn function_begun_by(record: Record) -> Str? {
-  if record.text.words().list() is ["func", name, ..] and name != "=" { name } else { none }
+fn missing_end(line: Size) -> Mistake {
+  Mistake { line, message: "expected `end` before the next function" }
 }
 
 fn check_name(name: Str, line: Size) {
@@ -148,10 +185,7 @@ fn Parser.declare_names(edit self, outline: Outline) -> Function {
       [name, "=", ..] => if not @variables.has(name) { @declare_variable(name) }
       ["label", name] => {
         check_name(name, @line)
-        if @labels.get(name) is some(earlier) {
-          fail missing_end(@records[earlier..at]) else @mistake("the label {name} is defined twice")
-        }
-
+        if @labels.get(name) is some(earlier) { fail Symptom.repeated_label(name, earlier, at) }
         @labels[name] = at
       }
       else => {}
@@ -214,13 +248,12 @@ fn Parser.statement(edit self, words: [Str]) -> Operation {
     ["keep", name] => :keep(@variable(name))
     ["pin", name] => :pin(@variable(name))
     ["tie", name] => :tie(@variable(name))
-    ["func", ..] => fail @mistake(expected_end)
-    else => fail @mistake("`{words.join(" ")}` isn't an instruction")
+    else => fail Symptom.unknown_instruction(words.join(" "), @line)
   }
 }
 
 fn Parser.call(self, name: Str, arguments: [Str]) -> Operation {
-  (function, outline) = @outlines.get(name) else fail missing_function(@records, name, @line)
+  (function, outline) = @outlines.get(name) else fail Symptom.unknown_function(name, @line)
   expected = outline.parameters.size
   if arguments.size != expected {
     fail @mistake("{name} takes {expected.with_noun("argument", "arguments")}")
