@@ -108,7 +108,7 @@ pub fn Lifetimes.new(finished: Run) -> Lifetimes {
   }
 
   // In this order an object's end is raised at most once.
-  owners.sort_by(id => (-ends[id].step, -ends[id].keeps))
+  owners.sort_by(id => (-ends[id].step, -ends[id].keep_alives))
   for done, owner in owners {
     invariant ends_in_time(finished, ends) and pending.is_empty()
     invariant follows_histories(finished, ends)

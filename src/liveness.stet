@@ -1,7 +1,9 @@
 // Works out where each variable is last needed.
 //
 // A variable is *live* where some path leads to a read of it, with no assignment to it on the way.
-// Where it stops being live it's *dropped*, and from then on a collector can't see it.
+// Where it stops being live it's *dropped*, and from then on a collector can't see it. That happens
+// either at its *last read*, or on the way to an instruction, where it's *left behind* because a
+// branch has passed its readers by, or because what was just assigned is never read.
 //
 // Variables are solved 64 at a time, one in each bit of a word, and each group visits only the
 // instructions where one of its variables is live. So a long program of short-lived variables
@@ -14,18 +16,36 @@ import ./need {
 }
 import ./program { Address, Program, Variable }
 import ./rows { Rows }
-import ./variable_sets { VariableSets, group_size }
+import ./variable_sets { Part, VariableSets, group_size }
 
 pub type Liveness {
-  // These are dropped on the way to an instruction, because a branch has left their readers behind,
-  // or because what was just assigned is never read.
-  pub readonly arrivals: VariableSets,
+  left_behind: VariableSets,
   last_reads: Rows,
   stops: List<Address>,  // For each instruction, it's the first from there on that isn't idle.
 }
 
 // Returns the variables whose values an instruction reads for the last time.
-pub fn Liveness.dropped_by(self, at: Address) -> [Variable] { @last_reads.row(at) }
+pub fn Liveness.last_read_at(self, at: Address) -> [Variable] { @last_reads.row(at) }
+
+// Returns the variables that are dropped on the way to an instruction.
+pub fn Liveness.left_behind_at(self, at: Address) -> List<Variable> { @left_behind.list(at) }
+
+pub fn Liveness.is_left_behind_at(self, at: Address, variable: Variable) -> Bool {
+  @left_behind.contains(at, variable)
+}
+
+// A run can't afford a list at each step, so it takes what's left behind a part at a time.
+pub fn Liveness.parts_left_behind_at(self, at: Address) -> [Part] { @left_behind.parts(at) }
+
+pub fn Liveness.variables_in(self, part: Part) -> [Variable] { @left_behind.variables(part) }
+
+pub spec fn Liveness.has_left_behind(self, at: Int, variable: Int) -> Bool {
+  @left_behind.has(at, variable)
+}
+
+pub spec fn Liveness.is_in(self, part: Part, variable: Int) -> Bool {
+  @left_behind.is_in(part, variable)
+}
 
 // A label or a keep is *idle* if nothing is dropped there, since a run then has nothing to do for
 // it. Returns the first instruction from this one on that isn't.
@@ -34,14 +54,14 @@ pub fn Liveness.skip_idle(self, at: Address) -> Address { @stops[at] }
 // A variable is dropped wherever it stops being needed, and nowhere else. Only what's idle is
 // skipped.
 pub spec fn Liveness.is_right_for(self, program: Program) -> Bool {
-  are_right_drops(program, @arrivals, @last_reads) and are_right_stops(program, @stops)
+  are_right_drops(program, @left_behind, @last_reads) and are_right_stops(program, @stops)
 }
 
-spec fn are_right_drops(program: Program, arrivals: VariableSets, last_reads: Rows) -> Bool {
+spec fn are_right_drops(program: Program, left_behind: VariableSets, last_reads: Rows) -> Bool {
   every at in 0..program.instructions.size {
     every variable in 0..program.variable_names.size {
       last_reads.has(at, variable) == is_last_read(program, variable, at)
-        and arrivals.has(at, variable) == is_left_behind(program, variable, at)
+        and left_behind.has(at, variable) == is_left_behind(program, variable, at)
     }
   }
 }
@@ -52,7 +72,7 @@ spec fn are_right_stops(program: Program, stops: [Address]) -> Bool {
 }
 
 // What one instruction has to do with the current group's variables.
-data Masks { reads: u64 = 0, writes: u64 = 0, live: u64 = 0, dropped_before: u64 = 0 }
+data Masks { reads: u64 = 0, writes: u64 = 0, live: u64 = 0, left_behind: u64 = 0 }
 
 type Solver {
   program: read Program,
@@ -61,7 +81,7 @@ type Solver {
   writers: Rows,
   masks: List<Masks>,
   touched: List<Address> = [],  // These instructions read, write or pass on one of the group.
-  arrivals: VariableSets,
+  left_behind: VariableSets,
   last_reads: List<(Address, Variable)> = [],
 }
 
@@ -78,12 +98,12 @@ pub fn Liveness.new(program: Program) -> Liveness {
   }
 
   last_reads = Rows.new(program.instructions.size, solver.last_reads)
-  stops = find_stops(program, solver.arrivals, last_reads)
-  Liveness { arrivals: take solver.arrivals, last_reads, stops }
+  stops = find_stops(program, solver.left_behind, last_reads)
+  Liveness { left_behind: take solver.left_behind, last_reads, stops }
 }
 
-fn find_stops(program: Program, arrivals: VariableSets, last_reads: Rows) -> List<Address> {
-  proved require are_right_drops(program, arrivals, last_reads)
+fn find_stops(program: Program, left_behind: VariableSets, last_reads: Rows) -> List<Address> {
+  proved require are_right_drops(program, left_behind, last_reads)
   claim are_right_stops(program, result)
 
   var stops: List<Address> = List.filled_by(program.instructions.size, at => at)
@@ -94,7 +114,7 @@ fn find_stops(program: Program, arrivals: VariableSets, last_reads: Rows) -> Lis
     }
 
     if instruction.operation is :label | :keep(_)
-        and arrivals.parts(at).is_empty()
+        and left_behind.parts(at).is_empty()
         and last_reads.row(at).is_empty() {
       stops[at] = stops[at + 1]
     }
@@ -144,7 +164,7 @@ fn Solver.new(program: Program) -> Solver {
     readers: Rows.new(program.variable_names.size, reads),
     writers: Rows.new(program.variable_names.size, writes),
     masks: List.filled(program.instructions.size, Masks {}),
-    arrivals: VariableSets.new(program.instructions.size),
+    left_behind: VariableSets.new(program.instructions.size),
   }
 }
 
@@ -240,7 +260,7 @@ fn Solver.record_drops(edit self, first: Variable) {
     invariant @has_needs(first) and @drops_only_after(@touched)
     invariant @has_added_last_reads(old self, first, @touched[..done])
     invariant @has_drops_after(first, @touched[..done])
-    invariant every next, masks in @masks { masks.dropped_before == 0 or with_drops.has(next) }
+    invariant every next, masks in @masks { masks.left_behind == 0 or with_drops.has(next) }
 
     masks = @masks[at]
     var live_after = u64(0)
@@ -258,17 +278,17 @@ fn Solver.record_drops(edit self, first: Variable) {
     @program.each_successor(at, next => {
       edit following = @masks[next]
       dropped = (survivors | masks.writes) & ~following.live
-      if dropped != 0 and following.dropped_before == 0 { with_drops.push(next) }
-      following.dropped_before |= dropped
+      if dropped != 0 and following.left_behind == 0 { with_drops.push(next) }
+      following.left_behind |= dropped
     })
   }
 
-  @arrivals.add_group(first, with_drops.map(at => (at, @masks[at].dropped_before)))
+  @left_behind.add_group(first, with_drops.map(at => (at, @masks[at].left_behind)))
 
   proof only_touched_have_drops(self, first)
   prove every next, masks in @masks {
     every variable: Variable {
-      has_bit(masks.dropped_before, variable - first)
+      has_bit(masks.left_behind, variable - first)
         == (@is_in_group(first, variable) and is_left_behind(@program, variable, next))
     }
   }
@@ -283,7 +303,7 @@ fn Solver.clear_masks(edit self) {
     invariant every other, masks in @masks { @touched[done..].has(other) or masks.is_untouched() }
 
     @masks[at] = Masks {}
-    @program.each_successor(at, next => @masks[next].dropped_before = 0)
+    @program.each_successor(at, next => @masks[next].left_behind = 0)
   }
 
   @touched.clear()

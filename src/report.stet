@@ -12,12 +12,12 @@ import ./unconfirmed { Unconfirmed, Warnings }
 pub fn last_needs(program: Program, liveness: Liveness) -> Text {
   var out = ""
   for at, instruction in program.instructions {
-    unneeded = liveness.arrivals.list(at)
-    if not unneeded.is_empty() {
-      out.add("line {instruction.line}: no longer needs {names(program, unneeded)}\n")
+    left_behind = liveness.left_behind_at(at)
+    if not left_behind.is_empty() {
+      out.add("line {instruction.line}: no longer needs {names(program, left_behind)}\n")
     }
 
-    last_read = liveness.dropped_by(at)
+    last_read = liveness.last_read_at(at)
     if not last_read.is_empty() {
       out.add("line {instruction.line}: last needs {names(program, last_read)}\n")
     }

@@ -17,17 +17,17 @@ import ./stack { Stack }
 // A mistake of the program's own, which ends the run.
 pub data Fault { line: Size, input_line: Size, message: Text }
 
-// A moment of a run: how many steps have begun, how many keeps and ties have been carried out since
-// the last of them, and the latest of those instructions. A keep that drops nothing may be skipped,
-// as no object's life can end there.
-pub data Instant { step: Step, keeps: Size = 0, at: Address }
+// A moment of a run: how many steps have begun, how many keep-alives (keeps and ties) have been
+// carried out since the last of them, and the latest of those instructions. A keep that drops
+// nothing may be skipped, as no object's life can end there.
+pub data Instant { step: Step, keep_alives: Size = 0, at: Address }
 
 pub fn Instant.is_before(self, other: Instant) -> Bool {
-  @step < other.step or (@step == other.step and @keeps < other.keeps)
+  @step < other.step or (@step == other.step and @keep_alives < other.keep_alives)
 }
 
-fn Instant.then_keep(self, at: Address) -> Instant {
-  Instant { step: @step, keeps: @keeps + 1, at }
+fn Instant.then_keep_alive(self, at: Address) -> Instant {
+  Instant { step: @step, keep_alives: @keep_alives + 1, at }
 }
 
 // When a variable or a field last let go of an object, and when its handle was last used, or 0.
@@ -155,7 +155,7 @@ pub fn Run.step(edit self) -> Handle? {
 
   if @now.step == @input.max_steps { fail @fault("the run goes past step {@input.max_steps}") }
   @now = Instant { step: @next_step(), at: @at }
-  @drop(@liveness.dropped_by(@at))
+  @drop(@liveness.last_read_at(@at))
   spec dropped = self
   prove if (old self).is_sound() { @is_midway() }
 
@@ -279,10 +279,10 @@ fn Run.go_to(edit self, to: Address) {
     @drop_left_behind()
     match @program.instructions[@at].operation {
       :label => {}
-      :keep(_) => @now = @now.then_keep(@at)
+      :keep(_) => @now = @now.then_keep_alive(@at)
       :pin(variable) => if @stack.read(variable).kept_object() is some(id) { @pinned.add(id) }
       :tie(variable) => {
-        @now = @now.then_keep(@at)
+        @now = @now.then_keep_alive(@at)
         if @stack.read(variable) is :object(id) { @tied.add(id) }
       }
       else => return
@@ -290,7 +290,7 @@ fn Run.go_to(edit self, to: Address) {
 
     // What's pinned here was a root already.
     prove if (old self).is_arriving(to) { @has_only_let_go(old self) }
-    @drop(@liveness.dropped_by(@at))
+    @drop(@liveness.last_read_at(@at))
 
     // One `use` in a loop may be followed by thousands of keeps.
     next = @liveness.skip_idle(@at + 1)
@@ -301,17 +301,17 @@ fn Run.go_to(edit self, to: Address) {
 }
 
 inline fn Run.drop_left_behind(edit self) {
-  claim @has_dropped(old self, variable => @liveness.arrivals.has(@at, variable))
+  claim @has_dropped(old self, variable => @liveness.has_left_behind(@at, variable))
   claim @has_only_let_go(old self) and @has_noted_losses(old self)
 
   liveness = @liveness
-  parts = liveness.arrivals.parts(@at)
+  parts = liveness.parts_left_behind_at(@at)
   for done, part in parts {
     invariant @has_dropped(old self, variable => any each in parts[..done] {
-      liveness.arrivals.is_in(each, variable)
+      liveness.is_in(each, variable)
     })
 
-    @drop(liveness.arrivals.variables(part))
+    @drop(liveness.variables_in(part))
   }
 }
 

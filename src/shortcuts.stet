@@ -91,8 +91,8 @@ fn Shortcuts.find_lasting_guards(self) -> Set<Variable> {
   liveness = @tracker.liveness
   var is_lasting = List.filled(@tracker.program.variable_names.size, true)
   for at in passed {
-    for variable in liveness.arrivals.list(at) { is_lasting[variable] = false }
-    for variable in liveness.dropped_by(at) { is_lasting[variable] = false }
+    for variable in liveness.left_behind_at(at) { is_lasting[variable] = false }
+    for variable in liveness.last_read_at(at) { is_lasting[variable] = false }
   }
 
   Set.of(@waiting.map(batch => batch[0].wrapper).filter(wrapper => is_lasting[wrapper]))

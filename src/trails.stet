@@ -34,7 +34,7 @@ pub fn Tracker.new(program: Program, liveness: Liveness) -> Tracker {
   var next_turns = List<Address>(), back_jumps = List<Address>()
   for at, instruction in program.instructions {
     program.list_reads(at, edit reads)
-    for variable in liveness.dropped_by(at) { last_reads.push((variable, at)) }
+    for variable in liveness.last_read_at(at) { last_reads.push((variable, at)) }
     if instruction.operation is :jump(_) | :branch(_, _) | :leave(_) {
       next_turns.grow_to(at + 1, at)
     }
@@ -65,11 +65,11 @@ pub fn Tracker.may_reach_loop(self, at: Address) -> Bool {
     and @program.function_of(jump) == @program.function_of(at)
 }
 
-// Goes to the next instruction that reads the handle or turns, unless it's dropped on arrival. A
-// variable that's still live then can only be dropped, in straight code, by its last read.
+// Goes to the next instruction that reads the handle or turns, unless it's left behind on the way.
+// A variable that's still live then can only be dropped, in straight code, by its last read.
 pub fn Tracker.skip_ahead(self, trail: Trail) -> Trail? {
   variable = trail.variable
-  if @liveness.arrivals.contains(trail.at, variable) { return none }
+  if @liveness.is_left_behind_at(trail.at, variable) { return none }
   turn = @next_turns[trail.at]
   at = min(turn, first_from(@readers.row(variable), trail.at) else turn)
   Trail { at, variable, guard: @guard_through(trail.guard, trail.at, at) }
@@ -77,7 +77,7 @@ pub fn Tracker.skip_ahead(self, trail: Trail) -> Trail? {
 
 fn Tracker.guard_through(self, guard: Guard, from: Address, to: Address) -> Guard {
   if guard is :variable(wrapper)
-      and (@liveness.arrivals.contains(from, wrapper) or @is_last_read(wrapper, from, to)) {
+      and (@liveness.is_left_behind_at(from, wrapper) or @is_last_read(wrapper, from, to)) {
     return :dropped
   }
 

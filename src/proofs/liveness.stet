@@ -44,7 +44,7 @@ spec fn Solver.lists_touched(self) -> Bool {
 // Only what follows one of these instructions has a drop.
 spec fn Solver.drops_only_after(self, sources: [Address]) -> Bool {
   every next, masks in @masks {
-    masks.dropped_before == 0 or any at in sources { may_follow(@program, at, next) }
+    masks.left_behind == 0 or any at in sources { may_follow(@program, at, next) }
   }
 }
 
@@ -64,7 +64,7 @@ spec fn Solver.has_mentions(self, first: Int) -> Bool {
 
 spec fn Solver.is_ready_to_spread(self, first: Int) -> Bool {
   @has_mentions(first)
-    and every masks in @masks { masks.live == masks.reads and masks.dropped_before == 0 }
+    and every masks in @masks { masks.live == masks.reads and masks.left_behind == 0 }
 }
 
 spec fn Solver.needs(self, first: Int, k: Int, at: Int) -> Bool {
@@ -74,7 +74,7 @@ spec fn Solver.needs(self, first: Int, k: Int, at: Int) -> Bool {
 // What's read is live, and what's live is needed.
 spec fn Solver.is_spreading(self, first: Int) -> Bool {
   @has_mentions(first) and every at, masks in @masks {
-    masks.dropped_before == 0 and every k in 0..group_size {
+    masks.left_behind == 0 and every k in 0..group_size {
       if has_bit(masks.live, k) { @needs(first, k, at) } else { not has_bit(masks.reads, k) }
     }
   }
@@ -149,7 +149,7 @@ spec fn Solver.has_added_last_reads(self, before: Solver, first: Int, sources: [
 spec fn Solver.has_drops_after(self, first: Int, sources: [Address]) -> Bool {
   every next, masks in @masks {
     every k in 0..group_size {
-      has_bit(masks.dropped_before, k)
+      has_bit(masks.left_behind, k)
         == (@is_in_group(first, first + k)
           and not is_needed(@program, first + k, next)
           and any at in sources {
@@ -165,7 +165,7 @@ spec fn Solver.has_drops_below(self, limit: Int) -> Bool {
   every pair: (Address, Variable) {
     if pair.0 < @program.instructions.size {
       @last_reads.has(pair) == (pair.1 < end and is_last_read(@program, pair.1, pair.0))
-        and @arrivals.has(pair.0, pair.1)
+        and @left_behind.has(pair.0, pair.1)
           == (pair.1 < end and is_left_behind(@program, pair.1, pair.0))
     }
   }
