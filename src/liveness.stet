@@ -16,7 +16,7 @@ import ./need {
 }
 import ./program { Address, Program, Variable }
 import ./rows { Rows }
-import ./variable_sets { Part, VariableSets, group_size }
+import ./variable_sets { Part, VariableSets, append_bits, group_size }
 
 pub type Liveness {
   left_behind: VariableSets,
@@ -320,16 +320,5 @@ inline fn add_drops(
     drops.has(pair) == ((old drops).has(pair) or (pair.0 == at and has_bit(mask, pair.1 - first)))
   }
 
-  var rest = mask
-  while rest != 0 {
-    invariant rest & ~mask == 0
-    invariant every pair: (Address, Variable) {
-      drops.has(pair)
-        == ((old drops).has(pair)
-          or (pair.0 == at and has_bit(mask, pair.1 - first) and not has_bit(rest, pair.1 - first)))
-    }
-
-    drops.push((at, first + rest.trailing_zeros()))
-    rest &= rest - 1
-  }
+  append_bits(edit drops, first, mask, variable => (at, variable))
 }

@@ -131,26 +131,37 @@ fn VariableSets.new_part(edit self, is_usual: Bool, first: Variable, mask: u64) 
 
   edit variables = if is_usual { @usual } else { @others }
   start = variables.size
-  append_bits(edit variables, first, mask)
+  append_bits(edit variables, first, mask, variable => variable)
   Part { is_usual, start, end: variables.size }
 }
 
-fn append_bits(edit variables: List<Variable>, first: Variable, mask: u64) {
-  spec start = (old variables).size
-  claim variables.size >= start and every i in 0..start { variables[i] == (old variables)[i] }
-  claim every variable: Int {
-    has_bit(mask, variable - first) == any i in start..variables.size { variables[i] == variable }
+// Adds an item for each variable whose bit is set, in order.
+pub inline fn append_bits<T: Equal>(
+  edit items: List<T>,
+  first: Variable,
+  mask: u64,
+  item_for: fn(Variable) -> T,
+) {
+  spec start = (old items).size
+  claim items.size >= start and every i in 0..start { items[i] == (old items)[i] }
+  claim every item: T {
+    (any variable: Variable {
+      has_bit(mask, variable - first) and item_for(variable) == item
+    }) == any i in start..items.size { items[i] == item }
   }
 
   var rest = mask
   while rest != 0 {
     invariant rest & ~mask == 0
-    invariant every variable: Int {
-      (has_bit(mask, variable - first) and not has_bit(rest, variable - first))
-        == any i in start..variables.size { variables[i] == variable }
+    invariant every item: T {
+      (any variable: Variable {
+        has_bit(mask, variable - first)
+          and not has_bit(rest, variable - first)
+          and item_for(variable) == item
+      }) == any i in start..items.size { items[i] == item }
     }
 
-    variables.push(first + rest.trailing_zeros())
+    items.push(item_for(first + rest.trailing_zeros()))
     rest &= rest - 1
   }
 }
