@@ -1,4 +1,4 @@
-// Finds the uses that a collection can break, demonstrates each one, and mends them.
+// Finds the uses that a collection can break, demonstrates each one, and fixes them.
 //
 // An input is run once to record how long each wrapper lives. If a handle is used after its
 // wrapper's end, the input is run again, with a collection just before each such use that hasn't
@@ -27,13 +27,13 @@ pub data Findings {
   runs: Size,
   faults: List<Fault>,  // There's one for each input that's left out.
 
-  // The search for suspects reuses these. With no failures, there's nothing to mend.
+  // The search for suspects reuses these. With no failures, there's nothing to fix.
   liveness: Liveness,
-  mended: Mended?,
+  fixed: Fixed?,
 }
 
 // The fixed program, once it has passed its check.
-pub data Mended { program: Program, liveness: Liveness }
+pub data Fixed { program: Program, liveness: Liveness }
 
 // A failure is reported once, however often it happens. But a shared `use` can fail for several
 // callers, each of which needs a fix of its own.
@@ -98,16 +98,16 @@ pub fn investigate(source: Str, program: Program, inputs: [Input]) -> Findings {
   }
 
   // If there's a failure, the fixed text parses. On the failure's input it has as many steps as
-  // before, and no unsafe use. This holds because check_mended checks it.
+  // before, and no unsafe use. This holds because check_fixed checks it.
   claim if not result.failures.is_empty() { parse_program(result.fixed_source) returns _ }
 
   claim if Liveness.new(program) returns liveness
-      and parse_program(result.fixed_source) returns fixed
-      and Liveness.new(fixed) returns fixed_liveness {
+      and parse_program(result.fixed_source) returns fixed_program
+      and Liveness.new(fixed_program) returns fixed_liveness {
     every failure in result.failures {
       every input in inputs {
         if failure.is_on(Timeline { program, liveness, input }) {
-          Timeline { program: fixed, liveness: fixed_liveness, input }.mends(Timeline {
+          Timeline { program: fixed_program, liveness: fixed_liveness, input }.fixes(Timeline {
             program,
             liveness,
             input,
@@ -161,10 +161,10 @@ pub fn investigate(source: Str, program: Program, inputs: [Input]) -> Findings {
   failures = share_fixes(program, found.values())
   fixes = Set.of(failures.map(failure => failure.fix)).keys()
   fixed_source = add_to_source(source, program, fixes)
-  var mended: Mended? = none
+  var fixed: Fixed? = none
   if not demonstrations.is_empty() {
-    mended = check_mended(fixed_source, demonstrations)
-    if mended is none { panic("the proposed instructions didn't work") }
+    fixed = check_fixed(fixed_source, demonstrations)
+    if fixed is none { panic("the proposed instructions didn't work") }
   }
 
   Findings {
@@ -174,7 +174,7 @@ pub fn investigate(source: Str, program: Program, inputs: [Input]) -> Findings {
     runs: inputs.size + 2 * demonstrations.size,
     faults,
     liveness,
-    mended,
+    fixed,
   }
 }
 
@@ -283,7 +283,7 @@ spec fn Demonstration.passes_on(self, program: Program, liveness: Liveness) -> B
 // collection at any moment could break it, which covers each failure's own replay without the cost
 // of a collection for each. It also has to take as many steps, or a replay's might not exist.
 // Returns none if it doesn't pass.
-fn check_mended(fixed_source: Str, demonstrations: [Demonstration]) -> Mended? {
+fn check_fixed(fixed_source: Str, demonstrations: [Demonstration]) -> Fixed? {
   claim Machine.new.calls.size <= demonstrations.size
   claim if result is not none { Machine.new.calls.size == demonstrations.size }
   claim if result is not none { parse_program(fixed_source) returns _ }
@@ -302,5 +302,5 @@ fn check_mended(fixed_source: Str, demonstrations: [Demonstration]) -> Mended? {
     if replayed.lifetimes.has_late_use or replayed.steps != each.steps { return none }
   }
 
-  Mended { program, liveness }
+  Fixed { program, liveness }
 }

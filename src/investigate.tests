@@ -200,23 +200,23 @@ test "a tie serves every use of the handles that are taken there" {
   expect is_proposed("f = open a;[tie f];h = handle f;use h;f = copy 0;use h")
 }
 
-fn is_mended(fixed_source: Str, demonstrations: [Demonstration]) -> Bool {
-  check_mended(fixed_source, demonstrations) is not none
+fn is_fixed(fixed_source: Str, demonstrations: [Demonstration]) -> Bool {
+  check_fixed(fixed_source, demonstrations) is not none
 }
 
-test "a program isn't mended if a collection at any moment would still break it" {
+test "a program isn't fixed if a collection at any moment would still break it" {
   demonstrations = [Demonstration { input: inputs_of([[]])[0], steps: 5 }]
-  expect not is_mended(main_with("f = open a;h = handle f;use h;use h"), demonstrations)
-  expect not is_mended(main_with("f = open a;h = handle f;use h;keep f;use h"), demonstrations)
-  expect is_mended(main_with("f = open a;h = handle f;use h;use h;keep f"), demonstrations)
+  expect not is_fixed(main_with("f = open a;h = handle f;use h;use h"), demonstrations)
+  expect not is_fixed(main_with("f = open a;h = handle f;use h;keep f;use h"), demonstrations)
+  expect is_fixed(main_with("f = open a;h = handle f;use h;use h;keep f"), demonstrations)
 }
 
-test "a program isn't mended if it has a mistake or a fault, or takes other steps" {
+test "a program isn't fixed if it has a mistake or a fault, or takes other steps" {
   demonstrations = [Demonstration { input: inputs_of([[]])[0], steps: 4 }]
-  expect is_mended(main_with("f = open a;h = handle f;use h;keep f"), demonstrations)
-  expect not is_mended(main_with("f = open a;h = handle f;use h;keep g"), demonstrations)
-  expect not is_mended(main_with("f = open a;h = handle f;use f;keep f"), demonstrations)
-  expect not is_mended(main_with("f = open a;h = handle f;keep f"), demonstrations)
+  expect is_fixed(main_with("f = open a;h = handle f;use h;keep f"), demonstrations)
+  expect not is_fixed(main_with("f = open a;h = handle f;use h;keep g"), demonstrations)
+  expect not is_fixed(main_with("f = open a;h = handle f;use f;keep f"), demonstrations)
+  expect not is_fixed(main_with("f = open a;h = handle f;keep f"), demonstrations)
 }
 
 test "the number of runs doesn't grow with the program or its failures" {

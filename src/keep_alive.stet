@@ -3,7 +3,7 @@ import ./program { Address, Program, Variable }
 import ./rows { Rows }
 
 // A keep goes after the `use`, or the call that leads to it. A tie goes before the `handle`, and
-// mends every handle that's taken there.
+// fixes every handle that's taken there.
 pub type KeepAlive = keep(Variable, after: Address) | tie(Variable, before: Address)
 
 pub fn tie_for(program: Program, taken_at: Address) -> KeepAlive {

@@ -6,7 +6,7 @@ import ./keep_alive { KeepAlive }
 import ./liveness { Liveness }
 import ./program { Address, Input, Program, Variable }
 import ./replay { Replay }
-import ./unconfirmed { Unconfirmed, Warnings }
+import ./unconfirmed { Entry, Unconfirmed }
 
 // Lists each line where variables stop being needed.
 pub fn last_needs(program: Program, liveness: Liveness) -> Text {
@@ -68,7 +68,7 @@ fn resource(program: Program, opened_at: Address) -> Text {
 pub fn checked(
   program: Program,
   findings: Findings,
-  unconfirmed: Warnings,
+  unconfirmed: Unconfirmed,
   max_steps: Int?,
 ) -> Text {
   limit_option = if max_steps is some(given) { " --max-steps {given}" } else { "" }
@@ -112,8 +112,8 @@ fn advice(program: Program, fix: KeepAlive) -> Text {
   }
 }
 
-fn add_unconfirmed(edit out: Text, program: Program, unconfirmed: Unconfirmed) {
-  Unconfirmed { suspect, has_failure } = unconfirmed
+fn add_unconfirmed(edit out: Text, program: Program, entry: Entry) {
+  Entry { suspect, has_failure } = entry
   wrapper = program.variable_names[suspect.wrapper]
   exposure = match program.instructions[suspect.exposed_at].operation {
     :use(_) => "used"

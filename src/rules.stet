@@ -98,11 +98,11 @@ pub proof fn each_replay_passes_once_fixed(
 
   liveness = Liveness.new(program)
   original = Timeline { program, liveness, input }
-  mended = Timeline { program: fixed, liveness: Liveness.new(fixed), input }
-  prove failure.is_on(original) and mended.mends(original)
+  once_fixed = Timeline { program: fixed, liveness: Liveness.new(fixed), input }
+  prove failure.is_on(original) and once_fixed.fixes(original)
 
   // Only an unsafe use can fail, and the fixed program has none.
-  prove every use: ClosedUse { not use.is_on(mended) }
+  prove every use: ClosedUse { not use.is_on(once_fixed) }
   prove every last: Step {
     if original.ends_at(last) { failure.use.step <= last }
   } by {
@@ -111,9 +111,9 @@ pub proof fn each_replay_passes_once_fixed(
 
   prove every last: Step {
     every other: Step {
-      if mended.ends_at(last) and mended.ends_at(other) { other <= last }
+      if once_fixed.ends_at(last) and once_fixed.ends_at(other) { other <= last }
     }
   } by {
-    if mended.ends_at(last) { nothing_is_after_the_end(mended, last) }
+    if once_fixed.ends_at(last) { nothing_is_after_the_end(once_fixed, last) }
   }
 }

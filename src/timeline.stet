@@ -65,7 +65,7 @@ pub spec fn Timeline.held_resource(self, id: Int, step: Int) -> Address? {
 }
 
 // It has no unsafe use, and finishes in as many steps as the other.
-pub spec fn Timeline.mends(self, original: Timeline) -> Bool {
+pub spec fn Timeline.fixes(self, original: Timeline) -> Bool {
   @is_safe() and any last: Step { original.ends_at(last) and @ends_at(last) }
 }
 

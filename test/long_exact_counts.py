@@ -59,7 +59,7 @@ expect_failures(
     + ";keep f;g = open b;h = handle g;use h",
 )
 
-# Each handle is used again where no input goes, after the keep that mends its first use.
+# Each handle is used again where no input goes, after the keep that fixes its first use.
 expect_failures(
     "untried-uses",
     many,

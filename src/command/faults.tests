@@ -105,7 +105,7 @@ test "a closed use before a fault is left out with its input" with scenarios {
   })
 }
 
-test "fix mends what the other inputs show" with scenarios {
+test "fix adds what the other inputs call for" with scenarios {
   with_tool(() => {
     write_file("short", short)
     write_file("numbers", "1\n1 7\n")
