@@ -3,7 +3,7 @@ import cli
 import io
 import system
 import ./held { find_peak }
-import ./investigate { investigate }
+import ./investigate { Findings, investigate }
 import ./liveness { Liveness }
 import ./parse { Mistake, parse_inputs, parse_program }
 import ./program { Input, Positive, Program, default_max_steps }
@@ -71,23 +71,30 @@ fn read_inputs(named: cli.File?, limit: Limit) -> List<Input> {
   parse_inputs(read_text(file), max_steps) catch Mistake(e) { fail mistake_in(file, e) }
 }
 
-fn run_check(subject: Subject, inputs: [Input], limit: Limit) -> Outcome {
+// If every input has a fault, there's nothing to describe, and only the faults are told.
+fn run_investigation(
+  subject: Subject,
+  inputs: [Input],
+  describe: fn(take Findings) -> Outcome,
+) -> Outcome {
   findings = investigate(subject.source, subject.program, inputs)
   left_out = findings.faults.map(fault => fault_in(subject, fault))
   if left_out.size == inputs.size { return Outcome { output: "", left_out } }
-  unconfirmed = list_unconfirmed(subject.program, findings)
-  Outcome {
-    output: report.checked(subject.program, findings, unconfirmed, limit.max_steps),
-    has_failures: not findings.failures.is_empty(),
-    left_out,
-  }
+  Outcome { ..describe(findings), left_out }
+}
+
+fn run_check(subject: Subject, inputs: [Input], limit: Limit) -> Outcome {
+  run_investigation(subject, inputs, findings => {
+    unconfirmed = list_unconfirmed(subject.program, findings)
+    Outcome {
+      output: report.checked(subject.program, findings, unconfirmed, limit.max_steps),
+      has_failures: not findings.failures.is_empty(),
+    }
+  })
 }
 
 fn run_fix(subject: Subject, inputs: [Input]) -> Outcome {
-  findings = investigate(subject.source, subject.program, inputs)
-  left_out = findings.faults.map(fault => fault_in(subject, fault))
-  if left_out.size == inputs.size { return Outcome { output: "", left_out } }
-  Outcome { output: findings.fixed_source, left_out }
+  run_investigation(subject, inputs, findings => Outcome { output: findings.fixed_source })
 }
 
 fn run_replay(subject: Subject, inputs: [Input], timing: Timing) -> Outcome {
