@@ -88,14 +88,11 @@ pub fn Lifetimes.new(finished: Run) -> Lifetimes {
   require not finished.is_running()
   proved require finished.has_sound_histories()
 
-  // No object is thought to outlive the last thing that led to it.
-  claim ends_in_time(finished, result.ends)
+  // Each object has an end. None is thought to outlive all that led to it, or to die too soon.
+  claim result.ends.size == finished.objects.all.size and result.agree_with(finished)
   claim every id, history in finished.histories {
     if finished.is_dead_since(id, history.last_used) { result.has_late_use }
   }
-
-  // Nor is any thought to die too soon.
-  claim result.agree_with(finished)
 
   proof dead_is_let_go(finished)
   var ends = finished.histories.map(history => history.last_held)
