@@ -1,6 +1,6 @@
 // Rules 1, 3 and 4 of NOTES.md, in terms of just what `investigate` and `replay` return. Rule 2 is
-// claimed on Machine, rule 5 and the faults of rule 4 on investigate, rule 6 on Run, and rule 8 on
-// find_peak.
+// claimed on Machine, rule 5 and the faults of rule 4 on investigate, rule 6 on Run, rule 8 on
+// find_peak, and the first half of rule 9 on list_unconfirmed.
 import ./investigate { Failure, investigate }
 import ./liveness { Liveness }
 import ./machine { ClosedUse }

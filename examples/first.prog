@@ -1,0 +1,5 @@
+func main
+  file = open data.txt
+  fd = handle file
+  use fd
+end
